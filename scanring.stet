@@ -1,0 +1,3 @@
+// A descriptor-ring driver for a sawmill's plank scanner, and a simulated scanner to run it on.
+
+pub module
