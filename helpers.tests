@@ -1,8 +1,14 @@
 import sim
 import tasks
+import ./feed { Recording, Scan }
 
 pub fn panics(action: concurrent fn()) -> Bool {
   sim.allow_panics(1)
   tasks.isolated(() => action()) catch tasks.StopReport(_) { return true }
   false
+}
+
+// Each line comes with the gap before it.
+pub fn recording(lines: [(Int, Str)]) -> Recording {
+  Recording(lines.map(((gap, text)) => Scan { gap, bytes: copy text.bytes }))
 }

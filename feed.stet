@@ -1,0 +1,30 @@
+// What passes under the scanner.
+
+// A length of virtual time. std's Duration counts microseconds, which is too coarse for this.
+pub type Nanos = Int where 0 <= it
+
+// A source of scan lines. The scanner calls `advance` once for each line, until it returns none.
+pub trait Feed: Owned {
+  // Moves to the next line, and returns how long the conveyor runs between the last line and it.
+  advance(edit self) -> Nanos?
+
+  // The bytes of the line that `advance` last moved to.
+  line(self) -> [u8]
+}
+
+pub data Scan { gap: Nanos, bytes: List<u8> }
+
+// A feed that plays back the lines that it was given.
+pub type Recording { scans: List<Scan>, played: Size = 0 } where played <= scans.size
+
+pub fn Recording.new(take scans: List<Scan>) -> Recording { Recording { scans } }
+
+pub Recording is Feed {
+  fn advance(edit self) -> Nanos? {
+    gap = try @scans.get(@played)?.gap
+    @played += 1
+    gap
+  }
+
+  fn line(self) -> [u8] { @scans[@played - 1].bytes }
+}

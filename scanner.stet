@@ -1,0 +1,101 @@
+// The simulated scanner. It writes each line of its feed into the ring's buffers, as virtual time
+// passes, and holds the conveyor whenever it has no buffer to write to.
+
+import ./buffers { Buffers }
+import ./feed { Feed, Nanos }
+import ./ring { Ring }
+
+// The interrupt is edge-triggered: a buffer raises it only if it's enabled as that buffer lands.
+// Enabling it later raises nothing for buffers that are already in the ring.
+pub type Interrupt = enabled | raised | masked
+
+// A line that all the buffers together can't hold, so that it could never arrive whole.
+pub data LineTooLong { line_number: Int, size: Int, capacity: Int }
+
+LineTooLong is Shown {
+  fn text(self) -> LogLine {
+    "line {@line_number} has {@size} bytes, but buffer_count and buffer_size only give {@capacity}"
+  }
+}
+
+pub type Conveyor = running | held | finished | jammed(LineTooLong)
+
+pub type Scanner<F: Feed> {
+  feed: F,
+  transfer_time: Nanos,  // How long it takes to write one buffer.
+  written: Size = 0,     // How many bytes of the feed's current line have landed.
+
+  // When the next buffer lands, unless the conveyor has to be held.
+  pub readonly due: Nanos = 0,
+  pub readonly conveyor: Conveyor = :running,
+  pub readonly interrupt: Interrupt = :enabled,
+
+  pub readonly lines: Size = 0,
+  pub readonly holds: Size = 0,
+  pub readonly held_time: Nanos = 0,
+}
+
+pub fn Scanner.new(take feed: F, transfer_time: Nanos, capacity: Size) -> Scanner<F> {
+  var scanner = Scanner { feed, transfer_time }
+  scanner.start_line(capacity)
+  scanner
+}
+
+pub fn Scanner.enable_interrupt(edit self) { @interrupt = :enabled }
+
+// This also clears an interrupt that has been raised.
+pub fn Scanner.mask_interrupt(edit self) { @interrupt = :masked }
+
+pub fn Scanner.has_more(self) -> Bool { @conveyor is :running | :held }
+
+// Does all that the scanner would have done by `now`. The ring mustn't have changed since the time
+// that the last call was given, so call this before each of the driver's accesses.
+pub fn Scanner.run_until(edit self, now: Nanos, edit ring: Ring, edit buffers: Buffers) {
+  while @due <= now and @has_more() {
+    if not ring.can_fill() { return @hold_until(now) }
+    @write_buffer(edit ring, edit buffers)
+  }
+}
+
+// The conveyor stands still, so every later line is put off by just as long.
+fn Scanner.hold_until(edit self, now: Nanos) {
+  if @conveyor is :running { @holds += 1 }
+  @conveyor = :held
+  @held_time += now - @due
+  @due = now
+}
+
+fn Scanner.write_buffer(edit self, edit ring: Ring, edit buffers: Buffers) {
+  rest = @feed.line()[@written..]
+  length = min(rest.size, buffers.buffer_size)
+  ends_line = length == rest.size
+  buffers.fill(ring.buffer_to_fill(), rest[..length])
+  ring.mark_filled(u16(length), ends_line)
+
+  // Any buffer interrupts, and not just a line's last, since a line may be longer than the ring.
+  if @interrupt is :enabled { @interrupt = :raised }
+
+  @conveyor = :running
+  if ends_line {
+    @lines += 1
+    @start_line(buffers.capacity())
+  } else {
+    @written += length
+    @due += @transfer_time
+  }
+}
+
+fn Scanner.start_line(edit self, capacity: Size) {
+  gap = @feed.advance() else {
+    @conveyor = :finished
+    return
+  }
+
+  size = @feed.line().size
+  if size > capacity {
+    @conveyor = :jammed(LineTooLong { line_number: @lines, size, capacity })
+  }
+
+  @written = 0
+  @due += gap + @transfer_time
+}
