@@ -1,0 +1,36 @@
+import ./feed { Recording }
+import ./helpers { recording }
+
+// Its one line lands at `arrival`.
+fn machine_with_line(arrival: Int) -> Machine<Recording> {
+  timing = Timing { transfer: 0, descriptor: 10, register: 100, interrupt: 1000 }
+  Machine(recording([(arrival, "oak")]), Ring(2), Buffers(3, 4), timing)
+}
+
+test "a read sees a line that lands before the read ends" {
+  arrival = each(10, 11)
+  var machine = machine_with_line(arrival)
+  expect (machine.collect() is not none) == (arrival == 10) and machine.now == 10
+}
+
+test "a line that lands while the interrupt is being enabled doesn't raise it" {
+  var machine = machine_with_line(150)
+  machine.mask_interrupt()
+  machine.enable_interrupt()
+  machine.pass(1_000_000)
+  expect not machine.handle_interrupt() and machine.peek()
+}
+
+test "an interrupt is handled once, and takes its time" {
+  var machine = machine_with_line(50)
+  expect not machine.handle_interrupt() and machine.now == 0
+  machine.pass(50)
+  expect machine.handle_interrupt() and not machine.handle_interrupt() and machine.now == 1050
+}
+
+test "a spare buffer is posted only when the ring has room" {
+  var machine = machine_with_line(0)
+  expect not machine.post()
+  expect machine.collect() is not none
+  expect machine.post() and machine.now == 20
+}
