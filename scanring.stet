@@ -1,3 +1,114 @@
 // A descriptor-ring driver for a sawmill's plank scanner, and a simulated scanner to run it on.
+//
+// An interrupt starts the driver polling. It polls in turns of a limited size, between which the
+// caller does its other work, and goes back to interrupts once it finds the ring empty.
 
 pub module
+
+import ./buffers { Buffers, Chain }
+import ./feed as feeds
+import ./machine { Machine }
+import ./ring { Ring }
+
+pub type BufferSize = buffers.BufferSize
+
+pub type BufferCount = buffers.BufferCount
+
+pub type RingSize = ring.RingSize
+
+pub type Nanos = feeds.Nanos
+pub trait Feed = feeds.Feed
+pub type Scan = feeds.Scan
+pub type Recording = feeds.Recording
+pub type Timing = machine.Timing
+pub type Pieces = buffers.Pieces
+
+pub type Budget = Int where 1 <= it
+
+pub data Settings {
+  ring_size: RingSize = 256,
+
+  // With more buffers than descriptors, the ring stays full while the caller holds some lines.
+  buffer_count: BufferCount = 512,
+  buffer_size: BufferSize = 512,
+
+  // The most buffers that one turn collects. It doesn't count lines, as one line can be very long.
+  budget: Budget = 64,
+  timing: Timing = Timing {},
+}
+
+// A whole scan line, still in the buffers that the scanner wrote it to. It can't be copied or
+// dropped, so it goes back by `release` exactly once. Use it only with the driver that it came
+// from.
+pub unique type Line { chain: Chain } must finish
+
+// Lines are numbered from 0.
+pub fn Line.number(self) -> Int { @chain.line_number }
+
+pub fn Line.size(self) -> Int { @chain.size }
+
+pub type Driver<F: Feed> {
+  machine: Machine<F>,
+  budget: Budget,
+  pub readonly is_polling: Bool = false,
+}
+
+// Allocates all the memory that the driver will use. The virtual clock starts at 0.
+pub fn Driver.new(take feed: F, settings: Settings = Settings {}) -> Driver<F> {
+  pool = Buffers(settings.buffer_count, settings.buffer_size)
+  Driver {
+    machine: Machine(feed, Ring(settings.ring_size), pool, settings.timing),
+    budget: settings.budget,
+  }
+}
+
+pub fn Driver.now(self) -> Nanos { @machine.now }
+
+// Accounts for the caller's own work. The scanner runs on in that time, and the driver doesn't.
+pub fn Driver.spend(edit self, time: Nanos) { @machine.pass(time) }
+
+// Gives the driver one turn, and returns how many buffers it collected. `next_line` then has the
+// lines that are complete. It takes no time if the driver isn't polling and there's no interrupt.
+pub fn Driver.poll(edit self) -> Size {
+  if not @is_polling {
+    if not @machine.handle_interrupt() { return 0 }
+    @is_polling = true
+  }
+
+  for collected in 0..@budget {
+    descriptor = @machine.collect() else {
+      @return_to_interrupts()
+      return collected
+    }
+
+    @machine.buffers.enqueue(descriptor.buffer, descriptor.length, descriptor.ends_line)
+    _ = @machine.post()
+  }
+
+  @budget
+}
+
+// A buffer that lands after the ring was found empty, but before the interrupt is enabled, raises
+// nothing. So the ring has to be read once more, and only after the enabling.
+fn Driver.return_to_interrupts(edit self) {
+  @machine.enable_interrupt()
+  if @machine.peek() { @machine.mask_interrupt() } else { @is_polling = false }
+}
+
+// Returns the oldest line that `poll` has completed. Only `poll` adds more, so a loop over this
+// ends.
+pub fn Driver.next_line(edit self) -> Line? { Line { chain: try @machine.buffers.lend() } }
+
+// The line's bytes, as one slice for each of its buffers. Nothing is copied.
+pub fn Driver.pieces(self, line: Line) -> Pieces {
+  from self
+
+  @machine.buffers.pieces(line.chain)
+}
+
+// Returns a line's buffers, and refills the ring. Lines can be released in any order.
+pub fn Driver.release(edit self, take line: Line) {
+  Line { chain } = take line
+  @machine.buffers.take_back(chain)
+  while @machine.post() {}
+}

@@ -1,0 +1,78 @@
+import ./helpers { panics, recording }
+
+const timing = Timing { transfer: 1, descriptor: 10, register: 100, interrupt: 1000 }
+const small = Settings { ring_size: 4, buffer_count: 8, buffer_size: 4, budget: 3, timing }
+
+fn Driver.text(self, line: Line) -> Text {
+  var text = ""
+  for piece in @pieces(line) { text.add(piece.utf8_lossy()) }
+  text
+}
+
+// Takes and releases every line that's ready.
+fn Driver.take_texts(edit self) -> List<Text> {
+  var texts = List<Text>()
+  while @next_line() is some(line) {
+    texts.push(@text(line))
+    @release(take line)
+  }
+
+  texts
+}
+
+test "an interrupt starts the polling, and an empty ring ends it" {
+  var driver = Driver(recording([(500, "oak"), (0, "birch")]), small)
+  expect driver.poll() == 0 and driver.now() == 0
+
+  driver.spend(600)
+  expect driver.poll() == 3 and driver.is_polling
+  expect driver.take_texts() == ["oak", "birch"]
+  expect driver.poll() == 0 and not driver.is_polling
+}
+
+test "a line that's longer than the ring and the budget arrives whole, after several turns" {
+  var driver = Driver(recording([(0, "a long plank of Douglas fir")]), small)
+  driver.spend(100)
+  expect driver.poll() == 3 and driver.take_texts() == []
+  expect driver.poll() == 3 and driver.take_texts() == []
+  expect driver.poll() == 1
+  expect driver.take_texts() == ["a long plank of Douglas fir"]
+}
+
+test "a line that's kept doesn't change, or hold up the others" {
+  var driver = Driver(recording([(0, "kept line")].list() + List.filled(50, (0, "ash"))), small)
+  driver.spend(100)
+  _ = driver.poll()
+  kept = try driver.next_line()
+
+  var others = 0
+  while driver.poll() > 0 { others += driver.take_texts().size }
+  seen = (kept.number(), kept.size(), driver.text(kept))
+  driver.release(take kept)
+  expect others == 50 and seen == (0, 9, "kept line")
+}
+
+// The first turn finds the ring empty at 1031 ns, has enabled the interrupt at 1131, and reads the
+// ring again at 1141. Nothing follows the second line, so nothing else would wake the driver.
+test "a line isn't stranded, whichever nanosecond it lands in" {
+  for gap in 0..1300 {
+    var driver = Driver(recording([(0, "oak"), (gap, "elm")]), small)
+    driver.spend(1)
+    _ = driver.poll()
+    driver.spend(1_000_000)
+    _ = driver.poll()
+    expect driver.take_texts() == ["oak", "elm"]
+  }
+}
+
+test "a line can't be read from a driver that hasn't lent it" {
+  expect panics(() => {
+    var lender = Driver(recording([(0, "oak")]), small)
+    other = Driver(recording([(0, "elm")]), small)
+    lender.spend(1)
+    _ = lender.poll()
+    line = lender.next_line() else return
+    _ = other.text(line)
+    lender.release(take line)
+  })
+}
