@@ -9,12 +9,7 @@ import ./buffers { Buffers, Chain }
 import ./feed as feeds
 import ./machine { Machine }
 import ./ring { Ring }
-
-pub type BufferSize = buffers.BufferSize
-
-pub type BufferCount = buffers.BufferCount
-
-pub type RingSize = ring.RingSize
+import ./scanner
 
 pub type Nanos = feeds.Nanos
 pub trait Feed = feeds.Feed
@@ -22,7 +17,11 @@ pub type Scan = feeds.Scan
 pub type Recording = feeds.Recording
 pub type Timing = machine.Timing
 pub type Pieces = buffers.Pieces
+pub type LineTooLong = scanner.LineTooLong
 
+pub type RingSize = ring.RingSize
+pub type BufferCount = buffers.BufferCount
+pub type BufferSize = buffers.BufferSize
 pub type Budget = Int where 1 <= it
 
 pub data Settings {
@@ -47,6 +46,16 @@ pub fn Line.number(self) -> Int { @chain.line_number }
 
 pub fn Line.size(self) -> Int { @chain.size }
 
+// Waiting would never end, since the next line needs buffers that the caller has. Release a line,
+// and carry on. Nothing has been lost.
+pub data OutOfBuffers {}
+
+OutOfBuffers is Shown {
+  fn text(self) -> LogLine {
+    "the scanner has no buffers left, so a line has to be released"
+  }
+}
+
 pub type Driver<F: Feed> {
   machine: Machine<F>,
   budget: Budget,
@@ -66,6 +75,26 @@ pub fn Driver.now(self) -> Nanos { @machine.now }
 
 // Accounts for the caller's own work. The scanner runs on in that time, and the driver doesn't.
 pub fn Driver.spend(edit self, time: Nanos) { @machine.pass(time) }
+
+// For a caller with nothing else to do. Runs the clock on until the driver has work, and returns
+// true. It returns false once the feed has ended and `next_line` has returned all of its lines.
+pub fn Driver.wait(edit self) -> Bool fails OutOfBuffers | LineTooLong {
+  if @has_work() { return true }
+
+  match @machine.scanner.conveyor {
+    :finished => return false
+    :jammed(line) => fail line
+    :running | :held => if not @machine.ring.can_fill() { fail OutOfBuffers {} }
+  }
+
+  @machine.pass(@machine.scanner.due - @now())
+  true
+}
+
+// Whether `poll` or `next_line` has anything to do.
+pub fn Driver.has_work(self) -> Bool {
+  @is_polling or @machine.scanner.interrupt is :raised or @machine.buffers.queued_lines > 0
+}
 
 // Gives the driver one turn, and returns how many buffers it collected. `next_line` then has the
 // lines that are complete. It takes no time if the driver isn't polling and there's no interrupt.
@@ -104,6 +133,17 @@ pub fn Driver.pieces(self, line: Line) -> Pieces {
   from self
 
   @machine.buffers.pieces(line.chain)
+}
+
+// Copies the line to the start of `out`, for a caller that needs it in one piece.
+pub fn Driver.copy_line(self, line: Line, edit out: [u8]) {
+  require line.size() <= out.size
+
+  var copied = 0
+  for piece in @pieces(line) {
+    out[copied..copied + piece.size].copy_from(piece)
+    copied += piece.size
+  }
 }
 
 // Returns a line's buffers, and refills the ring. Lines can be released in any order.

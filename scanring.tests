@@ -76,3 +76,61 @@ test "a line can't be read from a driver that hasn't lent it" {
     lender.release(take line)
   })
 }
+
+// The loop of a caller that has no other work.
+fn Driver.drain(edit self, edit texts: List<Text>) {
+  while @wait() {
+    _ = @poll()
+    texts.append(@take_texts())
+  }
+}
+
+test "waiting ends when the next buffer lands, and at once if there's work" {
+  var driver = Driver(recording([(5000, "oak")]), small)
+  expect driver.wait() and driver.now() == 5001
+  expect driver.wait() and driver.now() == 5001
+
+  // The line has been collected, but the caller hasn't had it yet.
+  expect driver.poll() == 1 and not driver.is_polling and driver.wait()
+  expect driver.take_texts() == ["oak"] and not driver.wait()
+}
+
+test "an empty feed is finished from the start" {
+  var driver = Driver(recording([]))
+  expect not driver.wait() and driver.poll() == 0 and driver.now() == 0
+}
+
+test "a caller that has all the buffers is told so, and loses nothing" {
+  var driver = Driver(recording([(0, "this line takes all the buffers!"), (0, "elm")]), small)
+  driver.spend(100)
+  while driver.poll() > 0 {}
+  line = try driver.next_line()
+  is_refused = {
+    _ = driver.wait()
+    false
+  } catch e {
+    e is OutOfBuffers(_)
+  }
+
+  driver.release(take line)
+  var texts = List<Text>()
+  driver.drain(edit texts)
+  expect is_refused and texts == ["elm"]
+}
+
+test "a line that's too long is reported after the lines before it" {
+  lines = [(0, "oak"), (0, "this line is just a byte too long"), (0, "elm")]
+  var driver = Driver(recording(lines), small), texts = List<Text>()
+  expect driver.drain(edit texts) fails LineTooLong { line_number: 1, size: 33, capacity: 32 }
+  expect texts == ["oak"]
+}
+
+test "a chained line can be copied out in one piece" {
+  var driver = Driver(recording([(0, "heartwood")]), small), out = [u8('.'); 11]
+  driver.spend(100)
+  _ = driver.poll()
+  line = try driver.next_line()
+  driver.copy_line(line, edit out)
+  driver.release(take line)
+  expect out.utf8_lossy() == "heartwood.."
+}
