@@ -8,6 +8,7 @@ pub module
 import ./buffers { Buffers, Chain }
 import ./feed as feeds
 import ./machine { Machine }
+import ./planks
 import ./ring { Ring }
 import ./scanner
 
@@ -15,6 +16,8 @@ pub type Nanos = feeds.Nanos
 pub trait Feed = feeds.Feed
 pub type Scan = feeds.Scan
 pub type Recording = feeds.Recording
+pub type Planks = planks.Planks
+pub type Traffic = planks.Traffic
 pub type Timing = machine.Timing
 pub type Pieces = buffers.Pieces
 pub type LineTooLong = scanner.LineTooLong
