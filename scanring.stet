@@ -39,6 +39,21 @@ pub data Settings {
   timing: Timing = Timing {},
 }
 
+// The most virtual time that one call of `poll` can take, whatever the scanner does.
+pub fn Settings.longest_turn(self) -> Nanos {
+  @timing.interrupt + 2 * @budget * @timing.descriptor + 2 * @timing.register
+}
+
+pub data Stats {
+  scanned_lines: Size,    // Lines that the scanner has written in full.
+  delivered_lines: Size,  // Lines that `next_line` has returned.
+  interrupts: Size,       // Interrupts that started the polling.
+  turns: Size,            // Calls of `poll` that read the ring.
+  late_arrivals: Size,    // Times that a buffer landed just as the interrupt was being re-enabled.
+  holds: Size,            // Times that the conveyor was held for want of a buffer.
+  held_time: Nanos,
+}
+
 // A whole scan line, still in the buffers that the scanner wrote it to. It can't be copied or
 // dropped, so it goes back by `release` exactly once. Use it only with the driver that it came
 // from.
@@ -63,6 +78,9 @@ pub type Driver<F: Feed> {
   machine: Machine<F>,
   budget: Budget,
   pub readonly is_polling: Bool = false,
+  interrupts: Size = 0,
+  turns: Size = 0,
+  late_arrivals: Size = 0,
 }
 
 // Allocates all the memory that the driver will use. The virtual clock starts at 0.
@@ -105,8 +123,10 @@ pub fn Driver.poll(edit self) -> Size {
   if not @is_polling {
     if not @machine.handle_interrupt() { return 0 }
     @is_polling = true
+    @interrupts += 1
   }
 
+  @turns += 1
   for collected in 0..@budget {
     descriptor = @machine.collect() else {
       @return_to_interrupts()
@@ -124,7 +144,12 @@ pub fn Driver.poll(edit self) -> Size {
 // nothing. So the ring has to be read once more, and only after the enabling.
 fn Driver.return_to_interrupts(edit self) {
   @machine.enable_interrupt()
-  if @machine.peek() { @machine.mask_interrupt() } else { @is_polling = false }
+  if @machine.peek() {
+    @machine.mask_interrupt()
+    @late_arrivals += 1
+  } else {
+    @is_polling = false
+  }
 }
 
 // Returns the oldest line that `poll` has completed. Only `poll` adds more, so a loop over this
@@ -154,4 +179,16 @@ pub fn Driver.release(edit self, take line: Line) {
   Line { chain } = take line
   @machine.buffers.take_back(chain)
   while @machine.post() {}
+}
+
+pub fn Driver.stats(self) -> Stats {
+  Stats {
+    scanned_lines: @machine.scanner.lines,
+    delivered_lines: @machine.buffers.lent_lines,
+    interrupts: @interrupts,
+    turns: @turns,
+    late_arrivals: @late_arrivals,
+    holds: @machine.scanner.holds,
+    held_time: @machine.scanner.held_time,
+  }
 }

@@ -62,6 +62,10 @@ test "a line isn't stranded, whichever nanosecond it lands in" {
     driver.spend(1_000_000)
     _ = driver.poll()
     expect driver.take_texts() == ["oak", "elm"]
+
+    lands_at = gap + 2
+    expect driver.stats().late_arrivals == Int(1031 < lands_at <= 1141)
+    expect driver.stats().interrupts == if lands_at <= 1141 { 1 } else { 2 }
   }
 }
 

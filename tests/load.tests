@@ -1,0 +1,46 @@
+// How the driver behaves under light, bursty and flooding traffic, as a user of the package sees
+// it.
+
+import scanring { Driver, Planks, Settings, Stats, Traffic }
+
+// Runs a caller that does `work` nanoseconds of other work after each turn.
+fn run(traffic: Traffic, settings: Settings, work: Size) -> Stats {
+  var driver = Driver(Planks(traffic), settings)
+  while driver.wait() {
+    start = driver.now()
+    expect driver.poll() <= settings.budget
+    expect driver.now() - start <= settings.longest_turn()
+
+    while driver.next_line() is some(line) { driver.release(take line) }
+    driver.spend(work)
+  }
+
+  stats = driver.stats()
+  expect stats.delivered_lines == traffic.planks * traffic.lines_per_plank
+  stats
+}
+
+test "under a light load, each line takes one interrupt and one turn" {
+  traffic = Traffic { planks: 2, lines_per_plank: 50, line_gap: 100_000 }
+  stats = run(traffic, Settings {}, work: 20_000)
+  expect stats.interrupts == 100 and stats.turns == 100 and stats.holds == 0
+}
+
+test "a plank that keeps the driver busy takes one interrupt" {
+  stats = run(Traffic { planks: 5 }, Settings {}, work: 20_000)
+  expect stats.interrupts == 5
+}
+
+test "a flood takes one interrupt, holds the conveyor, and leaves turns for other work" {
+  flood = Traffic { planks: 5, line_gap: 0, plank_gap: 0, longest_line: 512 }
+  stats = run(flood, Settings {}, work: 20_000)
+  expect stats.interrupts == 1 and stats.holds > 0
+
+  // Each line has one buffer, so 78 full turns leave 8 lines for the last.
+  expect stats.turns == 79
+}
+
+test "other work gets its turn in the middle of a huge line" {
+  huge = Traffic { planks: 1, lines_per_plank: 1, shortest_line: 262_144, longest_line: 262_144 }
+  expect run(huge, Settings {}, work: 20_000).turns == 9
+}
