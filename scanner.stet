@@ -51,7 +51,22 @@ pub fn Scanner.has_more(self) -> Bool { @conveyor is :running | :held }
 // Does all that the scanner would have done by `now`. The ring mustn't have changed since the time
 // that the last call was given, so call this before each of the driver's accesses.
 pub fn Scanner.run_until(edit self, now: Nanos, edit ring: Ring, edit buffers: Buffers) {
+  spec has_landed = old @due <= now and (old self).has_more() and (old ring).can_fill()
+  claim has_landed == (ring.filled.size > old ring.filled.size)
+  claim @interrupt
+    == if has_landed and old @interrupt is :enabled { :raised } else { old @interrupt }
+
+  // It only fills what was posted.
+  claim ring.filled.size >= old ring.filled.size and ring.can_post() == (old ring).can_post()
+  claim buffers.has_spare() == (old buffers).has_spare()
+
   while @due <= now and @has_more() {
+    invariant if ring.filled.size > old ring.filled.size {
+      has_landed and @interrupt == if old @interrupt is :enabled { :raised } else { old @interrupt }
+    } else {
+      identical(self, old self) and identical(ring, old ring)
+    }
+
     if not ring.can_fill() { return @hold_until(now) }
     @write_buffer(edit ring, edit buffers)
   }

@@ -82,6 +82,13 @@ pub type Driver<F: Feed> {
   turns: Size = 0,
   late_arrivals: Size = 0,
 }
+  // Nothing is stranded. If the driver has stopped polling and no interrupt is on its way, then the
+  // ring has no filled buffer, and the next one to land will interrupt.
+  claim @is_polling
+    or @machine.scanner.interrupt is :raised
+    or (@machine.scanner.interrupt is :enabled and @machine.ring.filled.size == 0)
+  // The conveyor is never held while the driver has a buffer that it could post.
+  claim not (@machine.ring.can_post() and @machine.buffers.has_spare())
 
 // Allocates all the memory that the driver will use. The virtual clock starts at 0.
 pub fn Driver.new(take feed: F, settings: Settings = Settings {}) -> Driver<F> {
@@ -100,6 +107,20 @@ pub fn Driver.spend(edit self, time: Nanos) { @machine.pass(time) }
 // For a caller with nothing else to do. Runs the clock on until the driver has work, and returns
 // true. It returns false once the feed has ended and `next_line` has returned all of its lines.
 pub fn Driver.wait(edit self) -> Bool fails OutOfBuffers | LineTooLong {
+  // It never sleeps, gives up or says that all is done while something waits for the caller.
+  claim if old @machine.ring.filled.size > 0 or old @machine.buffers.queued_lines > 0 {
+    succeeds and result and @now() == old @now()
+  }
+
+  // It never wakes the caller for nothing, or says that all is done before the feed has ended.
+  claim if succeeds {
+    if result { @has_work() } else { @machine.scanner.conveyor is :finished }
+  }
+
+  claim if fails OutOfBuffers {
+    @machine.ring.posted.size == 0 and not @machine.buffers.has_spare()
+  }
+
   if @has_work() { return true }
 
   match @machine.scanner.conveyor {
@@ -120,6 +141,9 @@ pub fn Driver.has_work(self) -> Bool {
 // Gives the driver one turn, and returns how many buffers it collected. `next_line` then has the
 // lines that are complete. It takes no time if the driver isn't polling and there's no interrupt.
 pub fn Driver.poll(edit self) -> Size {
+  // A buffer that's in the ring is never ignored.
+  claim if old @machine.ring.filled.size > 0 { result > 0 }
+
   if not @is_polling {
     if not @machine.handle_interrupt() { return 0 }
     @is_polling = true
@@ -143,6 +167,8 @@ pub fn Driver.poll(edit self) -> Size {
 // A buffer that lands after the ring was found empty, but before the interrupt is enabled, raises
 // nothing. So the ring has to be read once more, and only after the enabling.
 fn Driver.return_to_interrupts(edit self) {
+  proved require @is_polling
+
   @machine.enable_interrupt()
   if @machine.peek() {
     @machine.mask_interrupt()

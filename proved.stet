@@ -1,0 +1,22 @@
+// This file is only here for its proofs. A generic type is proved for the types that it's used
+// with, so this uses the driver with each of the package's feeds.
+
+import ./scanring { Driver, Feed, Planks, Recording }
+
+// One round of a caller's loop, which makes each of the driver's calls.
+fn round<F: Feed>(edit driver: Driver<F>, edit out: [u8]) {
+  _ = driver.wait()
+  _ = driver.poll()
+  if driver.next_line() is some(line) {
+    driver.copy_line(line, edit out)
+    driver.release(take line)
+  }
+
+  driver.spend(1)
+}
+
+pub fn round_of_planks(edit driver: Driver<Planks>, edit out: [u8]) { round(edit driver, edit out) }
+
+pub fn round_of_recording(edit driver: Driver<Recording>, edit out: [u8]) {
+  round(edit driver, edit out)
+}
