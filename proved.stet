@@ -5,14 +5,18 @@ import ./scanring { Driver, Feed, Planks, Recording }
 
 // One round of a caller's loop, which makes each of the driver's calls.
 fn round<F: Feed>(edit driver: Driver<F>, edit out: [u8]) {
+  claim never allocates
+
   _ = driver.wait()
   _ = driver.poll()
   if driver.next_line() is some(line) {
+    for _ in driver.pieces(line) {}
     driver.copy_line(line, edit out)
     driver.release(take line)
   }
 
   driver.spend(1)
+  _ = driver.stats()
 }
 
 pub fn round_of_planks(edit driver: Driver<Planks>, edit out: [u8]) { round(edit driver, edit out) }

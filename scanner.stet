@@ -61,6 +61,9 @@ pub fn Scanner.run_until(edit self, now: Nanos, edit ring: Ring, edit buffers: B
   claim buffers.has_spare() == (old buffers).has_spare()
 
   while @due <= now and @has_more() {
+    spec unfilled = ring.posted.size
+
+    decreases unfilled
     invariant if ring.filled.size > old ring.filled.size {
       has_landed and @interrupt == if old @interrupt is :enabled { :raised } else { old @interrupt }
     } else {

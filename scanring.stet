@@ -41,7 +41,14 @@ pub data Settings {
 
 // The most virtual time that one call of `poll` can take, whatever the scanner does.
 pub fn Settings.longest_turn(self) -> Nanos {
+  claim result == turn_limit(@budget, @timing)
+
   @timing.interrupt + 2 * @budget * @timing.descriptor + 2 * @timing.register
+}
+
+// An interrupt, a read and a write for each buffer of the budget, and an enabling that's undone.
+spec fn turn_limit(budget: Int, timing: Timing) -> Int {
+  timing.interrupt + budget * (timing.descriptor + timing.descriptor) + timing.register * 2
 }
 
 pub data Stats {
@@ -89,9 +96,15 @@ pub type Driver<F: Feed> {
     or (@machine.scanner.interrupt is :enabled and @machine.ring.filled.size == 0)
   // The conveyor is never held while the driver has a buffer that it could post.
   claim not (@machine.ring.can_post() and @machine.buffers.has_spare())
+  // So the limit on a turn stays what the settings made it.
+  claim every method {
+    @budget == old @budget and @machine.timing == old @machine.timing
+  }
 
 // Allocates all the memory that the driver will use. The virtual clock starts at 0.
 pub fn Driver.new(take feed: F, settings: Settings = Settings {}) -> Driver<F> {
+  claim result.budget == settings.budget and result.machine.timing == settings.timing
+
   pool = Buffers(settings.buffer_count, settings.buffer_size)
   Driver {
     machine: Machine(feed, Ring(settings.ring_size), pool, settings.timing),
@@ -141,6 +154,11 @@ pub fn Driver.has_work(self) -> Bool {
 // Gives the driver one turn, and returns how many buffers it collected. `next_line` then has the
 // lines that are complete. It takes no time if the driver isn't polling and there's no interrupt.
 pub fn Driver.poll(edit self) -> Size {
+  // Other work gets its turn, whatever the scanner does.
+  claim terminates
+  claim Ring.collect.calls.size == result and result <= @budget
+  claim @now() - old @now() <= turn_limit(@budget, @machine.timing)
+
   // A buffer that's in the ring is never ignored.
   claim if old @machine.ring.filled.size > 0 { result > 0 }
 
@@ -151,7 +169,10 @@ pub fn Driver.poll(edit self) -> Size {
   }
 
   @turns += 1
+  spec start = @now()
   for collected in 0..@budget {
+    invariant @now() <= start + collected * 2 * @machine.timing.descriptor
+
     descriptor = @machine.collect() else {
       @return_to_interrupts()
       return collected
