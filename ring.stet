@@ -43,7 +43,11 @@ pub fn Ring.new(size: RingSize) -> Ring {
   Ring { descriptors: List.filled(size, vacant) }
 }
 
-pub fn Ring.can_post(self) -> Bool { @in_use < @descriptors.size }
+pub fn Ring.can_post(self) -> Bool {
+  claim result == (@filled.size + @posted.size < @descriptors.size)
+
+  @in_use < @descriptors.size
+}
 
 // The driver gives the scanner an empty buffer.
 pub fn Ring.post(edit self, buffer: BufferId) {
@@ -112,6 +116,7 @@ pub fn Ring.collect(edit self) -> Descriptor {
   require @can_collect()
   claim result == old @filled[0] and not result.scanner_owns
   claim @filled == old @filled[1..] and @posted == old @posted
+  claim @descriptors == old @descriptors
 
   descriptor = @descriptors[@next_to_collect]
   @next_to_collect = after(@next_to_collect, @descriptors.size)

@@ -26,7 +26,7 @@ test "under a light load, each line takes one interrupt and one turn" {
   expect stats.interrupts == 100 and stats.turns == 100 and stats.holds == 0
 }
 
-test "a plank that keeps the driver busy takes one interrupt" {
+test "five planks of a thousand lines take five interrupts" {
   stats = run(Traffic { planks: 5 }, Settings {}, work: 20_000)
   expect stats.interrupts == 5
 }
@@ -43,4 +43,11 @@ test "a flood takes one interrupt, holds the conveyor, and leaves turns for othe
 test "other work gets its turn in the middle of a huge line" {
   huge = Traffic { planks: 1, lines_per_plank: 1, shortest_line: 262_144, longest_line: 262_144 }
   expect run(huge, Settings {}, work: 20_000).turns == 9
+}
+
+test "lines of the largest size pass through the largest buffers, with a ring of one" {
+  settings = Settings { ring_size: 1, buffer_count: 3, buffer_size: 65_535, budget: 1 }
+  size = 3 * 65_535
+  traffic = Traffic { planks: 1, lines_per_plank: 4, shortest_line: size, longest_line: size }
+  expect run(traffic, settings, work: 0).delivered_lines == 4
 }
