@@ -1,159 +1,185 @@
 // The memory that scan lines land in, and who owns each buffer of it.
 //
-// A buffer goes round one cycle: spare, posted, filled, queued, lent, and spare again. Each step
-// and each access to its bytes requires the right state, so a slip is a panic and never a damaged
-// line. The lists of buffers are linked through their headers, so nothing allocates after `new`.
+// A buffer goes round one cycle: spare, in the ring, queued, lent, and spare again. Lending a line
+// takes the same few steps however many buffers it has, and nothing allocates after `new`.
 
 pub type BufferId = u32
 
-// These limits are the widths of a descriptor's fields.
+// A buffer's id has 32 bits, and a line's size has 48.
 pub type BufferCount = Int where 1 <= it < 1 << 32
 pub type BufferSize = Int where 1 <= it < 1 << 16
 
-// The scanner owns a posted buffer, the caller owns a lent one, and the driver owns the rest.
-pub type State = spare | posted | filled | queued | lent
-
-type Header {
-  state: State = :spare,
-  next: BufferId?,  // The next spare or queued buffer, or the next one in a lent line.
-  length: u16 = 0,
-  ends_line: Bool = false,
-  line_number: Int = 0,  // The line that it was last lent as a part of.
-}
+// A chain of up to this many ids is copied as if it had just this many, which is one vector. The
+// lists of ids have that much slack at their ends.
+const short_chain = 4
 
 // The buffers that hold one whole line. Lines are numbered from 0.
 pub data Chain { first: BufferId, line_number: Int, size: Int }
 
+// The lent line that starts in a buffer, and where its chain is in the log.
+type Loan { line_number: Int, at: Size }
+
+const not_lent = -1
+
 pub type Buffers {
   pub readonly buffer_size: BufferSize,
+  reciprocal: u64,  // Of `buffer_size`, for `buffers_for`.
   memory: List<u8>,
-  headers: List<Header>,
 
   // A stack, so that the buffer that's reused first is the likeliest to be in the cache.
-  first_spare: BufferId?,
+  spares: List<BufferId>,
+  pub readonly spare_count: Size,
+  in_ring: Size = 0,
 
-  // A queue of whole lines, followed by as much of the next line as has arrived.
-  first_queued: BufferId? = none,
-  last_queued: BufferId? = none,
-  pub readonly queued_lines: Size = 0,
+  // The log has an entry for each collected buffer, in order, so a line's chain is a run of them.
+  // Those before `front` have been lent, and may have come back. From there to `back` is a queue of
+  // whole lines, followed by as much of the next line as has arrived.
+  log: Log,
+  front: Size = 0,
+  back: Size = 0,
+
+  loans: List<Loan>,                  // One for each buffer.
+  whole_lines: Size = 0,              // All that have ever been queued.
   pub readonly lent_lines: Size = 0,  // All that have ever been lent.
 }
+
+// `bytes_left` counts from the start of the buffer to the end of its line.
+type Log { buffers: List<BufferId>, bytes_left: List<Int> }
 
 pub fn Buffers.new(count: BufferCount, buffer_size: BufferSize) -> Buffers {
   Buffers {
     buffer_size,
+    reciprocal: u64.max_value() / u64(buffer_size),
     memory: List.filled(count * buffer_size, u8(0)),
-    headers: List.filled_by(count, id => Header {
-      next: if id + 1 < count { u32(id + 1) } else { none },
-    }),
-    first_spare: 0,
+    spares: List.filled_by(count + short_chain, id => if id < count { u32(id) } else { 0 }),
+    spare_count: count,
+    log: Log {
+      buffers: List.filled(2 * count + short_chain, u32(0)),
+      bytes_left: List.filled(2 * count, 0),
+    },
+    loans: List.filled(count, Loan { line_number: not_lent, at: 0 }),
   }
 }
 
 // The size of the longest line that can be held whole.
 pub fn Buffers.capacity(self) -> Size { @memory.size }
 
-pub fn Buffers.has_spare(self) -> Bool { @first_spare is not none }
+pub fn Buffers.has_spare(self) -> Bool { @spare_count > 0 }
+
+// Whether a whole line is waiting to be lent.
+pub fn Buffers.has_line(self) -> Bool { @lent_lines < @whole_lines }
 
 // Gives a spare buffer to the scanner.
 pub fn Buffers.post(edit self) -> BufferId {
   require @has_spare()
 
-  id = @first_spare else never
-  edit header = @headers[id]
-  header.pass(:spare, :posted)
-  @first_spare = header.next
-  id
+  @spare_count -= 1
+  @in_ring += 1
+  @spares[@spare_count]
 }
 
-// The scanner's only access to the memory. It writes a buffer once, and so gives it up.
+// The scanner's only access to the memory.
 pub fn Buffers.fill(edit self, id: BufferId, bytes: [u8]) {
   require bytes.size <= @buffer_size
 
-  @headers[id].pass(:posted, :filled)
   start = Int(id) * @buffer_size
   @memory[start..start + bytes.size].copy_from(bytes)
 }
 
 // Adds a filled buffer to the line that's arriving.
-pub fn Buffers.enqueue(edit self, id: BufferId, length: u16, ends_line: Bool) {
-  require length <= @buffer_size
-
-  edit header = @headers[id]
-  header.pass(:filled, :queued)
-  header.next = none
-  header.length = length
-  header.ends_line = ends_line
-
-  if @last_queued is some(last) { @headers[last].next = id } else { @first_queued = id }
-  @last_queued = id
-  if ends_line { @queued_lines += 1 }
+pub fn Buffers.enqueue(edit self, id: BufferId, bytes_left: Int) {
+  @make_room()
+  @log.buffers[@back] = id
+  @log.bytes_left[@back] = bytes_left
+  @back += 1
+  @in_ring -= 1
+  if bytes_left <= @buffer_size { @whole_lines += 1 }
 }
 
-// Lends the oldest whole line to the caller.
-pub fn Buffers.lend(edit self) -> Chain? {
-  if @queued_lines == 0 { return none }
+// Drops the lines that have come back, once they're over half of the log. So the log needs at most
+// two entries for each buffer, and fewer entries are moved than dropped.
+fn Buffers.make_room(edit self) {
+  needed = @loans.size - @spare_count - @in_ring
+  if @back <= 2 * needed { return }
 
-  first = @first_queued else panic("a queued line has a buffer")
-  var size = 0
-  loop {
-    id = @first_queued else panic("a queued line has a last buffer")
-    edit header = @headers[id]
-    header.pass(:queued, :lent)
-    header.line_number = @lent_lines
-    size += header.length
-    @first_queued = header.next
-    if header.ends_line {
-      header.next = none
-      break
+  queued = @back - @front
+  var at = 0, kept = 0
+  while kept + queued < needed and at < @front {
+    count = @buffers_for(@log.bytes_left[at])
+    edit loan = @loans[@log.buffers[at]]
+    if loan.line_number != not_lent and loan.at == at {
+      loan.at = kept
+      @log.move(at, kept, count)
+      kept += count
     }
+
+    at += count
   }
 
-  if @first_queued is none { @last_queued = none }
-  @queued_lines -= 1
+  if queued > 0 { @log.move(@front, kept, queued) }
+  @front = kept
+  @back = kept + queued
+}
+
+fn Log.move(edit self, source: Size, target: Size, count: Size) {
+  @buffers.copy_items(source, target, count)
+  @bytes_left.copy_items(source, target, count)
+}
+
+// The length of a line's chain, without a division. The reciprocal is a little too small, so the
+// product is `(size - 1) / buffer_size` for any size of up to 48 bits, and 0 for an empty line.
+fn Buffers.buffers_for(self, size: Int) -> Int { Int(u64(size).mul_high(@reciprocal)) + 1 }
+
+// Lends the oldest whole line to the caller.
+pub inline fn Buffers.lend(edit self) -> Chain? {
+  if not @has_line() { return none }
+
+  at = @front
+  chain = Chain { first: @log.buffers[at], line_number: @lent_lines, size: @log.bytes_left[at] }
+  @loans[chain.first] = Loan { line_number: chain.line_number, at }
+  @front = at + @buffers_for(chain.size)
   @lent_lines += 1
-  Chain { first, line_number: @lent_lines - 1, size }
+  chain
+}
+
+// Where a lent line's chain is in the log.
+inline fn Buffers.find(self, chain: Chain) -> Size {
+  loan = @loans[chain.first]
+  if loan.line_number != chain.line_number { panic("this driver hasn't lent that line") }
+  loan.at
 }
 
 // Makes a lent line's buffers spare again.
-pub fn Buffers.take_back(edit self, chain: Chain) {
-  var rest: BufferId? = chain.first
-  while rest is some(id) {
-    edit header = @headers[id]
-    header.check_lent_as(chain.line_number)
-    header.state = :spare
-    rest = replace(edit header.next, @first_spare)
-    @first_spare = id
-  }
+pub inline fn Buffers.take_back(edit self, chain: Chain) {
+  at = @find(chain)
+  count = @buffers_for(@log.bytes_left[at])
+  @loans[chain.first].line_number = not_lent
+
+  top = @spare_count
+  @spares[top..top + short_chain].copy_from(@log.buffers[at..at + short_chain])
+  for n in short_chain..count { @spares[top + n] = @log.buffers[at + n] }
+  @spare_count = top + count
 }
 
 // The bytes of a lent line, one buffer at a time.
-pub type Pieces { buffers: read Buffers, line_number: Int, rest: BufferId? }
+pub type Pieces { buffers: read Buffers, at: Size, bytes_left: Int, is_done: Bool = false }
 
-pub fn Buffers.pieces(self, chain: Chain) -> Pieces {
+pub inline fn Buffers.pieces(self, chain: Chain) -> Pieces {
   from self
 
-  Pieces { buffers: self, line_number: chain.line_number, rest: chain.first }
+  at = @find(chain)
+  Pieces { buffers: self, at, bytes_left: @log.bytes_left[at] }
 }
 
 pub Pieces is Iterator {
   // The caller's only access to the memory.
   fn next(edit self) -> [u8]? {
-    id = try @rest
-    header = @buffers.headers[id]
-    header.check_lent_as(@line_number)
-    @rest = header.next
-    start = Int(id) * @buffers.buffer_size
-    @buffers.memory[start..start + header.length]
+    if @is_done { return none }
+    start = Int(@buffers.log.buffers[@at]) * @buffers.buffer_size
+    length = min(@bytes_left, @buffers.buffer_size)
+    @at += 1
+    @bytes_left -= length
+    @is_done = @bytes_left == 0
+    @buffers.memory[start..start + length]
   }
-}
-
-fn Header.pass(edit self, before: State, after: State) {
-  require @state == before
-
-  @state = after
-}
-
-fn Header.check_lent_as(self, line_number: Int) {
-  if @state != :lent or @line_number != line_number { panic("this driver hasn't lent that line") }
 }

@@ -1,10 +1,10 @@
 import ./helpers { panics }
 
-// Does the scanner's and the driver's parts for one buffer.
-fn Buffers.receive(edit self, piece: Str, ends_line: Bool) {
+// Does the scanner's and the driver's parts for one buffer. The line has `more` bytes after it.
+fn Buffers.receive(edit self, piece: Str, more: Size = 0) {
   id = @post()
   @fill(id, piece)
-  @enqueue(id, u16(piece.size), ends_line)
+  @enqueue(id, piece.size + more)
 }
 
 fn Buffers.texts(self, chain: Chain) -> List<Text> {
@@ -13,11 +13,11 @@ fn Buffers.texts(self, chain: Chain) -> List<Text> {
 
 test "a line is lent only once its last buffer has arrived" {
   var buffers = Buffers.new(3, 4)
-  buffers.receive("knot", false)
+  buffers.receive("knot", more: 2)
   expect buffers.lend() is none
 
-  buffers.receive("ty", true)
-  buffers.receive("wane", false)
+  buffers.receive("ty")
+  buffers.receive("wane", more: 1)
   chain = try buffers.lend()
   expect chain.size == 6 and buffers.texts(chain) == ["knot", "ty"]
   expect buffers.lend() is none
@@ -25,46 +25,57 @@ test "a line is lent only once its last buffer has arrived" {
 
 test "lines can come back in any order, and one that's still lent is left alone" {
   var buffers = Buffers.new(3, 4)
-  buffers.receive("oak", true)
-  buffers.receive("spru", false)
-  buffers.receive("ce", true)
+  buffers.receive("oak")
+  buffers.receive("spru", more: 2)
+  buffers.receive("ce")
   oak = try buffers.lend()
   spruce = try buffers.lend()
   expect not buffers.has_spare()
 
   buffers.take_back(spruce)
-  buffers.receive("larc", false)
-  buffers.receive("h", true)
+  buffers.receive("larc", more: 1)
+  buffers.receive("h")
   larch = try buffers.lend()
   expect larch.line_number == 2 and buffers.texts(larch) == ["larc", "h"]
   expect buffers.texts(oak) == ["oak"] and not buffers.has_spare()
 }
 
-test "the scanner can't write to a buffer that it has given up" {
-  var buffers = Buffers.new(1, 4)
-  id = buffers.post()
-  buffers.fill(id, "oak")
-  expect panics(() => {
-    var same = copy buffers
-    same.fill(id, "elm")
-  })
+test "lent and queued lines are still found after the log has been packed" {
+  var buffers = Buffers.new(5, 4)
+  buffers.receive("oak")
+  buffers.receive("spru", more: 2)
+  buffers.receive("ce")
+  buffers.receive("0")
+  buffers.take_back(try buffers.lend())
+  spruce = try buffers.lend()
+  for n in 0..30 {
+    buffers.receive("{n + 1}")
+    chain = try buffers.lend()
+    expect buffers.texts(chain) == ["{n}"] and buffers.texts(spruce) == ["spru", "ce"]
+    buffers.take_back(chain)
+  }
 }
 
-test "the driver can't take a buffer that the scanner owns" {
-  var buffers = Buffers.new(1, 4)
-  id = buffers.post()
-  expect panics(() => {
-    var same = copy buffers
-    same.enqueue(id, 0, true)
-  })
+type LineSize = Int where 0 <= it < 1 << 48
+
+test "a chain's length is exact, even beside a multiple of the buffer's size" (
+  buffer_size: BufferSize,
+  size: LineSize,
+) {
+  buffers = Buffers.new(1, buffer_size)
+  multiple = size - size % buffer_size
+  longest = ((1 << 32) - 1) * buffer_size
+  for near in [0, size, multiple, multiple + 1, longest - buffer_size + 1, longest] {
+    expect buffers.buffers_for(near) == max(1, near.ceil_div(buffer_size))
+  }
 }
 
 test "a line can't be read or returned once its buffer holds another" {
   var buffers = Buffers.new(1, 4)
-  buffers.receive("oak", true)
+  buffers.receive("oak")
   oak = try buffers.lend()
   buffers.take_back(oak)
-  buffers.receive("elm", true)
+  buffers.receive("elm")
   _ = buffers.lend()
   expect panics(() => { _ = buffers.texts(oak) })
   expect panics(() => {

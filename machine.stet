@@ -5,7 +5,7 @@
 
 import ./buffers { BufferId, Buffers }
 import ./feed { Feed, Nanos }
-import ./ring { Descriptor, Ring }
+import ./ring { Filled, Ring }
 import ./scanner { Scanner }
 
 // What each thing costs, in nanoseconds of virtual time.
@@ -65,7 +65,7 @@ pub fn Machine.peek(edit self) -> Bool {
 }
 
 // Reads the next descriptor, and takes it if the scanner has filled it.
-pub fn Machine.collect(edit self) -> Descriptor? {
+pub fn Machine.collect(edit self) -> Filled? {
   if @peek() { @ring.collect() } else { none }
 }
 

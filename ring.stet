@@ -8,11 +8,20 @@ import ./buffers { BufferId }
 
 pub type RingSize = Int where 1 <= it < 1 << 32
 
-// Eight bytes. A line that's longer than a buffer takes several descriptors in a row.
-pub data Descriptor { buffer: BufferId, length: u16, ends_line: Bool, scanner_owns: Bool }
+// A descriptor is a buffer's id and a status word, whose sign is the ownership bit. The scanner
+// gives it back by writing how many bytes there are from the buffer's start to the line's end. So a
+// line that's longer than a buffer takes several descriptors in a row, and the first has its size.
+const owned_by_scanner = -1
+
+fn scanner_owns(status: Int) -> Bool { status < 0 }
+
+// A descriptor that the scanner has given back.
+pub data Filled { buffer: BufferId, bytes_left: Int }
 
 pub type Ring {
-  descriptors: List<Descriptor>,
+  // Each field of the descriptors has its own list, so that a run of them can be copied at once.
+  buffers: List<BufferId>,
+  statuses: List<Int>,
 
   // The driver's side. A descriptor is in use from when it's posted until it's collected.
   next_to_post: Size = 0,
@@ -24,29 +33,30 @@ pub type Ring {
 
   // For the proofs, the ring is two queues, each with its oldest item first: the descriptors that
   // the scanner has given back, and behind them the buffers that it has yet to fill.
-  pub readonly filled: ProofOnly<List<Descriptor>> = proof_only([]),
+  pub readonly filled: ProofOnly<List<Filled>> = proof_only([]),
   pub readonly posted: ProofOnly<List<BufferId>> = proof_only([]),
 }
-  claim @next_to_collect < @descriptors.size
-  claim @in_use == @filled.size + @posted.size and @in_use <= @descriptors.size
+  claim @next_to_collect < @statuses.size and @buffers.size == @statuses.size
+  claim @in_use == @filled.size + @posted.size and @in_use <= @statuses.size
   claim @next_to_fill == @slot(@filled.size) and @next_to_post == @slot(@in_use)
-  claim every at, descriptor in @descriptors {
-    descriptor.scanner_owns == (@filled.size <= @place(at) < @in_use)
+  claim every at, status in @statuses {
+    scanner_owns(status) == (@filled.size <= @place(at) < @in_use)
   }
-  claim every n, descriptor in @filled { @descriptors.get(@slot(n)) == descriptor }
-  claim every n, buffer in @posted { @descriptors.get(@slot(@filled.size + n))?.buffer == buffer }
+  claim every n, filled in @filled {
+    @buffers.get(@slot(n)) == filled.buffer and @statuses.get(@slot(n)) == filled.bytes_left
+  }
+  claim every n, buffer in @posted { @buffers.get(@slot(@filled.size + n)) == buffer }
 
 pub fn Ring.new(size: RingSize) -> Ring {
   claim result.filled.size == 0 and result.posted.size == 0
 
-  vacant = Descriptor { buffer: 0, length: 0, ends_line: false, scanner_owns: false }
-  Ring { descriptors: List.filled(size, vacant) }
+  Ring { buffers: List.filled(size, u32(0)), statuses: List.filled(size, 0) }
 }
 
 pub fn Ring.can_post(self) -> Bool {
-  claim result == (@filled.size + @posted.size < @descriptors.size)
+  claim result == (@filled.size + @posted.size < @statuses.size)
 
-  @in_use < @descriptors.size
+  @in_use < @statuses.size
 }
 
 // The driver gives the scanner an empty buffer.
@@ -55,18 +65,15 @@ pub fn Ring.post(edit self, buffer: BufferId) {
   claim @posted == old @posted + [buffer] and @filled == old @filled
 
   // The driver never writes over a descriptor that the scanner owns.
-  claim every at, descriptor in old @descriptors {
-    if descriptor.scanner_owns { @descriptors[at] == descriptor }
+  claim every at, status in old @statuses {
+    if scanner_owns(status) {
+      @statuses[at] == status and @buffers[at] == (old @buffers)[at]
+    }
   }
 
-  @descriptors[@next_to_post] = Descriptor {
-    buffer,
-    length: 0,
-    ends_line: false,
-    scanner_owns: true,
-  }
-
-  @next_to_post = after(@next_to_post, @descriptors.size)
+  @buffers[@next_to_post] = buffer
+  @statuses[@next_to_post] = owned_by_scanner
+  @next_to_post = after(@next_to_post, @statuses.size)
   @in_use += 1
   @posted = proof_only(@posted + [buffer])
 }
@@ -74,52 +81,54 @@ pub fn Ring.post(edit self, buffer: BufferId) {
 pub fn Ring.can_fill(self) -> Bool {
   claim result == (@posted.size > 0)
 
-  @descriptors[@next_to_fill].scanner_owns
+  scanner_owns(@statuses[@next_to_fill])
 }
 
 pub fn Ring.buffer_to_fill(self) -> BufferId {
   require @can_fill()
   claim result == @posted[0]
 
-  @descriptors[@next_to_fill].buffer
+  @buffers[@next_to_fill]
 }
 
-// The scanner says what it wrote in `buffer_to_fill`, and gives the descriptor back.
-pub fn Ring.mark_filled(edit self, length: u16, ends_line: Bool) {
+// The scanner has written `buffer_to_fill`, and gives the descriptor back.
+pub fn Ring.mark_filled(edit self, bytes_left: Size) {
   require @can_fill()
-  spec done = Descriptor { buffer: old @posted[0], length, ends_line, scanner_owns: false }
-  claim @filled == old @filled + [done] and @posted == old @posted[1..]
+  claim @filled == old @filled + [Filled { buffer: old @posted[0], bytes_left }]
+  claim @posted == old @posted[1..]
 
   // The scanner never writes to a descriptor that the driver owns.
-  claim every at, descriptor in old @descriptors {
-    if not descriptor.scanner_owns { @descriptors[at] == descriptor }
+  claim @buffers == old @buffers
+  claim every at, status in old @statuses {
+    if not scanner_owns(status) { @statuses[at] == status }
   }
 
-  edit descriptor = @descriptors[@next_to_fill]
-  descriptor.length = length
-  descriptor.ends_line = ends_line
-  descriptor.scanner_owns = false
-  @filled = proof_only(@filled + [descriptor])
+  @statuses[@next_to_fill] = bytes_left
+  @filled = proof_only(@filled + [Filled { buffer: @posted[0], bytes_left }])
   @posted = proof_only(@posted[1..])
-  @next_to_fill = after(@next_to_fill, @descriptors.size)
+  @next_to_fill = after(@next_to_fill, @statuses.size)
 }
 
 // The bit alone isn't enough, since the driver also owns a descriptor that it has no buffer for.
 pub fn Ring.can_collect(self) -> Bool {
   claim result == (@filled.size > 0)
 
-  @in_use > 0 and not @descriptors[@next_to_collect].scanner_owns
+  @in_use > 0 and not scanner_owns(@statuses[@next_to_collect])
 }
 
 // The driver takes the oldest filled buffer.
-pub fn Ring.collect(edit self) -> Descriptor {
+pub fn Ring.collect(edit self) -> Filled {
   require @can_collect()
-  claim result == old @filled[0] and not result.scanner_owns
+  claim result == old @filled[0] and not scanner_owns(result.bytes_left)
   claim @filled == old @filled[1..] and @posted == old @posted
-  claim @descriptors == old @descriptors
+  claim @buffers == old @buffers and @statuses == old @statuses
 
-  descriptor = @descriptors[@next_to_collect]
-  @next_to_collect = after(@next_to_collect, @descriptors.size)
+  descriptor = Filled {
+    buffer: @buffers[@next_to_collect],
+    bytes_left: @statuses[@next_to_collect],
+  }
+
+  @next_to_collect = after(@next_to_collect, @statuses.size)
   @in_use -= 1
   @filled = proof_only(@filled[1..])
   descriptor
@@ -132,7 +141,7 @@ fn after(position: Size, size: Size) -> Size {
 // Where the descriptor is that comes `n` after the next one to be collected.
 spec fn Ring.slot(self, n: Int) -> Int {
   at = @next_to_collect + n
-  if at < @descriptors.size { at } else { at - @descriptors.size }
+  if at < @statuses.size { at } else { at - @statuses.size }
 }
 
 // The inverse of `slot`.
@@ -140,6 +149,6 @@ spec fn Ring.place(self, at: Int) -> Int {
   if at >= @next_to_collect {
     at - @next_to_collect
   } else {
-    at + @descriptors.size - @next_to_collect
+    at + @statuses.size - @next_to_collect
   }
 }

@@ -88,7 +88,7 @@ fn Scanner.write_buffer(edit self, edit ring: Ring, edit buffers: Buffers) {
   length = min(rest.size, buffers.buffer_size)
   ends_line = length == rest.size
   buffers.fill(ring.buffer_to_fill(), rest[..length])
-  ring.mark_filled(u16(length), ends_line)
+  ring.mark_filled(rest.size)
 
   // Any buffer interrupts, and not just a line's last, since a line may be longer than the ring.
   if @interrupt is :enabled { @interrupt = :raised }

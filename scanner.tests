@@ -22,8 +22,8 @@ fn Rig.landed_by(edit self, now: Int) -> List<(Int, Bool)> {
   @scanner.run_until(now, edit @ring, edit @buffers)
   var landed = List<(Int, Bool)>()
   while @ring.can_collect() {
-    descriptor = @ring.collect()
-    landed.push((descriptor.length, descriptor.ends_line))
+    bytes_left = @ring.collect().bytes_left
+    landed.push((min(bytes_left, 4), bytes_left <= 4))
   }
 
   landed

@@ -121,7 +121,7 @@ pub fn Driver.spend(edit self, time: Nanos) { @machine.pass(time) }
 // true. It returns false once the feed has ended and `next_line` has returned all of its lines.
 pub fn Driver.wait(edit self) -> Bool fails OutOfBuffers | LineTooLong {
   // It never sleeps, gives up or says that all is done while something waits for the caller.
-  claim if old @machine.ring.filled.size > 0 or old @machine.buffers.queued_lines > 0 {
+  claim if old @machine.ring.filled.size > 0 or (old @machine.buffers).has_line() {
     succeeds and result and @now() == old @now()
   }
 
@@ -148,7 +148,7 @@ pub fn Driver.wait(edit self) -> Bool fails OutOfBuffers | LineTooLong {
 
 // Whether `poll` or `next_line` has anything to do.
 pub fn Driver.has_work(self) -> Bool {
-  @is_polling or @machine.scanner.interrupt is :raised or @machine.buffers.queued_lines > 0
+  @is_polling or @machine.scanner.interrupt is :raised or @machine.buffers.has_line()
 }
 
 // Gives the driver one turn, and returns how many buffers it collected. `next_line` then has the
@@ -178,7 +178,7 @@ pub fn Driver.poll(edit self) -> Size {
       return collected
     }
 
-    @machine.buffers.enqueue(descriptor.buffer, descriptor.length, descriptor.ends_line)
+    @machine.buffers.enqueue(descriptor.buffer, descriptor.bytes_left)
     _ = @machine.post()
   }
 
