@@ -16,6 +16,9 @@ const short_chain = 4
 // The buffers that hold one whole line. Lines are numbered from 0.
 pub data Chain { first: BufferId, line_number: Int, size: Int }
 
+// Filled buffers, in order. `bytes_left` counts from the start of each to the end of its line.
+pub data Run { buffers: [BufferId], bytes_left: [Int] }
+
 // The lent line that starts in a buffer, and where its chain is in the log.
 type Loan { line_number: Int, at: Size }
 
@@ -43,7 +46,6 @@ pub type Buffers {
   pub readonly lent_lines: Size = 0,  // All that have ever been lent.
 }
 
-// `bytes_left` counts from the start of the buffer to the end of its line.
 type Log { buffers: List<BufferId>, bytes_left: List<Int> }
 
 pub fn Buffers.new(count: BufferCount, buffer_size: BufferSize) -> Buffers {
@@ -69,13 +71,16 @@ pub fn Buffers.has_spare(self) -> Bool { @spare_count > 0 }
 // Whether a whole line is waiting to be lent.
 pub fn Buffers.has_line(self) -> Bool { @lent_lines < @whole_lines }
 
-// Gives a spare buffer to the scanner.
-pub fn Buffers.post(edit self) -> BufferId {
-  require @has_spare()
+pub fn Buffers.next_spares(self, count: Size) -> [BufferId] {
+  @spares[@spare_count - count..@spare_count]
+}
 
-  @spare_count -= 1
-  @in_ring += 1
-  @spares[@spare_count]
+// The buffers of `next_spares(count)` have been given to the scanner.
+pub fn Buffers.mark_posted(edit self, count: Size) {
+  require count <= @spare_count
+
+  @spare_count -= count
+  @in_ring += count
 }
 
 // The scanner's only access to the memory.
@@ -86,14 +91,15 @@ pub fn Buffers.fill(edit self, id: BufferId, bytes: [u8]) {
   @memory[start..start + bytes.size].copy_from(bytes)
 }
 
-// Adds a filled buffer to the line that's arriving.
-pub fn Buffers.enqueue(edit self, id: BufferId, bytes_left: Int) {
+// Adds buffers that have been collected to the queue.
+pub inline fn Buffers.enqueue(edit self, run: Run) {
   @make_room()
-  @log.buffers[@back] = id
-  @log.bytes_left[@back] = bytes_left
-  @back += 1
-  @in_ring -= 1
-  if bytes_left <= @buffer_size { @whole_lines += 1 }
+  end = @back + run.buffers.size
+  @log.buffers[@back..end].copy_from(run.buffers)
+  @log.bytes_left[@back..end].copy_from(run.bytes_left)
+  @back = end
+  @in_ring -= run.buffers.size
+  @whole_lines += run.bytes_left.count(bytes_left => bytes_left <= @buffer_size)
 }
 
 // Drops the lines that have come back, once they're over half of the log. So the log needs at most

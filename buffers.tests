@@ -2,9 +2,10 @@ import ./helpers { panics }
 
 // Does the scanner's and the driver's parts for one buffer. The line has `more` bytes after it.
 fn Buffers.receive(edit self, piece: Str, more: Size = 0) {
-  id = @post()
+  id = @next_spares(1)[0]
+  @mark_posted(1)
   @fill(id, piece)
-  @enqueue(id, piece.size + more)
+  @enqueue(Run { buffers: [id], bytes_left: [piece.size + more] })
 }
 
 fn Buffers.texts(self, chain: Chain) -> List<Text> {

@@ -2,11 +2,12 @@
 //
 // Each access first takes its time, while the scanner runs on, and only then has its effect. So a
 // line can land between any two things that the driver does, just as it could on real hardware.
+// A run of accesses is worked out in one step, with just the result that it would have one by one.
 
-import ./buffers { BufferId, Buffers }
+import ./buffers { Buffers }
 import ./feed { Feed, Nanos }
-import ./ring { Filled, Ring }
-import ./scanner { Scanner }
+import ./ring { Ring }
+import ./scanner { Posting, Scanner }
 
 // What each thing costs, in nanoseconds of virtual time.
 pub data Timing {
@@ -31,7 +32,8 @@ pub fn Machine.new(
   take buffers: Buffers,
   timing: Timing,
 ) -> Machine<F> {
-  while ring.can_post() and buffers.has_spare() { ring.post(buffers.post()) }
+  count = min(ring.room(), buffers.spare_count)
+  post_spares(edit ring, edit buffers, count)
   Machine { timing, scanner: Scanner(feed, timing.transfer, buffers.capacity()), ring, buffers }
 }
 
@@ -64,15 +66,47 @@ pub fn Machine.peek(edit self) -> Bool {
   @ring.can_collect()
 }
 
-// Reads the next descriptor, and takes it if the scanner has filled it.
-pub fn Machine.collect(edit self) -> Filled? {
-  if @peek() { @ring.collect() } else { none }
+// Queues a run of at most `limit` filled buffers, and returns how many. Each takes a read, and then
+// a write if there's a spare to put in its place. It returns 0 if the first read finds none.
+pub simd fn Machine.collect(edit self, limit: Int) -> Size {
+  require limit > 0
+
+  // The scanner can't take back what it has filled, so it needn't catch up before such a read.
+  if @ring.can_collect() { @now += @timing.descriptor } else if not @peek() { return 0 }
+
+  run = @ring.filled_run(limit)
+  count = run.buffers.size
+  @buffers.enqueue(run)
+  @ring.collect(count)
+
+  replaced = min(count, @buffers.spare_count)
+  if replaced > 0 { @post(replaced, interval: 2 * @timing.descriptor) }
+  if replaced < count { @pass((count - max(replaced, 1)) * @timing.descriptor) }
+  count
 }
 
-// Gives the scanner a spare buffer, and returns false if there's none or the ring is full.
-pub fn Machine.post(edit self) -> Bool {
-  if not (@ring.can_post() and @buffers.has_spare()) { return false }
-  @pass(@timing.descriptor)
-  @ring.post(@buffers.post())
-  true
+// Gives the scanner as many spare buffers as the ring has room for.
+pub inline fn Machine.refill(edit self) {
+  if @ring.room() > 0 and @buffers.has_spare() {
+    @post(min(@ring.room(), @buffers.spare_count), interval: @timing.descriptor)
+  }
+}
+
+// Writes `count` descriptors, one every `interval`, and ends just as the last takes effect.
+fn Machine.post(edit self, count: Size, interval: Nanos) {
+  require count > 0
+
+  posting = Posting { first_at: @now + @timing.descriptor, interval }
+  @now = posting.first_at + (count - 1) * interval
+
+  // The scanner first uses the buffers that it already has, and hasn't yet seen the last new one.
+  @scanner.fill_until(@now, edit @ring, edit @buffers)
+  if count > 1 { post_spares(edit @ring, edit @buffers, count - 1) }
+  @scanner.run_until(@now, edit @ring, edit @buffers, posting)
+  post_spares(edit @ring, edit @buffers, 1)
+}
+
+inline fn post_spares(edit ring: Ring, edit buffers: Buffers, count: Size) {
+  ring.post(buffers.next_spares(count))
+  buffers.mark_posted(count)
 }

@@ -10,7 +10,10 @@ fn machine_with_line(arrival: Int) -> Machine<Recording> {
 test "a read sees a line that lands before the read ends" {
   arrival = each(10, 11)
   var machine = machine_with_line(arrival)
-  expect (machine.collect() is not none) == (arrival == 10) and machine.now == 10
+  expect machine.collect(1) == Int(arrival == 10)
+
+  // A buffer that's collected is also replaced, which takes a write.
+  expect machine.now == if arrival == 10 { 20 } else { 10 }
 }
 
 test "a line that lands while the interrupt is being enabled doesn't raise it" {
@@ -30,7 +33,8 @@ test "an interrupt is handled once, and takes its time" {
 
 test "a spare buffer is posted only when the ring has room" {
   var machine = machine_with_line(0)
-  expect not machine.post()
-  expect machine.collect() is not none
-  expect machine.post() and machine.now == 20
+  machine.refill()
+  expect machine.buffers.has_spare() and machine.now == 0
+  expect machine.collect(1) == 1
+  expect not machine.buffers.has_spare() and machine.ring.room() == 0 and machine.now == 20
 }

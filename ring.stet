@@ -4,7 +4,7 @@
 // same order. Each side moves only its own positions, and learns of the other's progress only from
 // a descriptor's ownership bit.
 
-import ./buffers { BufferId }
+import ./buffers { BufferId, Run }
 
 pub type RingSize = Int where 1 <= it < 1 << 32
 
@@ -35,6 +35,7 @@ pub type Ring {
   // the scanner has given back, and behind them the buffers that it has yet to fill.
   pub readonly filled: ProofOnly<List<Filled>> = proof_only([]),
   pub readonly posted: ProofOnly<List<BufferId>> = proof_only([]),
+  pub readonly collected: ProofOnly<Int> = proof_only(0),  // How many have ever been.
 }
   claim @next_to_collect < @statuses.size and @buffers.size == @statuses.size
   claim @in_use == @filled.size + @posted.size and @in_use <= @statuses.size
@@ -53,16 +54,17 @@ pub fn Ring.new(size: RingSize) -> Ring {
   Ring { buffers: List.filled(size, u32(0)), statuses: List.filled(size, 0) }
 }
 
-pub fn Ring.can_post(self) -> Bool {
-  claim result == (@filled.size + @posted.size < @statuses.size)
+// How many more buffers can be posted.
+pub fn Ring.room(self) -> Size {
+  claim result == @statuses.size - @filled.size - @posted.size
 
-  @in_use < @statuses.size
+  @statuses.size - @in_use
 }
 
-// The driver gives the scanner an empty buffer.
-pub fn Ring.post(edit self, buffer: BufferId) {
-  require @can_post()
-  claim @posted == old @posted + [buffer] and @filled == old @filled
+// The driver gives the scanner empty buffers.
+pub inline fn Ring.post(edit self, buffers: [BufferId]) {
+  require buffers.size <= @room()
+  claim @posted == old @posted + buffers and @filled == old @filled
 
   // The driver never writes over a descriptor that the scanner owns.
   claim every at, status in old @statuses {
@@ -71,11 +73,19 @@ pub fn Ring.post(edit self, buffer: BufferId) {
     }
   }
 
-  @buffers[@next_to_post] = buffer
-  @statuses[@next_to_post] = owned_by_scanner
-  @next_to_post = after(@next_to_post, @statuses.size)
-  @in_use += 1
-  @posted = proof_only(@posted + [buffer])
+  start = @next_to_post
+  fit = min(buffers.size, @statuses.size - start)
+  wrapped = buffers.size - fit
+  @buffers[start..start + fit].copy_from(buffers[..fit])
+  @statuses[start..start + fit].fill(owned_by_scanner)
+  if wrapped > 0 {
+    @buffers[..wrapped].copy_from(buffers[fit..])
+    @statuses[..wrapped].fill(owned_by_scanner)
+  }
+
+  @next_to_post = after(start, buffers.size, @statuses.size)
+  @in_use += buffers.size
+  @posted = proof_only(@posted + buffers)
 }
 
 pub fn Ring.can_fill(self) -> Bool {
@@ -106,7 +116,7 @@ pub fn Ring.mark_filled(edit self, bytes_left: Size) {
   @statuses[@next_to_fill] = bytes_left
   @filled = proof_only(@filled + [Filled { buffer: @posted[0], bytes_left }])
   @posted = proof_only(@posted[1..])
-  @next_to_fill = after(@next_to_fill, @statuses.size)
+  @next_to_fill = after(@next_to_fill, 1, @statuses.size)
 }
 
 // The bit alone isn't enough, since the driver also owns a descriptor that it has no buffer for.
@@ -116,26 +126,40 @@ pub fn Ring.can_collect(self) -> Bool {
   @in_use > 0 and not scanner_owns(@statuses[@next_to_collect])
 }
 
-// The driver takes the oldest filled buffer.
-pub fn Ring.collect(edit self) -> Filled {
-  require @can_collect()
-  claim result == old @filled[0] and not scanner_owns(result.bytes_left)
-  claim @filled == old @filled[1..] and @posted == old @posted
-  claim @buffers == old @buffers and @statuses == old @statuses
-
-  descriptor = Filled {
-    buffer: @buffers[@next_to_collect],
-    bytes_left: @statuses[@next_to_collect],
+// The oldest filled descriptors: at most `limit`, and none past the point where the ring wraps.
+pub inline fn Ring.filled_run(self, limit: Int) -> Run {
+  require @can_collect(), limit > 0
+  claim 0 < result.buffers.size <= min(limit, @filled.size)
+  claim result.bytes_left.size == result.buffers.size
+  claim every n, buffer in result.buffers {
+    @filled[n] == Filled { buffer, bytes_left: result.bytes_left[n] }
   }
 
-  @next_to_collect = after(@next_to_collect, @statuses.size)
-  @in_use -= 1
-  @filled = proof_only(@filled[1..])
-  descriptor
+  start = @next_to_collect
+  var end = min(start + min(limit, @in_use), @statuses.size)
+
+  // The scanner fills them in order, so if it has given the last one back, it has given them all.
+  if scanner_owns(@statuses[end - 1]) {
+    end = start + (@statuses[start..end].find_where(scanner_owns) else never)
+  }
+
+  Run { buffers: @buffers[start..end], bytes_left: @statuses[start..end] }
 }
 
-fn after(position: Size, size: Size) -> Size {
-  if position + 1 < size { position + 1 } else { 0 }
+// The driver takes the first `count` descriptors of `filled_run`.
+pub fn Ring.collect(edit self, count: Size) {
+  require 0 < count <= @in_use, not scanner_owns(@statuses[@next_to_collect + count - 1])
+  claim @filled == old @filled[count..] and @posted == old @posted
+  claim @buffers == old @buffers and @statuses == old @statuses
+
+  @next_to_collect = after(@next_to_collect, count, @statuses.size)
+  @in_use -= count
+  @filled = proof_only(@filled[count..])
+  @collected = proof_only(@collected + count)
+}
+
+fn after(position: Size, steps: Size, size: Size) -> Size {
+  if position + steps < size { position + steps } else { position + steps - size }
 }
 
 // Where the descriptor is that comes `n` after the next one to be collected.

@@ -20,6 +20,9 @@ LineTooLong is Shown {
 
 pub type Conveyor = running | held | finished | jammed(LineTooLong)
 
+// When the scanner got each buffer that it has yet to fill. By default, that was long ago.
+pub data Posting { first_at: Int = -1, interval: Nanos = 0 }
+
 pub type Scanner<F: Feed> {
   feed: F,
   transfer_time: Nanos,  // How long it takes to write one buffer.
@@ -48,19 +51,38 @@ pub fn Scanner.mask_interrupt(edit self) { @interrupt = :masked }
 
 pub fn Scanner.has_more(self) -> Bool { @conveyor is :running | :held }
 
-// Does all that the scanner would have done by `now`. The ring mustn't have changed since the time
-// that the last call was given, so call this before each of the driver's accesses.
-pub fn Scanner.run_until(edit self, now: Nanos, edit ring: Ring, edit buffers: Buffers) {
+// Does all that the scanner would have done by `now`. Call this before posting a buffer, or else
+// say in `posting` when each was posted.
+pub inline fn Scanner.run_until(
+  edit self,
+  now: Nanos,
+  edit ring: Ring,
+  edit buffers: Buffers,
+  posting: Posting = Posting {},
+) {
+  @fill_until(now, edit ring, edit buffers, posting)
+  if @due <= now and @has_more() { @hold_until(now) }
+}
+
+// Fills the buffers that land by `now`, but doesn't hold the conveyor if they run out.
+pub fn Scanner.fill_until(
+  edit self,
+  now: Nanos,
+  edit ring: Ring,
+  edit buffers: Buffers,
+  posting: Posting = Posting {},
+) {
   spec has_landed = old @due <= now and (old self).has_more() and (old ring).can_fill()
   claim has_landed == (ring.filled.size > old ring.filled.size)
   claim @interrupt
     == if has_landed and old @interrupt is :enabled { :raised } else { old @interrupt }
 
   // It only fills what was posted.
-  claim ring.filled.size >= old ring.filled.size and ring.can_post() == (old ring).can_post()
-  claim buffers.has_spare() == (old buffers).has_spare()
+  claim ring.filled.size >= old ring.filled.size and ring.room() == (old ring).room()
+  claim buffers.spare_count == old buffers.spare_count
 
-  while @due <= now and @has_more() {
+  var posted_at = posting.first_at
+  while @due <= now and @has_more() and ring.can_fill() {
     spec unfilled = ring.posted.size
 
     decreases unfilled
@@ -70,7 +92,8 @@ pub fn Scanner.run_until(edit self, now: Nanos, edit ring: Ring, edit buffers: B
       identical(self, old self) and identical(ring, old ring)
     }
 
-    if not ring.can_fill() { return @hold_until(now) }
+    if @due <= posted_at { @hold_until(posted_at) }
+    posted_at += posting.interval
     @write_buffer(edit ring, edit buffers)
   }
 }

@@ -15,14 +15,18 @@ fn Rig.new(lines: [(Int, Str)], posted: Int) -> Rig {
   rig
 }
 
-fn Rig.post(edit self) { @ring.post(@buffers.post()) }
+fn Rig.post(edit self) {
+  @ring.post(@buffers.next_spares(1))
+  @buffers.mark_posted(1)
+}
 
 // Returns the length of each buffer that has landed since the last call, and if it ends a line.
 fn Rig.landed_by(edit self, now: Int) -> List<(Int, Bool)> {
   @scanner.run_until(now, edit @ring, edit @buffers)
   var landed = List<(Int, Bool)>()
   while @ring.can_collect() {
-    bytes_left = @ring.collect().bytes_left
+    bytes_left = @ring.filled_run(1).bytes_left[0]
+    @ring.collect(1)
     landed.push((min(bytes_left, 4), bytes_left <= 4))
   }
 
@@ -53,6 +57,17 @@ test "with no buffer the conveyor is held, and later lines are put off by as lon
   rig.post()
   expect rig.landed_by(609) == [(3, true)] and rig.landed_by(610) == [(3, true)]
   expect rig.scanner.holds == 1 and rig.scanner.held_time == 400
+}
+
+test "a buffer doesn't land before the time that it was posted" {
+  var rig = Rig([(0, "ash"), (0, "elm"), (500, "fir")], posted: 3)
+  rig.scanner.run_until(300, edit rig.ring, edit rig.buffers, Posting {
+    first_at: 100,
+    interval: 100,
+  })
+
+  expect rig.scanner.lines == 2 and rig.scanner.due == 710
+  expect rig.scanner.holds == 2 and rig.scanner.held_time == 180
 }
 
 test "only a buffer that lands while the interrupt is enabled raises it" {

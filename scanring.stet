@@ -95,7 +95,7 @@ pub type Driver<F: Feed> {
     or @machine.scanner.interrupt is :raised
     or (@machine.scanner.interrupt is :enabled and @machine.ring.filled.size == 0)
   // The conveyor is never held while the driver has a buffer that it could post.
-  claim not (@machine.ring.can_post() and @machine.buffers.has_spare())
+  claim not (@machine.ring.room() > 0 and @machine.buffers.has_spare())
   // So the limit on a turn stays what the settings made it.
   claim every method {
     @budget == old @budget and @machine.timing == old @machine.timing
@@ -156,7 +156,7 @@ pub fn Driver.has_work(self) -> Bool {
 pub fn Driver.poll(edit self) -> Size {
   // Other work gets its turn, whatever the scanner does.
   claim terminates
-  claim Ring.collect.calls.size == result and result <= @budget
+  claim @machine.ring.collected == old @machine.ring.collected + result and result <= @budget
   claim @now() - old @now() <= turn_limit(@budget, @machine.timing)
 
   // A buffer that's in the ring is never ignored.
@@ -170,16 +170,17 @@ pub fn Driver.poll(edit self) -> Size {
 
   @turns += 1
   spec start = @now()
-  for collected in 0..@budget {
+  var collected = 0
+  while collected < @budget {
     invariant @now() <= start + collected * 2 * @machine.timing.descriptor
 
-    descriptor = @machine.collect() else {
+    count = @machine.collect(@budget - collected)
+    if count == 0 {
       @return_to_interrupts()
       return collected
     }
 
-    @machine.buffers.enqueue(descriptor.buffer, descriptor.bytes_left)
-    _ = @machine.post()
+    collected += count
   }
 
   @budget
@@ -225,7 +226,7 @@ pub fn Driver.copy_line(self, line: Line, edit out: [u8]) {
 pub fn Driver.release(edit self, take line: Line) {
   Line { chain } = take line
   @machine.buffers.take_back(chain)
-  while @machine.post() {}
+  @machine.refill()
 }
 
 pub fn Driver.stats(self) -> Stats {
