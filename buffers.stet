@@ -3,6 +3,8 @@
 // A buffer goes round one cycle: spare, in the ring, queued, lent, and spare again. Lending a line
 // takes the same few steps however many buffers it has, and nothing allocates after `new`.
 
+import ./memory { Memory }
+
 pub type BufferId = u32
 
 // A buffer's id has 32 bits, and a line's size has 48.
@@ -25,9 +27,8 @@ type Loan { line_number: Int, at: Size }
 const not_lent = -1
 
 pub type Buffers {
-  pub readonly buffer_size: BufferSize,
-  reciprocal: u64,  // Of `buffer_size`, for `buffers_for`.
-  memory: List<u8>,
+  pub memory: Memory,
+  reciprocal: u64,  // Of a buffer's size, for `buffers_for`.
 
   // A stack, so that the buffer that's reused first is the likeliest to be in the cache.
   spares: List<BufferId>,
@@ -50,9 +51,8 @@ type Log { buffers: List<BufferId>, bytes_left: List<Int> }
 
 pub fn Buffers.new(count: BufferCount, buffer_size: BufferSize) -> Buffers {
   Buffers {
-    buffer_size,
+    memory: Memory(count, buffer_size),
     reciprocal: u64.max_value() / u64(buffer_size),
-    memory: List.filled(count * buffer_size, u8(0)),
     spares: List.filled_by(count + short_chain, id => if id < count { u32(id) } else { 0 }),
     spare_count: count,
     log: Log {
@@ -62,9 +62,6 @@ pub fn Buffers.new(count: BufferCount, buffer_size: BufferSize) -> Buffers {
     loans: List.filled(count, Loan { line_number: not_lent, at: 0 }),
   }
 }
-
-// The size of the longest line that can be held whole.
-pub fn Buffers.capacity(self) -> Size { @memory.size }
 
 pub fn Buffers.has_spare(self) -> Bool { @spare_count > 0 }
 
@@ -83,14 +80,6 @@ pub fn Buffers.mark_posted(edit self, count: Size) {
   @in_ring += count
 }
 
-// The scanner's only access to the memory.
-pub fn Buffers.fill(edit self, id: BufferId, bytes: [u8]) {
-  require bytes.size <= @buffer_size
-
-  start = Int(id) * @buffer_size
-  @memory[start..start + bytes.size].copy_from(bytes)
-}
-
 // Adds buffers that have been collected to the queue.
 pub inline fn Buffers.enqueue(edit self, run: Run) {
   @make_room()
@@ -99,7 +88,7 @@ pub inline fn Buffers.enqueue(edit self, run: Run) {
   @log.bytes_left[@back..end].copy_from(run.bytes_left)
   @back = end
   @in_ring -= run.buffers.size
-  @whole_lines += run.bytes_left.count(bytes_left => bytes_left <= @buffer_size)
+  @whole_lines += run.bytes_left.count(bytes_left => bytes_left <= @memory.buffer_size)
 }
 
 // Drops the lines that have come back, once they're over half of the log. So the log needs at most
@@ -181,11 +170,11 @@ pub Pieces is Iterator {
   // The caller's only access to the memory.
   fn next(edit self) -> [u8]? {
     if @is_done { return none }
-    start = Int(@buffers.log.buffers[@at]) * @buffers.buffer_size
-    length = min(@bytes_left, @buffers.buffer_size)
+    buffer = @buffers.log.buffers[@at]
+    length = min(@bytes_left, @buffers.memory.buffer_size)
     @at += 1
     @bytes_left -= length
     @is_done = @bytes_left == 0
-    @buffers.memory[start..start + length]
+    @buffers.memory.piece(buffer, length)
   }
 }

@@ -4,7 +4,7 @@ import ./helpers { panics }
 fn Buffers.receive(edit self, piece: Str, more: Size = 0) {
   id = @next_spares(1)[0]
   @mark_posted(1)
-  @fill(id, piece)
+  @memory.write_last(id, piece)
   @enqueue(Run { buffers: [id], bytes_left: [piece.size + more] })
 }
 

@@ -34,12 +34,17 @@ pub fn Machine.new(
 ) -> Machine<F> {
   count = min(ring.room(), buffers.spare_count)
   post_spares(edit ring, edit buffers, count)
-  Machine { timing, scanner: Scanner(feed, timing.transfer, buffers.capacity()), ring, buffers }
+  Machine {
+    timing,
+    scanner: Scanner(feed, timing.transfer, buffers.memory.capacity()),
+    ring,
+    buffers,
+  }
 }
 
 pub fn Machine.pass(edit self, time: Nanos) {
   @now += time
-  @scanner.run_until(@now, edit @ring, edit @buffers)
+  @scanner.run_until(@now, edit @ring, edit @buffers.memory)
 }
 
 // Runs the interrupt handler, which only masks the interrupt, and says whether one was raised.
@@ -100,9 +105,9 @@ fn Machine.post(edit self, count: Size, interval: Nanos) {
   @now = posting.first_at + (count - 1) * interval
 
   // The scanner first uses the buffers that it already has, and hasn't yet seen the last new one.
-  @scanner.fill_until(@now, edit @ring, edit @buffers)
+  @scanner.fill_until(@now, edit @ring, edit @buffers.memory)
   if count > 1 { post_spares(edit @ring, edit @buffers, count - 1) }
-  @scanner.run_until(@now, edit @ring, edit @buffers, posting)
+  @scanner.run_until(@now, edit @ring, edit @buffers.memory, posting)
   post_spares(edit @ring, edit @buffers, 1)
 }
 

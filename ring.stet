@@ -13,7 +13,7 @@ pub type RingSize = Int where 1 <= it < 1 << 32
 // line that's longer than a buffer takes several descriptors in a row, and the first has its size.
 const owned_by_scanner = -1
 
-fn scanner_owns(status: Int) -> Bool { status < 0 }
+pub fn scanner_owns(status: Int) -> Bool { status < 0 }
 
 // A descriptor that the scanner has given back.
 pub data Filled { buffer: BufferId, bytes_left: Int }
@@ -94,29 +94,19 @@ pub fn Ring.can_fill(self) -> Bool {
   scanner_owns(@statuses[@next_to_fill])
 }
 
-pub fn Ring.buffer_to_fill(self) -> BufferId {
+// Shows the scanner the descriptors from its position to where the ring wraps. `write` gives back
+// the first few, which it has to own, and returns how many.
+pub inline fn Ring.fill(edit self, write: fn([BufferId], edit [Int]) -> Size) {
   require @can_fill()
-  claim result == @posted[0]
 
-  @buffers[@next_to_fill]
-}
-
-// The scanner has written `buffer_to_fill`, and gives the descriptor back.
-pub fn Ring.mark_filled(edit self, bytes_left: Size) {
-  require @can_fill()
-  claim @filled == old @filled + [Filled { buffer: old @posted[0], bytes_left }]
-  claim @posted == old @posted[1..]
-
-  // The scanner never writes to a descriptor that the driver owns.
-  claim @buffers == old @buffers
-  claim every at, status in old @statuses {
-    if not scanner_owns(status) { @statuses[at] == status }
-  }
-
-  @statuses[@next_to_fill] = bytes_left
-  @filled = proof_only(@filled + [Filled { buffer: @posted[0], bytes_left }])
-  @posted = proof_only(@posted[1..])
-  @next_to_fill = after(@next_to_fill, 1, @statuses.size)
+  start = @next_to_fill
+  count = write(@buffers[start..], edit @statuses[start..])
+  @filled = proof_only(
+    @filled + range_list(start, start + count)
+      .map(at => Filled { buffer: @buffers[at], bytes_left: @statuses[at] })
+  )
+  @posted = proof_only(@posted[count..])
+  @next_to_fill = after(start, count, @statuses.size)
 }
 
 // The bit alone isn't enough, since the driver also owns a descriptor that it has no buffer for.

@@ -1,5 +1,17 @@
 import ./helpers { panics }
 
+// Does the scanner's part for one descriptor, and returns its buffer.
+fn Ring.fill_one(edit self, bytes_left: Size) -> BufferId {
+  var buffer: BufferId = 0
+  @fill((buffers, edit statuses) => {
+    buffer = buffers[0]
+    statuses[0] = bytes_left
+    1
+  })
+
+  buffer
+}
+
 fn Ring.take_run(edit self, limit: Int) -> List<Filled> {
   run = @filled_run(limit)
   filled = List.filled_by(run.buffers.size, n => Filled {
@@ -16,9 +28,9 @@ test "a descriptor goes to the scanner and comes back" {
   expect ring.room() == 1 and not ring.can_fill() and not ring.can_collect()
 
   ring.post([7])
-  expect ring.room() == 0 and not ring.can_collect() and ring.buffer_to_fill() == 7
+  expect ring.room() == 0 and not ring.can_collect()
 
-  ring.mark_filled(100)
+  expect ring.fill_one(100) == 7
   expect ring.room() == 0 and not ring.can_fill()
   expect ring.take_run(9) == [Filled { buffer: 7, bytes_left: 100 }]
   expect ring.room() == 1 and not ring.can_fill() and not ring.can_collect()
@@ -27,8 +39,11 @@ test "a descriptor goes to the scanner and comes back" {
 test "the scanner can't write to a buffer that it has given up" {
   var ring = Ring.new(1)
   ring.post([7])
-  ring.mark_filled(3)
-  expect panics(() => { _ = ring.buffer_to_fill() })
+  _ = ring.fill_one(3)
+  expect panics(() => {
+    var same = copy ring
+    _ = same.fill_one(3)
+  })
 }
 
 test "the driver can't take a buffer that the scanner owns" {
@@ -56,8 +71,7 @@ test "the ring behaves like two queues, however the sides take turns" (
         for buffer in fitting { posted.push_back(buffer) }
       }
       :fill(bytes_left) => if posted.pop_front() is some(buffer) {
-        expect ring.buffer_to_fill() == buffer
-        ring.mark_filled(bytes_left)
+        expect ring.fill_one(bytes_left) == buffer
         filled.push_back(Filled { buffer, bytes_left })
       }
       :collect(limit) => if filled.size > 0 {

@@ -1,9 +1,10 @@
 // The simulated scanner. It writes each line of its feed into the ring's buffers, as virtual time
 // passes, and holds the conveyor whenever it has no buffer to write to.
 
-import ./buffers { Buffers }
+import ./buffers { BufferId }
 import ./feed { Feed, Nanos }
-import ./ring { Ring }
+import ./memory { Memory }
+import ./ring { Ring, scanner_owns }
 
 // The interrupt is edge-triggered: a buffer raises it only if it's enabled as that buffer lands.
 // Enabling it later raises nothing for buffers that are already in the ring.
@@ -40,7 +41,7 @@ pub type Scanner<F: Feed> {
 
 pub fn Scanner.new(take feed: F, transfer_time: Nanos, capacity: Size) -> Scanner<F> {
   var scanner = Scanner { feed, transfer_time }
-  scanner.start_line(capacity)
+  if scanner.start_line(capacity) is some(time) { scanner.due = time }
   scanner
 }
 
@@ -57,19 +58,19 @@ pub inline fn Scanner.run_until(
   edit self,
   now: Nanos,
   edit ring: Ring,
-  edit buffers: Buffers,
+  edit memory: Memory,
   posting: Posting = Posting {},
 ) {
-  @fill_until(now, edit ring, edit buffers, posting)
+  @fill_until(now, edit ring, edit memory, posting)
   if @due <= now and @has_more() { @hold_until(now) }
 }
 
 // Fills the buffers that land by `now`, but doesn't hold the conveyor if they run out.
-pub fn Scanner.fill_until(
+pub inline fn Scanner.fill_until(
   edit self,
   now: Nanos,
   edit ring: Ring,
-  edit buffers: Buffers,
+  edit memory: Memory,
   posting: Posting = Posting {},
 ) {
   spec has_landed = old @due <= now and (old self).has_more() and (old ring).can_fill()
@@ -79,23 +80,73 @@ pub fn Scanner.fill_until(
 
   // It only fills what was posted.
   claim ring.filled.size >= old ring.filled.size and ring.room() == (old ring).room()
-  claim buffers.spare_count == old buffers.spare_count
 
-  var posted_at = posting.first_at
+  var rest = posting
   while @due <= now and @has_more() and ring.can_fill() {
-    spec unfilled = ring.posted.size
+    ring.fill((ids, edit statuses) => @write_run(now, edit rest, ids, edit statuses, edit memory))
+  }
+}
 
-    decreases unfilled
-    invariant if ring.filled.size > old ring.filled.size {
-      has_landed and @interrupt == if old @interrupt is :enabled { :raised } else { old @interrupt }
-    } else {
-      identical(self, old self) and identical(ring, old ring)
+// The hot loop, which fills as many of these descriptors as land by `now`, and returns how many.
+// After an edit, see that `stet build -v` still gives it a version for AVX-512.
+simd fn Scanner.write_run(
+  edit self,
+  now: Nanos,
+  edit posting: Posting,
+  buffers: [BufferId],
+  edit statuses: [Int],
+  edit memory: Memory,
+) -> Size {
+  require buffers.size == statuses.size
+
+  var count: Size = 0, written = @written, due: Int = @due, posted_at = posting.first_at
+  var holds = 0, held_time = 0
+
+  // The loop counts a hold as it ends, but one that's under way has been counted already.
+  if @conveyor is :held and due <= posted_at { holds = -1 }
+  @conveyor = :running
+
+  loop {
+    var rest = @feed.line()[written..], is_whole = false
+    while count < statuses.size and scanner_owns(statuses[count]) and due <= now {
+      holds += Int(due <= posted_at)
+      held_time += max(due, posted_at) - due
+      due = max(due, posted_at)
+      posted_at += posting.interval
+
+      buffer = buffers[count]
+      statuses[count] = rest.size
+      count += 1
+      if count < buffers.size { memory.prefetch(buffers[count]) }
+      if rest.size <= memory.buffer_size {
+        memory.write_last(buffer, rest)
+        is_whole = true
+        break
+      }
+
+      memory.write_full(buffer, rest)
+      rest = rest[memory.buffer_size..]
+      due += @transfer_time
     }
 
-    if @due <= posted_at { @hold_until(posted_at) }
-    posted_at += posting.interval
-    @write_buffer(edit ring, edit buffers)
+    if not is_whole {
+      @written = @feed.line().size - rest.size
+      break
+    }
+
+    written = 0
+    @lines += 1
+    due += @start_line(memory.capacity()) else break
   }
+
+  posting.first_at = posted_at
+  @due = due
+  @holds += holds
+  @held_time += held_time
+
+  // Any buffer interrupts, and not just a line's last, since a line may be longer than the ring.
+  if @interrupt is :enabled { @interrupt = :raised }
+  count
 }
 
 // The conveyor stands still, so every later line is put off by just as long.
@@ -106,37 +157,18 @@ fn Scanner.hold_until(edit self, now: Nanos) {
   @due = now
 }
 
-fn Scanner.write_buffer(edit self, edit ring: Ring, edit buffers: Buffers) {
-  rest = @feed.line()[@written..]
-  length = min(rest.size, buffers.buffer_size)
-  ends_line = length == rest.size
-  buffers.fill(ring.buffer_to_fill(), rest[..length])
-  ring.mark_filled(rest.size)
-
-  // Any buffer interrupts, and not just a line's last, since a line may be longer than the ring.
-  if @interrupt is :enabled { @interrupt = :raised }
-
-  @conveyor = :running
-  if ends_line {
-    @lines += 1
-    @start_line(buffers.capacity())
-  } else {
-    @written += length
-    @due += @transfer_time
-  }
-}
-
-fn Scanner.start_line(edit self, capacity: Size) {
+// Returns how long it is until the next line's first buffer lands, or none if the conveyor stops.
+inline fn Scanner.start_line(edit self, capacity: Size) -> Nanos? {
   gap = @feed.advance() else {
     @conveyor = :finished
-    return
+    return none
   }
 
   size = @feed.line().size
   if size > capacity {
     @conveyor = :jammed(LineTooLong { line_number: @lines, size, capacity })
+    return none
   }
 
-  @written = 0
-  @due += gap + @transfer_time
+  gap + @transfer_time
 }
