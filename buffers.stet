@@ -22,29 +22,30 @@ pub data Chain { first: BufferId, line_number: Int, size: Int }
 pub data Run { buffers: [BufferId], bytes_left: [Int] }
 
 // The lent line that starts in a buffer, and where its chain is in the log.
-type Loan { line_number: Int, at: Size }
+type Loan { line_number: Int, at: Int }
 
 const not_lent = -1
 
+// The numbers that change for each line are Ints, since a Size is tested whenever it's stored.
 pub type Buffers {
   pub memory: Memory,
   reciprocal: u64,  // Of a buffer's size, for `buffers_for`.
 
   // A stack, so that the buffer that's reused first is the likeliest to be in the cache.
   spares: List<BufferId>,
-  pub readonly spare_count: Size,
+  pub readonly spare_count: Int,
   in_ring: Size = 0,
 
   // The log has an entry for each collected buffer, in order, so a line's chain is a run of them.
   // Those before `front` have been lent, and may have come back. From there to `back` is a queue of
   // whole lines, followed by as much of the next line as has arrived.
   log: Log,
-  front: Size = 0,
+  front: Int = 0,
   back: Size = 0,
 
-  loans: List<Loan>,                  // One for each buffer.
-  whole_lines: Size = 0,              // All that have ever been queued.
-  pub readonly lent_lines: Size = 0,  // All that have ever been lent.
+  loans: List<Loan>,                 // One for each buffer.
+  whole_lines: Size = 0,             // All that have ever been queued.
+  pub readonly lent_lines: Int = 0,  // All that have ever been lent.
 }
 
 type Log { buffers: List<BufferId>, bytes_left: List<Int> }
@@ -138,7 +139,7 @@ pub inline fn Buffers.lend(edit self) -> Chain? {
 }
 
 // Where a lent line's chain is in the log.
-inline fn Buffers.find(self, chain: Chain) -> Size {
+inline fn Buffers.find(self, chain: Chain) -> Int {
   loan = @loans[chain.first]
   if loan.line_number != chain.line_number { panic("this driver hasn't lent that line") }
   loan.at
@@ -151,13 +152,16 @@ pub inline fn Buffers.take_back(edit self, chain: Chain) {
   @loans[chain.first].line_number = not_lent
 
   top = @spare_count
-  @spares[top..top + short_chain].copy_from(@log.buffers[at..at + short_chain])
-  for n in short_chain..count { @spares[top + n] = @log.buffers[at + n] }
   @spare_count = top + count
+  if count <= short_chain {
+    @spares[top..top + short_chain].copy_from(@log.buffers[at..at + short_chain])
+  } else {
+    for n in 0..count { @spares[top + n] = @log.buffers[at + n] }
+  }
 }
 
 // The bytes of a lent line, one buffer at a time.
-pub type Pieces { buffers: read Buffers, at: Size, bytes_left: Int, is_done: Bool = false }
+pub type Pieces { buffers: read Buffers, at: Int, bytes_left: Int, is_done: Bool = false }
 
 pub inline fn Buffers.pieces(self, chain: Chain) -> Pieces {
   from self

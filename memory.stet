@@ -16,7 +16,7 @@ pub fn Memory.new(count: BufferCount, buffer_size: BufferSize) -> Memory {
 pub fn Memory.capacity(self) -> Size { @bytes.size }
 
 pub inline fn Memory.piece(self, id: BufferId, length: Int) -> [u8] {
-  start = @start_of(id)
+  start = Int(id) * @buffer_size
   @bytes[start..start + length]
 }
 

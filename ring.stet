@@ -55,7 +55,7 @@ pub fn Ring.new(size: RingSize) -> Ring {
 }
 
 // How many more buffers can be posted.
-pub fn Ring.room(self) -> Size {
+pub fn Ring.room(self) -> Int {
   claim result == @statuses.size - @filled.size - @posted.size
 
   @statuses.size - @in_use
