@@ -18,6 +18,8 @@ pub fn scanner_owns(status: Int) -> Bool { status < 0 }
 // A descriptor that the scanner has given back.
 pub data Filled { buffer: BufferId, bytes_left: Int }
 
+pub spec data Total { value: Int }
+
 pub type Ring {
   // Each field of the descriptors has its own list, so that a run of them can be copied at once.
   buffers: List<BufferId>,
@@ -35,7 +37,7 @@ pub type Ring {
   // the scanner has given back, and behind them the buffers that it has yet to fill.
   pub readonly filled: ProofOnly<List<Filled>> = proof_only([]),
   pub readonly posted: ProofOnly<List<BufferId>> = proof_only([]),
-  pub readonly collected: ProofOnly<Int> = proof_only(0),  // How many have ever been.
+  pub readonly collected: ProofOnly<Total> = proof_only(Total { value: 0 }),  // Ever.
 }
   claim @next_to_collect < @statuses.size and @buffers.size == @statuses.size
   claim @in_use == @filled.size + @posted.size and @in_use <= @statuses.size
@@ -98,6 +100,16 @@ pub fn Ring.can_fill(self) -> Bool {
 // the first few, which it has to own, and returns how many.
 pub inline fn Ring.fill(edit self, write: fn([BufferId], edit [Int]) -> Size) {
   require @can_fill()
+  spec before = old @filled.size
+  claim before < @filled.size <= before + old @posted.size and @filled[..before] == old @filled
+  claim every n in before..@filled.size { @filled[n].buffer == (old @posted)[n - before] }
+  claim @posted == (old @posted)[@filled.size - before..]
+
+  // The scanner never writes to a descriptor that the driver owns.
+  claim @buffers == old @buffers
+  claim every at, status in old @statuses {
+    if not scanner_owns(status) { @statuses[at] == status }
+  }
 
   start = @next_to_fill
   count = write(@buffers[start..], edit @statuses[start..])
@@ -145,7 +157,7 @@ pub fn Ring.collect(edit self, count: Size) {
   @next_to_collect = after(@next_to_collect, count, @statuses.size)
   @in_use -= count
   @filled = proof_only(@filled[count..])
-  @collected = proof_only(@collected + count)
+  @collected = proof_only(Total { value: @collected.value + count })
 }
 
 fn after(position: Size, steps: Size, size: Size) -> Size {

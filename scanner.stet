@@ -83,6 +83,15 @@ pub inline fn Scanner.fill_until(
 
   var rest = posting
   while @due <= now and @has_more() and ring.can_fill() {
+    spec unfilled = ring.posted.size
+
+    decreases unfilled
+    invariant if ring.filled.size > old ring.filled.size {
+      has_landed and @interrupt == if old @interrupt is :enabled { :raised } else { old @interrupt }
+    } else {
+      identical(self, old self) and identical(ring, old ring)
+    }
+
     ring.fill((ids, edit statuses) => @write_run(now, edit rest, ids, edit statuses, edit memory))
   }
 }
@@ -97,7 +106,10 @@ simd fn Scanner.write_run(
   edit statuses: [Int],
   edit memory: Memory,
 ) -> Size {
-  require buffers.size == statuses.size
+  require buffers.size == statuses.size, scanner_owns(statuses[0]), @due <= now
+  claim 0 < result <= statuses.size
+  claim is_given_back(old statuses, statuses, result)
+  claim @interrupt == if old @interrupt is :enabled { :raised } else { old @interrupt }
 
   var count: Size = 0, written = @written, due: Int = @due, posted_at = posting.first_at
   var holds = 0, held_time = 0
@@ -107,8 +119,16 @@ simd fn Scanner.write_run(
   @conveyor = :running
 
   loop {
+    decreases statuses.size - count
+    invariant is_given_back(old statuses, statuses, count) and (count > 0 or due <= now)
+
+    spec count_before = count
     var rest = @feed.line()[written..], is_whole = false
     while count < statuses.size and scanner_owns(statuses[count]) and due <= now {
+      decreases statuses.size - count
+      invariant is_given_back(old statuses, statuses, count) and (count > 0 or due <= now)
+      invariant count >= count_before and not is_whole
+
       holds += Int(due <= posted_at)
       held_time += max(due, posted_at) - due
       due = max(due, posted_at)
@@ -147,6 +167,17 @@ simd fn Scanner.write_run(
   // Any buffer interrupts, and not just a line's last, since a line may be longer than the ring.
   if @interrupt is :enabled { @interrupt = :raised }
   count
+}
+
+// The first `count` descriptors were the scanner's and are now the driver's. No other has changed.
+spec fn is_given_back(before: [Int], after: [Int], count: Int) -> Bool {
+  0 <= count <= after.size and after.size == before.size and every at, status in after {
+    if at < count {
+      scanner_owns(before[at]) and not scanner_owns(status)
+    } else {
+      status == before[at]
+    }
+  }
 }
 
 // The conveyor stands still, so every later line is put off by just as long.

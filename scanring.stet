@@ -156,7 +156,8 @@ pub fn Driver.has_work(self) -> Bool {
 pub fn Driver.poll(edit self) -> Size {
   // Other work gets its turn, whatever the scanner does.
   claim terminates
-  claim @machine.ring.collected == old @machine.ring.collected + result and result <= @budget
+  claim @machine.ring.collected.value == old @machine.ring.collected.value + result
+  claim result <= @budget
   claim @now() - old @now() <= turn_limit(@budget, @machine.timing)
 
   // A buffer that's in the ring is never ignored.
