@@ -84,3 +84,34 @@ test "a line can't be read or returned once its buffer holds another" {
     same.take_back(oak)
   })
 }
+
+// `give_back` picks one of the lines that are lent.
+type Step = receive(ChainLength) | lend | give_back(u8)
+type ChainLength = Int where 1 <= it <= short_chain + 2
+
+// No buffer has a state to check at run time, so this looks for one that's lost or has two owners.
+test "each buffer is in just one place, whatever order lines come back in" (steps: List<Step>) {
+  var buffers = Buffers.new(16, 1), lent = List<Chain>()
+
+  // The steps repeat, so that the log gets long enough to be packed.
+  for _ in 0..8 {
+    for step in steps {
+      match step {
+        :receive(length) => if length <= buffers.spare_count {
+          for more in reverse 0..length { buffers.receive("x", more) }
+        }
+        :lend => if buffers.lend() is some(chain) { lent.push(chain) }
+        :give_back(pick) => if lent.size > 0 { buffers.take_back(lent.remove(pick % lent.size)) }
+      }
+
+      var ids = copy buffers.next_spares(buffers.spare_count)
+      ids.extend(buffers.log.buffers[buffers.front..buffers.back])
+      for chain in lent {
+        at = buffers.find(chain)
+        ids.extend(buffers.log.buffers[at..at + chain.size])
+      }
+
+      expect ids.sorted() == List.filled_by(16, id => u32(id))
+    }
+  }
+}

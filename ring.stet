@@ -18,6 +18,7 @@ pub fn scanner_owns(status: Int) -> Bool { status < 0 }
 // A descriptor that the scanner has given back.
 pub data Filled { buffer: BufferId, bytes_left: Int }
 
+// A count for the proofs, which can't overflow.
 pub spec data Total { value: Int }
 
 pub type Ring {
@@ -37,7 +38,9 @@ pub type Ring {
   // the scanner has given back, and behind them the buffers that it has yet to fill.
   pub readonly filled: ProofOnly<List<Filled>> = proof_only([]),
   pub readonly posted: ProofOnly<List<BufferId>> = proof_only([]),
-  pub readonly collected: ProofOnly<Total> = proof_only(Total { value: 0 }),  // Ever.
+
+  // How many descriptors have ever been collected.
+  pub readonly collected: ProofOnly<Total> = proof_only(Total { value: 0 }),
 }
   claim @next_to_collect < @statuses.size and @buffers.size == @statuses.size
   claim @in_use == @filled.size + @posted.size and @in_use <= @statuses.size

@@ -111,6 +111,10 @@ simd fn Scanner.write_run(
   claim is_given_back(old statuses, statuses, result)
   claim @interrupt == if old @interrupt is :enabled { :raised } else { old @interrupt }
 
+  // It writes only to buffers that it has been given.
+  claim before Memory.write_full(_, id, _) { is_posted(id, buffers, old statuses) }
+  claim before Memory.write_last(_, id, _) { is_posted(id, buffers, old statuses) }
+
   var count: Size = 0, written = @written, due: Int = @due, posted_at = posting.first_at
   var holds = 0, held_time = 0
 
@@ -178,6 +182,10 @@ spec fn is_given_back(before: [Int], after: [Int], count: Int) -> Bool {
       status == before[at]
     }
   }
+}
+
+spec fn is_posted(id: BufferId, buffers: [BufferId], statuses: [Int]) -> Bool {
+  any at, status in statuses { scanner_owns(status) and buffers.get(at) == id }
 }
 
 // The conveyor stands still, so every later line is put off by just as long.
