@@ -43,7 +43,7 @@ When the buffers run out, the scanner holds the conveyor. If that's because you 
 The lines come from a feed. `Planks` makes up bursts from a seed, and `Recording` plays back a list of `Scan { gap, bytes }`. For another source, give your own type the two methods of `Feed`, in feed.stet.
 
 ## The demo
-`stet build demo/main.stet -o tmp/demo && tmp/demo` grades five million lines in about a second, with 20 microseconds of planning after each turn. The last column is how much of the time the conveyor was held.
+`stet build demo/main.stet -o tmp/demo && tmp/demo` grades five million lines in under half a second, with 20 microseconds of planning after each turn. The last column is how much of the time the conveyor was held.
 
 ```
  traffic      lines    knots  interrupts    turns  longest turn     clock    held
@@ -54,17 +54,25 @@ The lines come from a feed. `Planks` makes up bursts from a seed, and `Recording
 No turn can take more than 12,840 ns.
 ```
 
-To read the code, start with `Driver.poll` in scanring.stet. machine.stet has the clock, scanner.stet the device, and ring.stet and buffers.stet the memory that the two sides share.
+To read the code, start with `Driver.poll` in scanring.stet. machine.stet has the clock, scanner.stet the device, ring.stet the descriptors, buffers.stet who has each buffer, and memory.stet their bytes. The code handles a run of descriptors at once. tests/plain.tests has the same driver written a buffer at a time, which is easier to follow.
+
+## Speed
+`stet build bench/main.stet -o tmp/bench && tmp/bench` passes 40 million lines of 200 to 1,400 bytes, half in bursts and half in a flood. That takes about 1.5 seconds on one core of a recent Xeon, and half a megabyte of memory. About half of the time is the simulated scanner copying the 32 GB into buffers. To time another load, give it `tiny`, `trickle`, `short`, `long` or `starved`.
+
+Beside the buffers' bytes, a driver takes 44 bytes for each buffer and 12 for each descriptor.
 
 ## What's proved
 These hold for all settings, timings and traffic. They don't rule out a panic, which is only tested.
 - **Nothing is stranded in the ring.** Whenever it has a filled buffer, the driver is polling or an interrupt is raised. The next `poll` then collects at least one buffer, and `wait` neither sleeps nor says that all is done.
 - **A turn is bounded.** `poll` ends, collects at most `budget` buffers, and takes at most `longest_turn()` of virtual time. That assumes that the feed's own methods return.
 - **The ring gives back each descriptor once and in order,** and neither side changes a descriptor that the other owns.
+- **The scanner writes only to buffers whose descriptors it owns.**
 - **The driver keeps no spare buffer while the ring has room for it,** after any call.
 - **Nothing allocates once the driver is made,** with either of the package's feeds.
 
 ## What's checked at run time, or only tested
-- Each buffer's owner is checked on every access to its bytes, and the wrong one is a panic.
+- A line is checked each time that you read or release it, and one that the driver hasn't lent is a panic.
+- That a buffer is never in two places, such as in the ring and in a line that you hold, is only tested.
 - That whole lines arrive once and in order, with the right bytes, is only tested, since splitting lines and joining their buffers isn't proved. Generated callers that keep and return lines are compared with the plain list of what was scanned (tests/model.tests), and test/millions.stet checks every byte of five million lines.
+- That handling a run of descriptors gives the same times and counts as handling them one by one is only tested, against the plain driver.
 - That all of a released line's buffers become spare, that the conveyor then moves again, and that heavy loads take few interrupts, are only tested.
