@@ -3,6 +3,7 @@
 ## Open questions
 - **Should an interrupt break into other work?** SPEC.md doesn't say. Here it doesn't: it stays raised until the caller next polls, and is paid for then.
 - **What about a line that's longer than all the buffers together?** It could never arrive whole. Here the scanner stops at it, every earlier line is still delivered, and then the caller gets a failure that names the line.
+- **Is catching another driver's line worth a grant?** Two drivers can be alike in everything, so only a random id tells their lines apart. Here each draws one, and so a program that imports the package has to grant it `Random`. Without that, such a line could be read as the wrong bytes, unnoticed.
 
 ## Rules that must always hold
 1. Every line arrives once, whole and in order.
@@ -20,4 +21,3 @@
 - Holding the conveyor puts off every later line by just as long, and the gaps between them stay the same.
 - `release` takes virtual time, for each descriptor that it refills. Taking and reading a line take none.
 - The clock holds about 292 years, and running it past that is a panic.
-- Giving a driver another driver's line is a panic, unless it has itself lent a line with the same number in the same buffer. Then it takes the line for that one.

@@ -3,7 +3,7 @@
 A descriptor-ring driver for a sawmill's plank scanner, and a simulated scanner to run it on. An interrupt starts the driver polling in limited turns, and it goes back to interrupts once the ring is empty. So a grading program gets every scan line, and still has time to plan its cuts. Both sides run on one virtual clock, in nanoseconds, so every run repeats exactly.
 
 ## Using it
-Add the package with `stet add PATH/TO/scanring mill/scanring`, and write a loop like this one.
+Add the package with `stet add PATH/TO/scanring mill/scanring`, put `may use Random` below its entry in package.stet, and write a loop like this one.
 
 ```stet
 import mill/scanring { Driver, Planks, Traffic }
@@ -36,7 +36,7 @@ fn main() {
 | `wait()` | Runs the clock on until the driver has work, or returns false once you've had every line. |
 | `now()`, `has_work()`, `stats()` | The clock, whether there's anything to do, and counts of lines, interrupts, turns and holds. |
 
-A program that forgets to release a line, releases it twice or reads it afterward doesn't compile. Use a line only with the driver that lent it.
+A program that forgets to release a line, releases it twice or reads it afterward doesn't compile. Giving it to another driver is a panic. To tell its own lines, each driver draws a random id, which affects nothing else, and a driver can't be copied.
 
 When the buffers run out, the scanner holds the conveyor. If that's because you have them, `wait` fails with `OutOfBuffers`, so release a line and carry on. It fails with `LineTooLong` at a line of more than `buffer_count * buffer_size` bytes.
 

@@ -62,9 +62,8 @@ pub data Stats {
 }
 
 // A whole scan line, still in the buffers that the scanner wrote it to. It can't be copied or
-// dropped, so it goes back by `release` exactly once. Use it only with the driver that it came
-// from.
-pub unique type Line { chain: Chain } must finish
+// dropped, so it goes back by `release` exactly once. Giving it to another driver is a panic.
+pub unique type Line { lender: Int, chain: Chain } must finish
 
 // Lines are numbered from 0.
 pub fn Line.number(self) -> Int { @chain.line_number }
@@ -81,7 +80,9 @@ OutOfBuffers is Shown {
   }
 }
 
-pub type Driver<F: Feed> {
+// A driver can't be copied, since the copy would take the original's lines for its own.
+pub unique type Driver<F: Feed> {
+  id: Int,  // It's random, as two drivers can be alike in all else. It only marks the lines.
   machine: Machine<F>,
   budget: Budget,
   pub readonly is_polling: Bool = false,
@@ -102,11 +103,12 @@ pub type Driver<F: Feed> {
   }
 
 // Allocates all the memory that the driver will use. The virtual clock starts at 0.
-pub fn Driver.new(take feed: F, settings: Settings = Settings {}) -> Driver<F> {
+pub fn Driver.new(take feed: F, settings: Settings = Settings {}) -> Driver<F> uses Random {
   claim result.budget == settings.budget and result.machine.timing == settings.timing
 
   pool = Buffers(settings.buffer_count, settings.buffer_size)
   Driver {
+    id: Random.below(Int.max_value()),
     machine: Machine(feed, Ring(settings.ring_size), pool, settings.timing),
     budget: settings.budget,
   }
@@ -203,12 +205,19 @@ fn Driver.return_to_interrupts(edit self) {
 
 // Returns the oldest line that `poll` has completed. Only `poll` adds more, so a loop over this
 // ends.
-pub fn Driver.next_line(edit self) -> Line? { Line { chain: try @machine.buffers.lend() } }
+pub fn Driver.next_line(edit self) -> Line? {
+  Line { lender: @id, chain: try @machine.buffers.lend() }
+}
+
+inline fn Driver.check_lender(self, lender: Int) {
+  if lender != @id { panic("that line is another driver's") }
+}
 
 // The line's bytes, as one slice for each of its buffers. Nothing is copied.
 pub fn Driver.pieces(self, line: Line) -> Pieces {
   from self
 
+  @check_lender(line.lender)
   @machine.buffers.pieces(line.chain)
 }
 
@@ -225,7 +234,8 @@ pub fn Driver.copy_line(self, line: Line, edit out: [u8]) {
 
 // Returns a line's buffers, and refills the ring. Lines can be released in any order.
 pub fn Driver.release(edit self, take line: Line) {
-  Line { chain } = take line
+  Line { lender, chain } = take line
+  @check_lender(lender)
   @machine.buffers.take_back(chain)
   @machine.refill()
 }

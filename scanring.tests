@@ -81,6 +81,35 @@ test "a line can't be read from a driver that hasn't lent it" {
   })
 }
 
+// Finishes a line without a driver, so that this can't be what panics.
+fn forget(take line: Line) { Line { .. } = take line }
+
+type Use = pieces | copy_line | release
+
+// Each driver lends its first line, so the two lines have the same number and the same buffer.
+test "a line is refused by another driver, even one that has lent a line just like it" {
+  use = each(Use.all)
+  other_text = each("ah", "elm", "oak")
+  expect panics(() => {
+    var lender = Driver(recording([(0, "oak")]), small), out = [u8(0); 3]
+    var other = Driver(recording([(0, other_text)]), small)
+    lender.spend(1)
+    other.spend(1)
+    _ = lender.poll()
+    _ = other.poll()
+    var lines = List<Line>()
+    if other.next_line() is some(line) { lines.push(take line) }
+    if lender.next_line() is some(line) { lines.push(take line) }
+    match use {
+      :pieces => _ = other.text(lines[1])
+      :copy_line => other.copy_line(lines[1], edit out)
+      :release => other.release(lines.remove(1))
+    }
+
+    for line in take lines { forget(take line) }
+  })
+}
+
 // The loop of a caller that has no other work.
 fn Driver.drain(edit self, edit texts: List<Text>) {
   while @wait() {

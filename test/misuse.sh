@@ -41,6 +41,9 @@ refused use-after-move "$release" "$release"
 refused use-after-move "$release" "$read"
 refused unmet-trait 'twin = copy line' 'driver.release(take twin)' "$release"
 
+# A copy of the driver would take the line for one of its own.
+refused unmet-trait 'var twin = copy driver' 'twin.release(take line)'
+
 # A piece lies in the line's buffer, so it mustn't be kept past the release either.
 refused borrow-conflict 'var pieces = driver.pieces(line)' "$release" '_ = pieces.next()'
 refused borrow-conflict "for piece in driver.pieces(line) { driver.spend(1); _ = piece[0] }" "$release"
