@@ -31,7 +31,7 @@ fn main() {
 | `poll()` | Gives the driver one turn, of at most `budget` buffers and `settings.longest_turn()` nanoseconds. |
 | `next_line()` | Lends you the oldest whole line, which has a `number()` and a `size()`. |
 | `pieces(line)` | The line's bytes where they lie, as one slice for each buffer. `copy_line` joins them in a buffer of yours. |
-| `release(take line)` | Returns the line's buffers. You can keep lines, and release them in any order. |
+| `release(take line)` | Returns the line's buffers. You can keep lines, and release them in any order. It takes at most `settings.longest_release()` nanoseconds. |
 | `spend(nanos)` | Accounts for your own work. |
 | `wait()` | Runs the clock on until the driver has work, or returns false once you've had every line. |
 | `now()`, `has_work()`, `stats()` | The clock, whether there's anything to do, and counts of lines, interrupts, turns and holds. |
@@ -65,6 +65,7 @@ Beside the buffers' bytes, a driver takes 44 bytes for each buffer and 12 for ea
 These hold for all settings, timings and traffic. They don't rule out a panic, which is only tested.
 - **Nothing is stranded in the ring.** Whenever it has a filled buffer, the driver is polling or an interrupt is raised. The next `poll` then collects at least one buffer, and `wait` neither sleeps nor says that all is done.
 - **A turn is bounded.** `poll` ends, collects at most `budget` buffers, and takes at most `longest_turn()` of virtual time. That assumes that the feed's own methods return.
+- **So is a release.** It ends, and takes at most `longest_release()`.
 - **The ring gives back each descriptor once and in order,** and neither side changes a descriptor that the other owns.
 - **The scanner writes only to buffers whose descriptors it owns.**
 - **The driver keeps no spare buffer while the ring has room for it,** after any call.

@@ -54,14 +54,16 @@ pub type Ring {
   claim every n, buffer in @posted { @buffers.get(@slot(@filled.size + n)) == buffer }
 
 pub fn Ring.new(size: RingSize) -> Ring {
-  claim result.filled.size == 0 and result.posted.size == 0
+  claim result.size() == size and result.filled.size == 0 and result.posted.size == 0
 
   Ring { buffers: List.filled(size, u32(0)), statuses: List.filled(size, 0) }
 }
 
+pub spec fn Ring.size(self) -> Int { @statuses.size }
+
 // How many more buffers can be posted.
 pub fn Ring.room(self) -> Int {
-  claim result == @statuses.size - @filled.size - @posted.size
+  claim result == @size() - @filled.size - @posted.size
 
   @statuses.size - @in_use
 }

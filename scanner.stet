@@ -80,6 +80,7 @@ pub inline fn Scanner.fill_until(
 
   // It only fills what was posted.
   claim ring.filled.size >= old ring.filled.size and ring.room() == (old ring).room()
+  claim ring.size() == (old ring).size()
 
   var rest = posting
   while @due <= now and @has_more() and ring.can_fill() {

@@ -51,6 +51,15 @@ spec fn turn_limit(budget: Int, timing: Timing) -> Int {
   timing.interrupt + budget * (timing.descriptor + timing.descriptor) + timing.register * 2
 }
 
+// The most virtual time that one call of `release` can take, which is a write for each descriptor.
+pub fn Settings.longest_release(self) -> Nanos {
+  claim result == release_limit(@ring_size, @timing)
+
+  @ring_size * @timing.descriptor
+}
+
+spec fn release_limit(ring_size: Int, timing: Timing) -> Int { ring_size * timing.descriptor }
+
 pub data Stats {
   scanned_lines: Size,    // Lines that the scanner has written in full.
   delivered_lines: Size,  // Lines that `next_line` has returned.
@@ -97,14 +106,17 @@ pub unique type Driver<F: Feed> {
     or (@machine.scanner.interrupt is :enabled and @machine.ring.filled.size == 0)
   // The conveyor is never held while the driver has a buffer that it could post.
   claim not (@machine.ring.room() > 0 and @machine.buffers.has_spare())
-  // So the limit on a turn stays what the settings made it.
+  // So the limits on a turn and a release stay what the settings made them.
   claim every method {
-    @budget == old @budget and @machine.timing == old @machine.timing
+    @budget == old @budget
+      and @machine.timing == old @machine.timing
+      and @machine.ring.size() == (old @machine.ring).size()
   }
 
 // Allocates all the memory that the driver will use. The virtual clock starts at 0.
 pub fn Driver.new(take feed: F, settings: Settings = Settings {}) -> Driver<F> uses Random {
   claim result.budget == settings.budget and result.machine.timing == settings.timing
+  claim result.machine.ring.size() == settings.ring_size
 
   pool = Buffers(settings.buffer_count, settings.buffer_size)
   Driver {
@@ -234,6 +246,9 @@ pub fn Driver.copy_line(self, line: Line, edit out: [u8]) {
 
 // Returns a line's buffers, and refills the ring. Lines can be released in any order.
 pub fn Driver.release(edit self, take line: Line) {
+  claim terminates
+  claim @now() - old @now() <= release_limit(@machine.ring.size(), @machine.timing)
+
   Line { lender, chain } = take line
   @check_lender(lender)
   @machine.buffers.take_back(chain)

@@ -45,6 +45,17 @@ test "other work gets its turn in the middle of a huge line" {
   expect run(huge, Settings {}, work: 20_000).turns == 9
 }
 
+test "releasing a line that took every buffer refills the whole ring, and takes the longest time" {
+  huge = Traffic { planks: 1, lines_per_plank: 1, shortest_line: 262_144, longest_line: 262_144 }
+  var driver = Driver(Planks(huge))
+  driver.spend(10_000_000)
+  while driver.poll() > 0 { driver.spend(20_000) }
+  line = try driver.next_line()
+  start = driver.now()
+  driver.release(take line)
+  expect driver.now() - start == 20_480 and Settings {}.longest_release() == 20_480
+}
+
 test "lines of the largest size pass through the largest buffers, with a ring of one" {
   settings = Settings { ring_size: 1, buffer_count: 3, buffer_size: 65_535, budget: 1 }
   size = 3 * 65_535

@@ -96,7 +96,13 @@ fn Caller.keep_next(edit self) {
 }
 
 fn Caller.release(edit self, pick: Size) {
-  if @kept.size > 0 { @driver.release(@kept.remove(pick % @kept.size)) }
+  if @kept.is_empty() { return }
+  line = @kept.remove(pick % @kept.size)
+  writes = @buffers_for(line.size())
+  start = @driver.now()
+  @driver.release(take line)
+  expect @driver.now() - start <= @settings.longest_release()
+  expect @driver.now() - start <= writes * @settings.timing.descriptor
 }
 
 fn Caller.check(self) {
