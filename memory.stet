@@ -1,14 +1,71 @@
 // The bytes of the buffers, and the copies that write them, which is where most of the time goes.
 
 import ./buffers { BufferCount, BufferId, BufferSize }
+import ./landing { Landing, is_latest, next_landing }
 
 // A block is one line of the cache, and the copies move eight at once.
 const block_size = 64
 const stride = 8 * block_size
 
-pub type Memory { pub readonly buffer_size: BufferSize, bytes: List<u8> }
+pub type Memory {
+  pub readonly buffer_size: BufferSize,
+  bytes: List<u8>,
+
+  // For the proofs, every write that there has been, in order.
+  pub readonly landings: ProofOnly<List<Landing>> = proof_only([]),
+}
+  // A buffer keeps what was last written to it, whatever is written to the others.
+  claim keeps_landings(@bytes, @buffer_size, @landings)
+
+spec fn keeps_landings(bytes: [u8], buffer_size: Int, landings: [Landing]) -> Bool {
+  opaque
+  every ticket, landing in landings {
+    if is_latest(landings, ticket) {
+      appears_at(bytes, landing.piece(buffer_size), landing.buffer * buffer_size)
+    }
+  }
+}
+
+// `after` is `before` with `piece` at `start`, and no other byte has changed.
+spec fn is_written(before: [u8], after: [u8], start: Int, piece: [u8]) -> Bool {
+  after.size == before.size
+    and appears_at(after, piece, start)
+    and every at, byte in after { start <= at < start + piece.size or byte == before[at] }
+}
+
+proof fn write_keeps_landings(
+  before: [u8],
+  after: [u8],
+  buffer_size: Int,
+  landings: [Landing],
+  new: Landing,
+) {
+  require buffer_size > 0, keeps_landings(before, buffer_size, landings)
+  require is_written(before, after, new.buffer * buffer_size, new.piece(buffer_size))
+  claim keeps_landings(after, buffer_size, landings + [new])
+
+  unfold keeps_landings(before, buffer_size, landings)
+  unfold keeps_landings(after, buffer_size, landings + [new])
+  prove every ticket, landing in landings {
+    if is_latest(landings + [new], ticket) {
+      appears_at(after, landing.piece(buffer_size), landing.buffer * buffer_size)
+    }
+  } by {
+    prove (landings + [new])[landings.size] == new
+    prove landing.buffer != new.buffer
+    prove is_latest(landings, ticket)
+    if landing.buffer < new.buffer {
+      mul_monotonic(landing.buffer + 1, new.buffer, buffer_size)
+    } else {
+      mul_monotonic(new.buffer + 1, landing.buffer, buffer_size)
+    }
+  }
+}
 
 pub fn Memory.new(count: BufferCount, buffer_size: BufferSize) -> Memory {
+  claim result.buffer_size == buffer_size and result.capacity() == count * buffer_size
+  claim result.landings.size == 0
+
   Memory { buffer_size, bytes: List.filled(count * buffer_size, u8(0)) }
 }
 
@@ -16,8 +73,27 @@ pub fn Memory.new(count: BufferCount, buffer_size: BufferSize) -> Memory {
 pub fn Memory.capacity(self) -> Size { @bytes.size }
 
 pub inline fn Memory.piece(self, id: BufferId, length: Int) -> [u8] {
+  claim result == @held_in(id, length)
+
   start = Int(id) * @buffer_size
   @bytes[start..start + length]
+}
+
+// The first `length` bytes of a buffer.
+pub spec fn Memory.held_in(self, id: BufferId, length: Int) -> [u8] {
+  opaque
+  start = id * @buffer_size
+  if 0 <= start <= start + length <= @bytes.size { @bytes[start..start + length] } else { [] }
+}
+
+// What has landed can be read until its buffer is written again.
+pub proof fn Memory.holds_landing(self, ticket: Int) {
+  require 0 <= ticket < @landings.size, is_latest(@landings, ticket)
+
+  spec piece = @landings[ticket].piece(@buffer_size)
+  claim @held_in(@landings[ticket].buffer, piece.size) == piece
+
+  unfold keeps_landings(@bytes, @buffer_size, @landings)
 }
 
 // Starts to bring a buffer into the cache. Asking for more of it than this was no faster.
@@ -28,6 +104,9 @@ pub inline fn Memory.prefetch(self, id: BufferId) {
 // Fills a buffer from the start of `bytes`.
 pub inline fn Memory.write_full(edit self, id: BufferId, bytes: [u8]) {
   require bytes.size >= @buffer_size
+  spec landing = next_landing(old @landings, old @buffer_size, id, bytes)
+  claim is_written(old @bytes, @bytes, id * @buffer_size, bytes[..@buffer_size])
+  claim @landings == old @landings + [landing]
 
   start = @start_of(id)
   if @buffer_size == stride {
@@ -35,25 +114,31 @@ pub inline fn Memory.write_full(edit self, id: BufferId, bytes: [u8]) {
   } else {
     @bytes[start..start + @buffer_size].copy_from(bytes[..@buffer_size])
   }
+
+  proof write_keeps_landings(old @bytes, @bytes, @buffer_size, @landings, landing)
+  @landings = proof_only(@landings + [landing])
 }
 
 // Writes a line's last piece. Its size is as good as random, so a loop that depended on it would
 // often be mispredicted. This always moves eight blocks or eight words, and lets them overlap.
 pub inline fn Memory.write_last(edit self, id: BufferId, piece: [u8]) {
   require piece.size <= @buffer_size
+  spec landing = next_landing(old @landings, old @buffer_size, id, piece)
+  claim is_written(old @bytes, @bytes, id * @buffer_size, piece)
+  claim @landings == old @landings + [landing]
 
   start = @start_of(id)
   edit to = @bytes[start..start + piece.size]
   if block_size <= piece.size <= stride {
     copy_blocks(edit to, piece)
   } else if 8 <= piece.size < block_size {
-    for n in 0..8 {
-      at = min(n * 8, piece.size - 8)
-      to.store_le64(at, piece.load_le64(at))
-    }
+    copy_words(edit to, piece)
   } else {
     to.copy_from(piece)
   }
+
+  proof write_keeps_landings(old @bytes, @bytes, @buffer_size, @landings, landing)
+  @landings = proof_only(@landings + [landing])
 }
 
 // This one test is cheaper than the guards that it spares the callers.
@@ -63,17 +148,47 @@ inline fn Memory.start_of(self, id: BufferId) -> Size {
   start
 }
 
+inline fn copy_words(edit to: [u8], piece: [u8]) {
+  require to.size == piece.size, 8 <= piece.size < block_size
+  claim to == piece
+
+  for n in 0..8 {
+    invariant every i in 0..min(n * 8, piece.size) { to[i] == piece[i] }
+
+    at = min(n * 8, piece.size - 8)
+    to.store_le64(at, piece.load_le64(at))
+  }
+}
+
 inline fn copy_blocks(edit to: [u8], piece: [u8]) {
   require to.size == piece.size, block_size <= piece.size <= stride
+  claim to == piece
 
   var blocks = [[u8(0); block_size]; 8]
   for n in 0..8 {
+    invariant every done in 0..n { is_block(blocks[done], piece, done) }
+
     at = min(n * block_size, piece.size - block_size)
-    for k in 0..block_size { blocks[n][k] = piece[at + k] }
+    for k in 0..block_size {
+      invariant every done in 0..n { is_block(blocks[done], piece, done) }
+      invariant every i in 0..k { blocks[n][i] == piece[at + i] }
+
+      blocks[n][k] = piece[at + k]
+    }
   }
 
   for n in 0..8 {
+    invariant every i in 0..min(n * block_size, piece.size) { to[i] == piece[i] }
+
     at = min(n * block_size, piece.size - block_size)
-    for k in 0..block_size { to[at + k] = blocks[n][k] }
+    for k in 0..block_size {
+      invariant every i in 0..at + k { to[i] == piece[i] }
+
+      to[at + k] = blocks[n][k]
+    }
   }
+}
+
+spec fn is_block(block: [u8], piece: [u8], n: Int) -> Bool {
+  appears_at(piece, block, min(n * block_size, piece.size - block_size))
 }
