@@ -26,5 +26,8 @@ pub Recording is Feed {
     gap
   }
 
-  fn line(self) -> [u8] { @scans[@played - 1].bytes }
+  // The proofs name this call, so it has an answer even before the first line.
+  fn line(self) -> [u8] {
+    if @played == 0 { [] } else { @scans[@played - 1].bytes }
+  }
 }

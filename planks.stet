@@ -31,6 +31,7 @@ pub type Planks {
   start: Size = 0,
   size: Size = 0,
 }
+  claim @grain.size == starts + @traffic.longest_line and @start + @size <= @grain.size
 
 pub fn Planks.new(traffic: Traffic = Traffic {}) -> Planks {
   var rng = random.new(traffic.seed)

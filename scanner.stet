@@ -3,8 +3,12 @@
 
 import ./buffers { BufferId }
 import ./feed { Feed, Nanos }
+import ./landing {
+  Landing, is_split, left_over, lines_before, next_landing, split_more_lines, split_one_more,
+  starts_line,
+}
 import ./memory { Memory }
-import ./ring { Ring, scanner_owns }
+import ./ring { Filled, Ring, scanner_owns }
 
 // The interrupt is edge-triggered: a buffer raises it only if it's enabled as that buffer lands.
 // Enabling it later raises nothing for buffers that are already in the ring.
@@ -37,9 +41,46 @@ pub type Scanner<F: Feed> {
   pub readonly lines: Size = 0,
   pub readonly holds: Size = 0,
   pub readonly held_time: Nanos = 0,
+
+  // For the proofs, every line that the feed has given, including the one that's being written.
+  pub readonly scanned: ProofOnly<List<List<u8>>> = proof_only([]),
+}
+
+// The memory's writes are just the lines that were scanned, as far as the scanner has got.
+pub spec fn Scanner.has_written(self, memory: Memory) -> Bool { @has_split(memory, @written) }
+
+spec fn Scanner.has_split(self, memory: Memory, written: Int) -> Bool {
+  landings = memory.landings
+  is_between_lines = starts_line(landings, memory.buffer_size, landings.size)
+  is_split(landings, memory.buffer_size, @scanned)
+    and @lines == lines_before(landings, memory.buffer_size, landings.size)
+    and @is_at_line(memory.capacity())
+    and if not @has_more() {
+      is_between_lines
+    } else if is_between_lines {
+      written == 0
+    } else {
+      0 <= written <= @scanned[@lines].size
+        and @scanned[@lines][written..] == left_over(landings, memory.buffer_size, landings.size)
+    }
+}
+
+// The conveyor stops only when the feed has ended, or at a line that's really too long.
+pub spec fn Scanner.is_at_line(self, capacity: Int) -> Bool {
+  match @conveyor {
+    :finished => @scanned.size == @lines
+    :running | :held => @scanned.size == @lines + 1
+      and @scanned[@lines] == @feed.line()
+      and @scanned[@lines].size <= capacity
+    :jammed(line) => @scanned.size == @lines + 1
+      and line.line_number == @lines
+      and line.size == @scanned[@lines].size > capacity
+  }
 }
 
 pub fn Scanner.new(take feed: F, transfer_time: Nanos, capacity: Size) -> Scanner<F> {
+  claim result.lines == 0 and result.written == 0 and result.is_at_line(capacity)
+
   var scanner = Scanner { feed, transfer_time }
   if scanner.start_line(capacity) is some(time) { scanner.due = time }
   scanner
@@ -82,6 +123,11 @@ pub inline fn Scanner.fill_until(
   claim ring.filled.size >= old ring.filled.size and ring.room() == (old ring).room()
   claim ring.size() == (old ring).size()
 
+  // Each buffer in turn gets the next piece of a line, and its descriptor says how much is left.
+  claim if (old self).has_written(old memory) { @has_written(memory) }
+  claim (old @scanned).is_prefix_of(@scanned)
+  claim has_filled(old ring, ring, old memory.landings, memory.landings)
+
   var rest = posting
   while @due <= now and @has_more() and ring.can_fill() {
     spec unfilled = ring.posted.size
@@ -93,8 +139,30 @@ pub inline fn Scanner.fill_until(
       identical(self, old self) and identical(ring, old ring)
     }
 
+    invariant if (old self).has_written(old memory) { @has_written(memory) }
+    invariant (old @scanned).is_prefix_of(@scanned)
+    invariant has_filled(old ring, ring, old memory.landings, memory.landings)
+
     ring.fill((ids, edit statuses) => @write_run(now, edit rest, ids, edit statuses, edit memory))
   }
+}
+
+// The buffers that have been written are the oldest that were posted, and have been given back.
+pub spec fn has_filled(old_ring: Ring, ring: Ring, before: [Landing], after: [Landing]) -> Bool {
+  count = after.size - before.size
+  before.is_prefix_of(after)
+    and count <= old_ring.posted.size
+    and ring.posted == old_ring.posted[count..]
+    and ring.filled.size == old_ring.filled.size + count
+    and old_ring.filled.is_prefix_of(ring.filled)
+    and every ticket in before.size..after.size {
+      after[ticket].buffer == old_ring.posted[ticket - before.size]
+        and describes(ring.filled[old_ring.filled.size + ticket - before.size], after[ticket])
+    }
+}
+
+pub spec fn describes(filled: Filled, landing: Landing) -> Bool {
+  filled.buffer == landing.buffer and filled.bytes_left == landing.rest.size
 }
 
 // The hot loop, which fills as many of these descriptors as land by `now`, and returns how many.
@@ -108,9 +176,14 @@ simd fn Scanner.write_run(
   edit memory: Memory,
 ) -> Size {
   require buffers.size == statuses.size, scanner_owns(statuses[0]), @due <= now
+  spec was_in_step = (old self).has_more() and (old self).has_written(old memory)
   claim 0 < result <= statuses.size
   claim is_given_back(old statuses, statuses, result)
   claim @interrupt == if old @interrupt is :enabled { :raised } else { old @interrupt }
+
+  claim if was_in_step { @has_written(memory) }
+  claim (old @scanned).is_prefix_of(@scanned)
+  claim are_landed(old memory.landings, memory.landings, buffers, statuses, result)
 
   // It writes only to buffers that it has been given.
   claim before Memory.write_full(_, id, _) { is_posted(id, buffers, old statuses) }
@@ -126,6 +199,9 @@ simd fn Scanner.write_run(
   loop {
     decreases statuses.size - count
     invariant is_given_back(old statuses, statuses, count) and (count > 0 or due <= now)
+    invariant @has_more() and (old @scanned).is_prefix_of(@scanned)
+    invariant if was_in_step { @has_split(memory, written) }
+    invariant are_landed(old memory.landings, memory.landings, buffers, statuses, count)
 
     spec count_before = count
     var rest = @feed.line()[written..], is_whole = false
@@ -133,6 +209,10 @@ simd fn Scanner.write_run(
       decreases statuses.size - count
       invariant is_given_back(old statuses, statuses, count) and (count > 0 or due <= now)
       invariant count >= count_before and not is_whole
+      invariant rest.size <= @feed.line().size
+        and rest == @feed.line()[@feed.line().size - rest.size..]
+      invariant if was_in_step { @has_split(memory, @feed.line().size - rest.size) }
+      invariant are_landed(old memory.landings, memory.landings, buffers, statuses, count)
 
       holds += Int(due <= posted_at)
       held_time += max(due, posted_at) - due
@@ -143,6 +223,11 @@ simd fn Scanner.write_run(
       statuses[count] = rest.size
       count += 1
       if count < buffers.size { memory.prefetch(buffers[count]) }
+      proof if was_in_step {
+        landing = next_landing(memory.landings, memory.buffer_size, buffer, rest)
+        split_one_more(memory.landings, memory.buffer_size, @scanned, landing)
+      }
+
       if rest.size <= memory.buffer_size {
         memory.write_last(buffer, rest)
         is_whole = true
@@ -161,7 +246,13 @@ simd fn Scanner.write_run(
 
     written = 0
     @lines += 1
-    due += @start_line(memory.capacity()) else break
+    spec scanned_before = @scanned
+    gap = @start_line(memory.capacity())
+    proof if was_in_step {
+      split_more_lines(memory.landings, memory.buffer_size, scanned_before, @scanned)
+    }
+
+    due += gap else break
   }
 
   posting.first_at = posted_at
@@ -185,6 +276,23 @@ spec fn is_given_back(before: [Int], after: [Int], count: Int) -> Bool {
   }
 }
 
+// The first `count` buffers have been written, in order, and each status describes its write.
+spec fn are_landed(
+  before: [Landing],
+  after: [Landing],
+  buffers: [BufferId],
+  statuses: [Int],
+  count: Int,
+) -> Bool {
+  before.is_prefix_of(after)
+    and after.size == before.size + count
+    and count <= min(buffers.size, statuses.size)
+    and every ticket in before.size..after.size {
+      after[ticket].buffer == buffers[ticket - before.size]
+        and after[ticket].rest.size == statuses[ticket - before.size]
+    }
+}
+
 spec fn is_posted(id: BufferId, buffers: [BufferId], statuses: [Int]) -> Bool {
   any at, status in statuses { scanner_owns(status) and buffers.get(at) == id }
 }
@@ -204,6 +312,7 @@ inline fn Scanner.start_line(edit self, capacity: Size) -> Nanos? {
     return none
   }
 
+  @scanned = proof_only(@scanned + [@feed.line()])
   size = @feed.line().size
   if size > capacity {
     @conveyor = :jammed(LineTooLong { line_number: @lines, size, capacity })
