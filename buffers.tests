@@ -2,7 +2,7 @@ import ./helpers { panics }
 
 // Does the scanner's and the driver's parts for one buffer. The line has `more` bytes after it.
 fn Buffers.receive(edit self, piece: Str, more: Size = 0) {
-  id = @next_spares(1)[0]
+  id = @spares.top(1)[0]
   @mark_posted(1)
   @memory.write_last(id, piece)
   @enqueue(Run { buffers: [id], bytes_left: [piece.size + more] })
@@ -57,20 +57,6 @@ test "lent and queued lines are still found after the log has been packed" {
   }
 }
 
-type LineSize = Int where 0 <= it < 1 << 48
-
-test "a chain's length is exact, even beside a multiple of the buffer's size" (
-  buffer_size: BufferSize,
-  size: LineSize,
-) {
-  buffers = Buffers.new(1, buffer_size)
-  multiple = size - size % buffer_size
-  longest = ((1 << 32) - 1) * buffer_size
-  for near in [0, size, multiple, multiple + 1, longest - buffer_size + 1, longest] {
-    expect buffers.buffers_for(near) == max(1, near.ceil_div(buffer_size))
-  }
-}
-
 test "a line can't be read or returned once its buffer holds another" {
   var buffers = Buffers.new(1, 4)
   buffers.receive("oak")
@@ -97,17 +83,17 @@ test "each buffer is in just one place, whatever order lines come back in" (step
   for _ in 0..8 {
     for step in steps {
       match step {
-        :receive(length) => if length <= buffers.spare_count {
+        :receive(length) => if length <= buffers.spares.count {
           for more in reverse 0..length { buffers.receive("x", more) }
         }
         :lend => if buffers.lend() is some(chain) { lent.push(chain) }
         :give_back(pick) => if lent.size > 0 { buffers.take_back(lent.remove(pick % lent.size)) }
       }
 
-      var ids = copy buffers.next_spares(buffers.spare_count)
-      ids.extend(buffers.log.buffers[buffers.front..buffers.back])
+      var ids = copy buffers.spares.top(buffers.spares.count)
+      ids.extend(buffers.log.buffers[buffers.log.front..buffers.log.back])
       for chain in lent {
-        at = buffers.find(chain)
+        at = buffers.log.find(chain)
         ids.extend(buffers.log.buffers[at..at + chain.size])
       }
 

@@ -32,7 +32,7 @@ pub fn Machine.new(
   take buffers: Buffers,
   timing: Timing,
 ) -> Machine<F> {
-  count = min(ring.room(), buffers.spare_count)
+  count = min(ring.room(), buffers.spares.count)
   post_spares(edit ring, edit buffers, count)
   Machine {
     timing,
@@ -84,7 +84,7 @@ pub simd fn Machine.collect(edit self, limit: Int) -> Size {
   @buffers.enqueue(run)
   @ring.collect(count)
 
-  replaced = min(count, @buffers.spare_count)
+  replaced = min(count, @buffers.spares.count)
   if replaced > 0 { @post(replaced, interval: 2 * @timing.descriptor) }
   if replaced < count { @pass((count - max(replaced, 1)) * @timing.descriptor) }
   count
@@ -93,7 +93,7 @@ pub simd fn Machine.collect(edit self, limit: Int) -> Size {
 // Gives the scanner as many spare buffers as the ring has room for.
 pub inline fn Machine.refill(edit self) {
   if @ring.room() > 0 and @buffers.has_spare() {
-    @post(min(@ring.room(), @buffers.spare_count), interval: @timing.descriptor)
+    @post(min(@ring.room(), @buffers.spares.count), interval: @timing.descriptor)
   }
 }
 
@@ -112,6 +112,6 @@ fn Machine.post(edit self, count: Size, interval: Nanos) {
 }
 
 inline fn post_spares(edit ring: Ring, edit buffers: Buffers, count: Size) {
-  ring.post(buffers.next_spares(count))
+  ring.post(buffers.spares.top(count))
   buffers.mark_posted(count)
 }

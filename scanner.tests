@@ -17,7 +17,7 @@ fn Rig.new(lines: [(Int, Str)], posted: Int) -> Rig {
 }
 
 fn Rig.post(edit self) {
-  @ring.post(@buffers.next_spares(1))
+  @ring.post(@buffers.spares.top(1))
   @buffers.mark_posted(1)
 }
 

@@ -258,7 +258,7 @@ pub fn Driver.release(edit self, take line: Line) {
 pub fn Driver.stats(self) -> Stats {
   Stats {
     scanned_lines: @machine.scanner.lines,
-    delivered_lines: @machine.buffers.lent_lines,
+    delivered_lines: @machine.buffers.log.lent_lines,
     interrupts: @interrupts,
     turns: @turns,
     late_arrivals: @late_arrivals,
