@@ -3,6 +3,7 @@
 // A buffer goes round one cycle: spare, in the ring, queued, lent, and spare again. Nothing
 // allocates after `new`.
 
+import ./landing { Landing }
 import ./log { Log }
 import ./memory { Memory }
 import ./spares { Spares }
@@ -31,11 +32,17 @@ pub type Buffers {
 }
 
 pub fn Buffers.new(count: BufferCount, buffer_size: BufferSize) -> Buffers {
+  claim result.is_new()
+
   Buffers {
     memory: Memory(count, buffer_size),
     spares: Spares(count),
     log: Log(count, buffer_size),
   }
+}
+
+pub spec fn Buffers.is_new(self) -> Bool {
+  @memory.landings.size == 0 and @log.landings.size == 0 and @log.buffer_size == @memory.buffer_size
 }
 
 pub fn Buffers.has_spare(self) -> Bool { @spares.count > 0 }
@@ -50,9 +57,12 @@ pub fn Buffers.mark_posted(edit self, count: Size) {
 }
 
 // Adds buffers that have been collected to the queue.
-pub inline fn Buffers.enqueue(edit self, run: Run) {
+pub inline fn Buffers.enqueue(edit self, run: Run, landed: ProofOnly<List<Landing>>) {
+  proved require @log.can_append(run, landed)
+  claim @log.landings == old @log.landings + landed
+
   @log.make_room(needed: @spares.total() - @spares.count - @in_ring)
-  @log.append(run)
+  @log.append(run, landed)
   @in_ring -= run.buffers.size
 }
 

@@ -5,7 +5,7 @@ fn Buffers.receive(edit self, piece: Str, more: Size = 0) {
   id = @spares.top(1)[0]
   @mark_posted(1)
   @memory.write_last(id, piece)
-  @enqueue(Run { buffers: [id], bytes_left: [piece.size + more] })
+  @enqueue(Run { buffers: [id], bytes_left: [piece.size + more] }, proof_only([]))
 }
 
 fn Buffers.texts(self, chain: Chain) -> List<Text> {

@@ -62,6 +62,7 @@ pub spec fn comes_next(
 ) -> Bool {
   landing.line_number == lines_before(landings, buffer_size, ticket)
     and 0 <= landing.line_number < lines.size
+    and landing.rest.size <= 1 << 48
     and landing.rest
       == if starts_line(landings, buffer_size, ticket) {
         lines[landing.line_number]
@@ -89,4 +90,62 @@ pub proof fn split_more_lines(
 ) {
   require is_split(landings, buffer_size, lines), lines.is_prefix_of(more)
   claim is_split(landings, buffer_size, more)
+}
+
+// What the driver can tell of a split from the descriptors alone: each says that a buffer less is
+// left of its line than the one before did.
+pub spec fn is_chained(landings: [Landing], buffer_size: Int) -> Bool {
+  opaque
+  every ticket, landing in landings { is_link(landings, buffer_size, ticket, landing) }
+}
+
+pub spec fn is_link(landings: [Landing], buffer_size: Int, ticket: Int, landing: Landing) -> Bool {
+  landing.line_number == lines_before(landings, buffer_size, ticket)
+    and landing.rest.size <= 1 << 48
+    and (starts_line(landings, buffer_size, ticket)
+      or landing.rest.size == landings[ticket - 1].rest.size - buffer_size)
+}
+
+pub proof fn split_at(landings: [Landing], buffer_size: Int, lines: [List<u8>], ticket: Int) {
+  require is_split(landings, buffer_size, lines), 0 <= ticket < landings.size
+  claim comes_next(landings, buffer_size, lines, ticket, landings[ticket])
+
+  unfold is_split(landings, buffer_size, lines)
+}
+
+pub proof fn link_at(landings: [Landing], buffer_size: Int, ticket: Int) {
+  require is_chained(landings, buffer_size), 0 <= ticket < landings.size
+  claim is_link(landings, buffer_size, ticket, landings[ticket])
+
+  unfold is_chained(landings, buffer_size)
+}
+
+pub proof fn split_is_chained(
+  landings: [Landing],
+  buffer_size: Int,
+  lines: [List<u8>],
+  start: [Landing],
+) {
+  require buffer_size > 0, is_split(landings, buffer_size, lines), start.is_prefix_of(landings)
+  claim is_chained(start, buffer_size)
+
+  prove every ticket, landing in start { is_link(start, buffer_size, ticket, landing) } by {
+    split_at(landings, buffer_size, lines, ticket)
+  }
+
+  unfold is_chained(start, buffer_size)
+}
+
+// Counting the descriptors that end a line counts the lines.
+pub proof fn count_lines(landings: [Landing], buffer_size: Int, first: Int, bytes_left: [Int]) {
+  require is_chained(landings, buffer_size), 0 <= first, first + bytes_left.size <= landings.size
+  require every n, left in bytes_left { left == landings[first + n].rest.size }
+  decreases bytes_left.size
+  claim lines_before(landings, buffer_size, first + bytes_left.size)
+    == lines_before(landings, buffer_size, first) + bytes_left.count(left => left <= buffer_size)
+
+  if bytes_left.size > 0 {
+    count_lines(landings, buffer_size, first, bytes_left[..bytes_left.size - 1])
+    link_at(landings, buffer_size, first + bytes_left.size - 1)
+  }
 }

@@ -4,6 +4,7 @@
 // a line and taking it back take the same few steps however many buffers it has.
 
 import ./buffers { BufferCount, BufferId, BufferSize, Chain, Run, short_chain }
+import ./landing { Landing, count_lines, is_chained, lines_before }
 
 // The lent line that starts in a buffer, and where its chain is in the log.
 type Loan { line_number: Int, at: Int }
@@ -25,9 +26,16 @@ pub type Log {
   loans: List<Loan>,                   // One for each buffer.
   pub readonly whole_lines: Size = 0,  // All that have ever been queued.
   pub readonly lent_lines: Int = 0,    // All that have ever been lent.
+
+  // For the proofs, the write that each collected descriptor told of.
+  pub readonly landings: ProofOnly<List<Landing>> = proof_only([]),
 }
+  claim is_chained(@landings, @buffer_size)
+  claim @whole_lines == lines_before(@landings, @buffer_size, @landings.size)
 
 pub fn Log.new(count: BufferCount, buffer_size: BufferSize) -> Log {
+  claim result.buffer_size == buffer_size and result.landings.size == 0
+
   Log {
     buffer_size,
     reciprocal: u64.max_value() / u64(buffer_size),
@@ -40,12 +48,27 @@ pub fn Log.new(count: BufferCount, buffer_size: BufferSize) -> Log {
 // Whether a whole line is waiting to be lent.
 pub fn Log.has_line(self) -> Bool { @lent_lines < @whole_lines }
 
-pub inline fn Log.append(edit self, run: Run) {
+// The run tells of these landings, and they're the next.
+pub spec fn Log.can_append(self, run: Run, landed: [Landing]) -> Bool {
+  is_chained(@landings + landed, @buffer_size)
+    and run.buffers.size == landed.size
+    and run.bytes_left.size == landed.size
+    and every n in 0..landed.size {
+      run.buffers[n] == landed[n].buffer and run.bytes_left[n] == landed[n].rest.size
+    }
+}
+
+pub inline fn Log.append(edit self, run: Run, landed: ProofOnly<List<Landing>>) {
+  proved require @can_append(run, landed)
+  claim @landings == old @landings + landed
+
   end = @back + run.buffers.size
   @buffers[@back..end].copy_from(run.buffers)
   @bytes_left[@back..end].copy_from(run.bytes_left)
   @back = end
   @whole_lines += run.bytes_left.count(bytes_left => bytes_left <= @buffer_size)
+  proof count_lines(@landings + landed, @buffer_size, @landings.size, run.bytes_left)
+  @landings = proof_only(@landings + landed)
 }
 
 // Drops the lines that have come back, once they're over half of the log. So the log needs at most

@@ -4,10 +4,11 @@
 // line can land between any two things that the driver does, just as it could on real hardware.
 // A run of accesses is worked out in one step, with just the result that it would have one by one.
 
-import ./buffers { Buffers }
+import ./buffers { Buffers, Chain }
 import ./feed { Feed, Nanos }
-import ./ring { Ring }
-import ./scanner { Posting, Scanner }
+import ./landing { Landing, split_is_chained }
+import ./ring { Filled, Ring }
+import ./scanner { Posting, Scanner, describes }
 
 // What each thing costs, in nanoseconds of virtual time.
 pub data Timing {
@@ -22,7 +23,17 @@ pub type Machine<F: Feed> {
   pub readonly now: Nanos = 0,
   pub readonly scanner: Scanner<F>,
   pub readonly ring: Ring,
-  pub buffers: Buffers,
+  pub readonly buffers: Buffers,
+}
+  claim @buffers.log.buffer_size == @buffers.memory.buffer_size
+  claim @scanner.has_written(@buffers.memory)
+  claim are_told(@buffers.memory.landings, @buffers.log.landings, @ring.filled)
+
+// Each write has been collected or is waiting in the ring, once and in order.
+spec fn are_told(landings: [Landing], collected: [Landing], filled: [Filled]) -> Bool {
+  collected.is_prefix_of(landings)
+    and landings.size == collected.size + filled.size
+    and every n, descriptor in filled { describes(descriptor, landings[collected.size + n]) }
 }
 
 // The ring starts full, so the scanner needn't wait for the driver's first turn.
@@ -32,6 +43,8 @@ pub fn Machine.new(
   take buffers: Buffers,
   timing: Timing,
 ) -> Machine<F> {
+  proved require ring.filled.size == 0 and ring.posted.size == 0 and buffers.is_new()
+
   count = min(ring.room(), buffers.spares.count)
   post_spares(edit ring, edit buffers, count)
   Machine {
@@ -81,7 +94,11 @@ pub simd fn Machine.collect(edit self, limit: Int) -> Size {
 
   run = @ring.filled_run(limit)
   count = run.buffers.size
-  @buffers.enqueue(run)
+  spec memory = @buffers.memory
+  spec collected = @buffers.log.landings
+  spec landed = memory.landings[collected.size..collected.size + count]
+  proof split_is_chained(memory.landings, memory.buffer_size, @scanner.scanned, collected + landed)
+  @buffers.enqueue(run, proof_only(landed))
   @ring.collect(count)
 
   replaced = min(count, @buffers.spares.count)
@@ -89,6 +106,10 @@ pub simd fn Machine.collect(edit self, limit: Int) -> Size {
   if replaced < count { @pass((count - max(replaced, 1)) * @timing.descriptor) }
   count
 }
+
+pub inline fn Machine.lend(edit self) -> Chain? { @buffers.lend() }
+
+pub inline fn Machine.take_back(edit self, chain: Chain) { @buffers.take_back(chain) }
 
 // Gives the scanner as many spare buffers as the ring has room for.
 pub inline fn Machine.refill(edit self) {

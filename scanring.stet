@@ -187,6 +187,7 @@ pub fn Driver.poll(edit self) -> Size {
   spec start = @now()
   var collected = 0
   while collected < @budget {
+    invariant @machine.ring.collected.value == old @machine.ring.collected.value + collected
     invariant @now() <= start + collected * 2 * @machine.timing.descriptor
 
     count = @machine.collect(@budget - collected)
@@ -217,9 +218,7 @@ fn Driver.return_to_interrupts(edit self) {
 
 // Returns the oldest line that `poll` has completed. Only `poll` adds more, so a loop over this
 // ends.
-pub fn Driver.next_line(edit self) -> Line? {
-  Line { lender: @id, chain: try @machine.buffers.lend() }
-}
+pub fn Driver.next_line(edit self) -> Line? { Line { lender: @id, chain: try @machine.lend() } }
 
 inline fn Driver.check_lender(self, lender: Int) {
   if lender != @id { panic("that line is another driver's") }
@@ -251,7 +250,7 @@ pub fn Driver.release(edit self, take line: Line) {
 
   Line { lender, chain } = take line
   @check_lender(lender)
-  @machine.buffers.take_back(chain)
+  @machine.take_back(chain)
   @machine.refill()
 }
 
