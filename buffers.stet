@@ -71,6 +71,8 @@ pub inline fn Buffers.lend(edit self) -> Chain? { @log.lend() }
 
 // Makes a lent line's buffers spare again.
 pub inline fn Buffers.take_back(edit self, chain: Chain) {
+  proved require chain.line_number >= 0
+
   (at, count) = @log.end_loan(chain)
   @spares.push(@log.buffers, at, count)
 }
@@ -80,6 +82,7 @@ pub type Pieces { buffers: read Buffers, at: Int, bytes_left: Int, is_done: Bool
 
 pub inline fn Buffers.pieces(self, chain: Chain) -> Pieces {
   from self
+  proved require chain.line_number >= 0
 
   at = @log.find(chain)
   Pieces { buffers: self, at, bytes_left: @log.bytes_left[at] }

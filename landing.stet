@@ -5,6 +5,11 @@
 
 import ./buffers { BufferId }
 
+// The tickets from `start` up to `end`.
+pub spec data Span { start: Int = 0, end: Int = 0 }
+
+pub spec fn Span.size(self) -> Int { @end - @start }
+
 // One write of a buffer. `rest` runs from the buffer's start to the end of the line.
 pub spec data Landing { buffer: BufferId, line_number: Int, rest: List<u8> }
 
@@ -148,4 +153,50 @@ pub proof fn count_lines(landings: [Landing], buffer_size: Int, first: Int, byte
     count_lines(landings, buffer_size, first, bytes_left[..bytes_left.size - 1])
     link_at(landings, buffer_size, first + bytes_left.size - 1)
   }
+}
+
+// How many buffers a line takes. An empty one takes one.
+pub spec fn chain_length(size: Int, buffer_size: Int) -> Int {
+  decreases size
+  claim result >= 1
+
+  if 0 < buffer_size < size { 1 + chain_length(size - buffer_size, buffer_size) } else { 1 }
+}
+
+pub proof fn chain_fits(size: Int, buffer_size: Int) {
+  require buffer_size > 0
+  decreases size
+  claim (chain_length(size, buffer_size) - 1) * buffer_size < max(size, 1)
+  claim size <= chain_length(size, buffer_size) * buffer_size
+
+  if size > buffer_size { chain_fits(size - buffer_size, buffer_size) }
+}
+
+// A line ends just where its size says, unless the landings end first.
+pub proof fn chain_ends(landings: [Landing], buffer_size: Int, ticket: Int) {
+  require buffer_size > 0, is_chained(landings, buffer_size), 0 <= ticket < landings.size
+  decreases landings.size - ticket
+
+  spec end = ticket + chain_length(landings[ticket].rest.size, buffer_size)
+  spec number = lines_before(landings, buffer_size, ticket)
+  claim if end <= landings.size {
+    starts_line(landings, buffer_size, end)
+      and lines_before(landings, buffer_size, end) == number + 1
+  } else {
+    lines_before(landings, buffer_size, landings.size) == number
+  }
+
+  link_at(landings, buffer_size, ticket)
+  if landings[ticket].rest.size > buffer_size and ticket + 1 < landings.size {
+    link_at(landings, buffer_size, ticket + 1)
+    chain_ends(landings, buffer_size, ticket + 1)
+  }
+}
+
+// These tickets are those of one whole line.
+pub spec fn is_line(landings: [Landing], buffer_size: Int, tickets: Span, number: Int) -> Bool {
+  0 <= tickets.start < tickets.end <= landings.size
+    and starts_line(landings, buffer_size, tickets.start)
+    and landings[tickets.start].line_number == number
+    and tickets.size() == chain_length(landings[tickets.start].rest.size, buffer_size)
 }

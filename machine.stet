@@ -88,6 +88,7 @@ pub fn Machine.peek(edit self) -> Bool {
 // a write if there's a spare to put in its place. It returns 0 if the first read finds none.
 pub simd fn Machine.collect(edit self, limit: Int) -> Size {
   require limit > 0
+  claim result <= limit and @ring.collected.value == old @ring.collected.value + result
 
   // The scanner can't take back what it has filled, so it needn't catch up before such a read.
   if @ring.can_collect() { @now += @timing.descriptor } else if not @peek() { return 0 }
@@ -109,7 +110,11 @@ pub simd fn Machine.collect(edit self, limit: Int) -> Size {
 
 pub inline fn Machine.lend(edit self) -> Chain? { @buffers.lend() }
 
-pub inline fn Machine.take_back(edit self, chain: Chain) { @buffers.take_back(chain) }
+pub inline fn Machine.take_back(edit self, chain: Chain) {
+  proved require chain.line_number >= 0
+
+  @buffers.take_back(chain)
+}
 
 // Gives the scanner as many spare buffers as the ring has room for.
 pub inline fn Machine.refill(edit self) {

@@ -73,6 +73,7 @@ pub data Stats {
 // A whole scan line, still in the buffers that the scanner wrote it to. It can't be copied or
 // dropped, so it goes back by `release` exactly once. Giving it to another driver is a panic.
 pub unique type Line { lender: Int, chain: Chain } must finish
+  claim @chain.line_number >= 0
 
 // Lines are numbered from 0.
 pub fn Line.number(self) -> Int { @chain.line_number }
