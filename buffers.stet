@@ -3,7 +3,7 @@
 // A buffer goes round one cycle: spare, in the ring, queued, lent, and spare again. Nothing
 // allocates after `new`.
 
-import ./landing { Landing }
+import ./landing { Landing, Span }
 import ./log { Log }
 import ./memory { Memory }
 import ./spares { Spares }
@@ -27,8 +27,22 @@ pub data Run { buffers: [BufferId], bytes_left: [Int] }
 pub type Buffers {
   pub memory: Memory,
   pub readonly spares: Spares,
-  in_ring: Size = 0,
+  pub readonly in_ring: Size = 0,
   pub readonly log: Log,
+}
+  // No buffer is lost.
+  claim @spares.count + @in_ring + @log.queue().size() + @log.lent_buffers() == @spares.total()
+  // Buffers are collected in the order that they were given out.
+  claim @spares.given.size == @log.landings.size + @in_ring
+  claim are_given(@log.landings, @spares.given)
+  // One that's in the ring, queued or lent is still out, so it's nowhere else.
+  claim @spares.are_out(Span { start: @log.queue().start, end: @spares.given.size })
+  claim every span in @log.spans { @spares.are_out(span) }
+
+// Each write went to the buffer that was given out for its ticket.
+pub spec fn are_given(landings: [Landing], given: [BufferId]) -> Bool {
+  landings.size <= given.size
+    and every ticket, landing in landings { landing.buffer == given[ticket] }
 }
 
 pub fn Buffers.new(count: BufferCount, buffer_size: BufferSize) -> Buffers {
@@ -42,7 +56,12 @@ pub fn Buffers.new(count: BufferCount, buffer_size: BufferSize) -> Buffers {
 }
 
 pub spec fn Buffers.is_new(self) -> Bool {
-  @memory.landings.size == 0 and @log.landings.size == 0 and @log.buffer_size == @memory.buffer_size
+  @memory.landings.size == 0
+    and @log.landings.size == 0
+    and @log.buffer_size == @memory.buffer_size
+    and @in_ring == 0
+    and @log.lent_buffers() == 0
+    and @memory.capacity() == @spares.total() * @memory.buffer_size
 }
 
 pub fn Buffers.has_spare(self) -> Bool { @spares.count > 0 }
@@ -52,13 +71,15 @@ pub fn Buffers.has_line(self) -> Bool { @log.has_line() }
 
 // The buffers of `spares.top(count)` have been given to the scanner.
 pub fn Buffers.mark_posted(edit self, count: Size) {
+  claim @spares.given == old @spares.given + (old @spares).next_out(count)
+
   @spares.pop(count)
   @in_ring += count
 }
 
 // Adds buffers that have been collected to the queue.
 pub inline fn Buffers.enqueue(edit self, run: Run, landed: ProofOnly<List<Landing>>) {
-  proved require @log.can_append(run, landed)
+  proved require @log.can_append(run, landed) and are_given(@log.landings + landed, @spares.given)
   claim @log.landings == old @log.landings + landed
 
   @log.make_room(needed: @spares.total() - @spares.count - @in_ring)
@@ -67,14 +88,39 @@ pub inline fn Buffers.enqueue(edit self, run: Run, landed: ProofOnly<List<Landin
 }
 
 // Lends the oldest whole line to the caller.
-pub inline fn Buffers.lend(edit self) -> Chain? { @log.lend() }
+pub inline fn Buffers.lend(edit self) -> Chain? {
+  claim (result is not none) == (old self).has_line()
+  claim if result is some(chain) {
+    @log.is_after_lending(old @log, chain) and (old @log.spans)[chain.first].size() == 0
+  } else {
+    identical(self, old self)
+  }
+
+  proof if @log.queue().size() > 0 { @is_not_lent(@log.queue().start) }
+  @log.lend()
+}
+
+// No loan starts in a buffer that's queued.
+proof fn Buffers.is_not_lent(self, ticket: Int) {
+  require @log.queue().has(ticket)
+
+  spec buffer = @log.landings[ticket].buffer
+  claim if buffer < @log.spans.size { @log.spans[buffer].size() == 0 }
+
+  if buffer < @log.spans.size and @log.spans[buffer].size() != 0 {
+    @log.open_span(buffer)
+    prove @spares.are_out(@log.spans[buffer])
+    @spares.not_given_again(@log.spans[buffer].start)
+  }
+}
 
 // Makes a lent line's buffers spare again.
 pub inline fn Buffers.take_back(edit self, chain: Chain) {
   proved require chain.line_number >= 0
 
   (at, count) = @log.end_loan(chain)
-  @spares.push(@log.buffers, at, count)
+  proof { (old @log).open_loan(chain) }
+  @spares.push(@log.buffers, at, count, proof_only((old @log.spans)[chain.first]))
 }
 
 // The bytes of a lent line, one buffer at a time.

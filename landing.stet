@@ -10,6 +10,8 @@ pub spec data Span { start: Int = 0, end: Int = 0 }
 
 pub spec fn Span.size(self) -> Int { @end - @start }
 
+pub spec fn Span.has(self, ticket: Int) -> Bool { @start <= ticket < @end }
+
 // One write of a buffer. `rest` runs from the buffer's start to the end of the line.
 pub spec data Landing { buffer: BufferId, line_number: Int, rest: List<u8> }
 

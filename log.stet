@@ -146,6 +146,15 @@ pub proof fn Log.open_loan(self, chain: Chain) {
   unfold are_entered(@buffers, @bytes_left, @loans, @landings, @spans)
 }
 
+pub proof fn Log.open_span(self, buffer: BufferId) {
+  require buffer < @spans.size, @spans[buffer].size() != 0
+
+  spec span = @spans[buffer]
+  claim 0 <= span.start < span.end <= @queue().start and @landings[span.start].buffer == buffer
+
+  unfold are_lines(@loans, @spans, @landings, @buffer_size, @queue().start)
+}
+
 pub fn Log.new(count: BufferCount, buffer_size: BufferSize) -> Log {
   claim result.buffer_size == buffer_size and result.landings.size == 0
   claim result.lent_buffers() == 0 and every span in result.spans { span.size() == 0 }

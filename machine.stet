@@ -4,7 +4,7 @@
 // line can land between any two things that the driver does, just as it could on real hardware.
 // A run of accesses is worked out in one step, with just the result that it would have one by one.
 
-import ./buffers { Buffers, Chain }
+import ./buffers { Buffers, Chain, are_given }
 import ./feed { Feed, Nanos }
 import ./landing { Landing, split_is_chained }
 import ./ring { Filled, Ring }
@@ -28,6 +28,9 @@ pub type Machine<F: Feed> {
   claim @buffers.log.buffer_size == @buffers.memory.buffer_size
   claim @scanner.has_written(@buffers.memory)
   claim are_told(@buffers.memory.landings, @buffers.log.landings, @ring.filled)
+  // The scanner has written just the buffers that were given out, and has the rest of them.
+  claim are_given(@buffers.memory.landings, @buffers.spares.given)
+  claim @ring.posted == @buffers.spares.given[@buffers.memory.landings.size..]
 
 // Each write has been collected or is waiting in the ring, once and in order.
 spec fn are_told(landings: [Landing], collected: [Landing], filled: [Filled]) -> Bool {

@@ -1,12 +1,48 @@
-// The buffers that are free to be posted.
+// The buffers that are free to be posted. A buffer that has been given out isn't given out again
+// until it has come back, and that's why it never has two owners.
 
 import ./buffers { BufferCount, BufferId, short_chain }
+import ./landing { Span }
 
-// A stack, so that the buffer that's reused first is the likeliest to be in the cache. `count` is
-// an Int, since a Size is tested whenever it's stored.
-pub type Spares { stack: List<BufferId>, pub readonly count: Int }
+pub type Spares {
+  // A stack, so that the buffer that's reused first is the likeliest to be in the cache. `count` is
+  // an Int, since a Size is tested whenever it's stored.
+  stack: List<BufferId>,
+  pub readonly count: Int,
+
+  // For the proofs, the buffer that was given out for each ticket, and whether it's still out.
+  pub readonly given: ProofOnly<List<BufferId>> = proof_only([]),
+  pub readonly is_out: ProofOnly<List<Bool>> = proof_only([]),
+}
+  claim 0 <= @count <= @stack.size and @is_out.size == @given.size
+  claim is_apart(@stack, @count, @given, @is_out)
+
+// No buffer is in the stack twice. One that's out isn't in it at all, and hasn't been given again.
+spec fn is_apart(stack: [BufferId], count: Int, given: [BufferId], is_out: [Bool]) -> Bool {
+  opaque
+  count <= stack.size
+    and is_out.size == given.size
+    and (every high in 0..count {
+      every low in 0..high { stack[low] != stack[high] }
+    })
+    and every ticket, buffer in given {
+      if is_out[ticket] {
+        (every at in 0..count { stack[at] != buffer })
+          and every later in ticket + 1..given.size { given[later] != buffer }
+      }
+    }
+}
+
+pub proof fn Spares.not_given_again(self, ticket: Int) {
+  require 0 <= ticket < @given.size, @is_out[ticket]
+  claim every later in ticket + 1..@given.size { @given[later] != @given[ticket] }
+
+  unfold is_apart(@stack, @count, @given, @is_out)
+}
 
 pub fn Spares.new(count: BufferCount) -> Spares {
+  claim result.count == count and result.total() == count and result.given.size == 0
+
   Spares {
     stack: List.filled_by(count + short_chain, id => if id < count { u32(id) } else { 0 }),
     count,
@@ -16,22 +52,81 @@ pub fn Spares.new(count: BufferCount) -> Spares {
 // How many buffers there are, spare or not.
 pub fn Spares.total(self) -> Int { @stack.size - short_chain }
 
-pub fn Spares.top(self, count: Size) -> [BufferId] { @stack[@count - count..@count] }
+pub fn Spares.top(self, count: Size) -> [BufferId] {
+  claim result == @next_out(count) and result.size == count
+
+  @stack[@count - count..@count]
+}
+
+pub spec fn Spares.next_out(self, count: Int) -> [BufferId] {
+  if 0 <= count <= @count { @stack[@count - count..@count] } else { [] }
+}
 
 // Gives out the buffers of `top(count)`.
 pub fn Spares.pop(edit self, count: Size) {
   require count <= @count
+  claim @count == old @count - count
+  claim @given == old @given + (old self).next_out(count)
+  claim every ticket, is_out in @is_out {
+    is_out == (ticket >= old @given.size or (old @is_out)[ticket])
+  }
 
+  @given = proof_only(@given + @stack[@count - count..@count])
+  @is_out = proof_only(@is_out + range_list(0, count).map(_ => true))
   @count -= count
+  prove is_apart(@stack, @count, @given, @is_out) by {
+    unfold is_apart(@stack, old @count, old @given, old @is_out)
+    unfold is_apart(@stack, @count, @given, @is_out)
+  }
 }
 
-// Takes back the `count` buffers that start at `buffers[at]`.
-pub inline fn Spares.push(edit self, buffers: [BufferId], at: Int, count: Int) {
+// Takes back the `count` buffers that start at `buffers[at]`, which were given out for `tickets`.
+pub inline fn Spares.push(
+  edit self,
+  buffers: [BufferId],
+  at: Int,
+  count: Int,
+  tickets: ProofOnly<Span>,
+) {
+  proved require count == tickets.size() and @are_out(tickets)
+  proved require 0 <= at and at + count <= buffers.size
+  proved require buffers[at..at + count] == @given[tickets.start..tickets.end]
+  claim @count == old @count + count and @total() == (old self).total()
+  claim @stack[..@count] == old @stack[..@count] + @given[tickets.start..tickets.end]
+  claim every ticket, is_out in @is_out {
+    is_out == ((old @is_out)[ticket] and not tickets.has(ticket))
+  }
+
   top = @count
   @count = top + count
   if count <= short_chain {
     @stack[top..top + short_chain].copy_from(buffers[at..at + short_chain])
   } else {
-    for n in 0..count { @stack[top + n] = buffers[at + n] }
+    for n in 0..count {
+      invariant top + n <= @stack.size
+      invariant every i in 0..top + n {
+        @stack[i] == if i < top { (old @stack)[i] } else { buffers[at + i - top] }
+      }
+
+      @stack[top + n] = buffers[at + n]
+    }
   }
+
+  @is_out = proof_only(
+    range_list(0, @is_out.size).map(ticket => @is_out[ticket] and not tickets.has(ticket))
+  )
+  prove every i in 0..top { @stack[i] == (old @stack)[i] }
+  prove every i in top..@count { @stack[i] == @given[tickets.start + i - top] } by {
+    prove @stack[i] == buffers[at..at + count][i - top]
+  }
+
+  prove is_apart(@stack, @count, @given, @is_out) by {
+    unfold is_apart(old @stack, top, @given, old @is_out)
+    unfold is_apart(@stack, @count, @given, @is_out)
+  }
+}
+
+pub spec fn Spares.are_out(self, tickets: Span) -> Bool {
+  0 <= tickets.start <= tickets.end <= @is_out.size
+    and every ticket in tickets.start..tickets.end { @is_out[ticket] }
 }
