@@ -126,9 +126,25 @@ pub inline fn Buffers.take_back(edit self, chain: Chain) {
 // The bytes of a lent line, one buffer at a time.
 pub type Pieces { buffers: read Buffers, at: Int, bytes_left: Int, is_done: Bool = false }
 
+// The bytes of the pieces that are still to come.
+pub spec fn Pieces.unread(self) -> [u8] {
+  if @is_done {
+    []
+  } else {
+    @buffers.memory.joined(@buffers.log.buffers, @at, @bytes_left)
+  }
+}
+
+// What a lent line's buffers hold now.
+pub spec fn Buffers.bytes_of(self, chain: Chain) -> [u8] {
+  at = @log.entry_of(chain)
+  @memory.joined(@log.buffers, at, @log.bytes_left.get(at) else 0)
+}
+
 pub inline fn Buffers.pieces(self, chain: Chain) -> Pieces {
   from self
   proved require chain.line_number >= 0
+  claim @log.has_lent(chain) and result.unread() == @bytes_of(chain)
 
   at = @log.find(chain)
   Pieces { buffers: self, at, bytes_left: @log.bytes_left[at] }
@@ -137,6 +153,8 @@ pub inline fn Buffers.pieces(self, chain: Chain) -> Pieces {
 pub Pieces is Iterator {
   // The caller's only access to the memory.
   fn next(edit self) -> [u8]? {
+    claim (old self).unread() == if result is some(piece) { piece + @unread() } else { [] }
+
     if @is_done { return none }
     buffer = @buffers.log.buffers[@at]
     length = min(@bytes_left, @buffers.memory.buffer_size)

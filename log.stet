@@ -62,6 +62,8 @@ pub spec fn Log.has_lent(self, chain: Chain) -> Bool {
     and loan.line_number == chain.line_number
 }
 
+pub spec fn Log.entry_of(self, chain: Chain) -> Int { @loans.get(chain.first)?.at else 0 }
+
 // The entries from `at` on are those of these tickets.
 pub spec fn is_entered(
   buffers: [BufferId],
@@ -137,7 +139,7 @@ pub proof fn Log.open_loan(self, chain: Chain) {
 
   spec span = @spans[chain.first]
   claim is_line(@landings, @buffer_size, span, chain.line_number) and span.end <= @queue().start
-  claim is_entered(@buffers, @bytes_left, @loans[chain.first].at, @landings, span)
+  claim is_entered(@buffers, @bytes_left, @entry_of(chain), @landings, span)
   claim every id, other in @spans {
     id == chain.first or other.end <= span.start or span.end <= other.start
   }
@@ -336,7 +338,7 @@ pub spec fn Log.is_after_lending(self, before: Log, chain: Chain) -> Bool {
 // Where a lent line's chain is in the log.
 pub inline fn Log.find(self, chain: Chain) -> Int {
   proved require chain.line_number >= 0
-  claim @has_lent(chain)
+  claim @has_lent(chain) and result == @entry_of(chain)
   claim is_entered(@buffers, @bytes_left, result, @landings, @spans[chain.first])
 
   loan = @loans[chain.first]

@@ -6,7 +6,7 @@
 
 import ./buffers { Buffers, Chain, are_given }
 import ./feed { Feed, Nanos }
-import ./landing { Landing, split_is_chained }
+import ./landing { Landing, is_latest, split_at, split_is_chained }
 import ./ring { Filled, Ring }
 import ./scanner { Posting, Scanner, describes }
 
@@ -37,6 +37,25 @@ spec fn are_told(landings: [Landing], collected: [Landing], filled: [Filled]) ->
   collected.is_prefix_of(landings)
     and landings.size == collected.size + filled.size
     and every n, descriptor in filled { describes(descriptor, landings[collected.size + n]) }
+}
+
+// A lent line's buffers hold just what was scanned, whatever has happened since it was lent.
+pub proof fn Machine.holds_line(self, chain: Chain) {
+  require @buffers.log.has_lent(chain)
+  claim 0 <= chain.line_number < @scanner.scanned.size
+  claim @buffers.bytes_of(chain) == @scanner.scanned[chain.line_number]
+
+  log = @buffers.log
+  memory = @buffers.memory
+  span = log.spans[chain.first]
+  log.open_loan(chain)
+  prove @buffers.spares.are_out(span)
+  prove every ticket in span.start..span.end { is_latest(memory.landings, ticket) } by {
+    @buffers.spares.not_given_again(ticket)
+  }
+
+  split_at(memory.landings, memory.buffer_size, @scanner.scanned, span.start)
+  memory.holds_rest(@scanner.scanned, span.start, log.buffers, log.entry_of(chain))
 }
 
 // The ring starts full, so the scanner needn't wait for the driver's first turn.
@@ -111,7 +130,17 @@ pub simd fn Machine.collect(edit self, limit: Int) -> Size {
   count
 }
 
-pub inline fn Machine.lend(edit self) -> Chain? { @buffers.lend() }
+pub inline fn Machine.lend(edit self) -> Chain? {
+  claim if result is some(chain) { @scanner.scanned.get(chain.line_number)?.size == chain.size }
+
+  spec memory = @buffers.memory
+  spec first = @buffers.log.queue().start
+  proof if first < memory.landings.size {
+    split_at(memory.landings, memory.buffer_size, @scanner.scanned, first)
+  }
+
+  @buffers.lend()
+}
 
 pub inline fn Machine.take_back(edit self, chain: Chain) {
   proved require chain.line_number >= 0

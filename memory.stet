@@ -1,7 +1,7 @@
 // The bytes of the buffers, and the copies that write them, which is where most of the time goes.
 
 import ./buffers { BufferCount, BufferId, BufferSize }
-import ./landing { Landing, is_latest, next_landing }
+import ./landing { Landing, chain_length, is_latest, is_split, next_landing, split_at }
 
 // A block is one line of the cache, and the copies move eight at once.
 const block_size = 64
@@ -94,6 +94,38 @@ pub proof fn Memory.holds_landing(self, ticket: Int) {
   claim @held_in(@landings[ticket].buffer, piece.size) == piece
 
   unfold keeps_landings(@bytes, @buffer_size, @landings)
+}
+
+// The first `size` bytes of the chain of buffers that starts at `buffers[at]`.
+pub spec fn Memory.joined(self, buffers: [BufferId], at: Int, size: Int) -> [u8] {
+  decreases size
+
+  id = buffers.get(at) else return []
+  if size <= @buffer_size { return @held_in(id, size) }
+  @held_in(id, @buffer_size) + @joined(buffers, at + 1, size - @buffer_size)
+}
+
+// Joining undoes the scanner's split, so long as none of the buffers has been written since.
+pub proof fn Memory.holds_rest(self, lines: [List<u8>], ticket: Int, buffers: [BufferId], at: Int) {
+  require is_split(@landings, @buffer_size, lines), 0 <= ticket < @landings.size
+
+  spec rest = @landings[ticket].rest
+  spec length = chain_length(rest.size, @buffer_size)
+
+  require ticket + length <= @landings.size, 0 <= at, at + length <= buffers.size
+  require every link in ticket..ticket + length {
+    is_latest(@landings, link) and buffers[at + link - ticket] == @landings[link].buffer
+  }
+
+  decreases @landings.size - ticket
+
+  claim @joined(buffers, at, rest.size) == rest
+
+  @holds_landing(ticket)
+  if rest.size > @buffer_size {
+    split_at(@landings, @buffer_size, lines, ticket + 1)
+    @holds_rest(lines, ticket + 1, buffers, at + 1)
+  }
 }
 
 // Starts to bring a buffer into the cache. Asking for more of it than this was no faster.

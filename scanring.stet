@@ -113,11 +113,21 @@ pub unique type Driver<F: Feed> {
       and @machine.timing == old @machine.timing
       and @machine.ring.size() == (old @machine.ring).size()
   }
+  // A line that has been scanned stays as it was, and only `next_line` moves on to the next.
+  claim every method { (old self).scanned().is_prefix_of(@scanned()) }
+  claim every method except [next_line] { @delivered() == (old self).delivered() }
+
+// Every line that the scanner has had from the feed, in order.
+pub spec fn Driver.scanned(self) -> [List<u8>] { @machine.scanner.scanned }
+
+// How many of them `next_line` has returned.
+pub spec fn Driver.delivered(self) -> Int { @machine.buffers.log.lent_lines }
 
 // Allocates all the memory that the driver will use. The virtual clock starts at 0.
 pub fn Driver.new(take feed: F, settings: Settings = Settings {}) -> Driver<F> uses Random {
   claim result.budget == settings.budget and result.machine.timing == settings.timing
   claim result.machine.ring.size() == settings.ring_size
+  claim result.delivered() == 0
 
   pool = Buffers(settings.buffer_count, settings.buffer_size)
   Driver {
@@ -143,6 +153,13 @@ pub fn Driver.wait(edit self) -> Bool fails OutOfBuffers | LineTooLong {
   // It never wakes the caller for nothing, or says that all is done before the feed has ended.
   claim if succeeds {
     if result { @has_work() } else { @machine.scanner.conveyor is :finished }
+  }
+
+  // When it says that there's no more, every line has arrived, up to one that's really too long.
+  claim if succeeds and not result { @delivered() == @scanned().size }
+  claim if fails LineTooLong(line) {
+    line.line_number == @delivered()
+      and line.size == @scanned()[@delivered()].size > @machine.buffers.memory.capacity()
   }
 
   claim if fails OutOfBuffers {
@@ -229,16 +246,25 @@ inline fn Driver.check_lender(self, lender: Int) {
 pub fn Driver.pieces(self, line: Line) -> Pieces {
   from self
 
+  // It's what was scanned, however long the caller has kept it.
+  claim result.unread() == @scanned()[line.number()]
+
   @check_lender(line.lender)
+  proof if @machine.buffers.log.has_lent(line.chain) { @machine.holds_line(line.chain) }
   @machine.buffers.pieces(line.chain)
 }
 
 // Copies the line to the start of `out`, for a caller that needs it in one piece.
 pub fn Driver.copy_line(self, line: Line, edit out: [u8]) {
   require line.size() <= out.size
+  spec bytes = @scanned()[line.number()]
+  claim out[..bytes.size] == bytes and out[bytes.size..] == (old out)[bytes.size..]
 
   var copied = 0
   for piece in @pieces(line) {
+    invariant 0 <= copied <= out.size and out[..copied] + _rest.unread() == bytes
+    invariant out[copied..] == (old out)[copied..]
+
     out[copied..copied + piece.size].copy_from(piece)
     copied += piece.size
   }
