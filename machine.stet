@@ -111,6 +111,7 @@ pub fn Machine.peek(edit self) -> Bool {
 pub simd fn Machine.collect(edit self, limit: Int) -> Size {
   require limit > 0
   claim result <= limit and @ring.collected.value == old @ring.collected.value + result
+  claim if result == 0 { old @ring.filled.size == 0 and @ring.filled.size == 0 }
 
   // The scanner can't take back what it has filled, so it needn't catch up before such a read.
   if @ring.can_collect() { @now += @timing.descriptor } else if not @peek() { return 0 }

@@ -120,7 +120,12 @@ pub unique type Driver<F: Feed> {
 // Every line that the scanner has had from the feed, in order.
 pub spec fn Driver.scanned(self) -> [List<u8>] { @machine.scanner.scanned }
 
-// How many of them `next_line` has returned.
+// How many of them have landed whole, how many of those `poll` has completed, and how many of those
+// `next_line` has returned.
+pub spec fn Driver.landed(self) -> Int { @machine.scanner.lines }
+
+pub spec fn Driver.completed(self) -> Int { @machine.buffers.log.whole_lines }
+
 pub spec fn Driver.delivered(self) -> Int { @machine.buffers.log.lent_lines }
 
 // Allocates all the memory that the driver will use. The virtual clock starts at 0.
@@ -180,6 +185,9 @@ pub fn Driver.wait(edit self) -> Bool fails OutOfBuffers | LineTooLong {
 
 // Whether `poll` or `next_line` has anything to do.
 pub fn Driver.has_work(self) -> Bool {
+  // A caller that's told to rest has had every line that has landed.
+  claim result or @delivered() == @landed()
+
   @is_polling or @machine.scanner.interrupt is :raised or @machine.buffers.has_line()
 }
 
@@ -236,7 +244,17 @@ fn Driver.return_to_interrupts(edit self) {
 
 // Returns the oldest line that `poll` has completed. Only `poll` adds more, so a loop over this
 // ends.
-pub fn Driver.next_line(edit self) -> Line? { Line { lender: @id, chain: try @machine.lend() } }
+pub fn Driver.next_line(edit self) -> Line? {
+  // No line is skipped or repeated, and none that's complete is kept back.
+  spec number = (old self).delivered()
+  claim (result is not none) == (number < (old self).completed())
+  claim @delivered() == number + Int(result is not none)
+  claim if result is some(line) {
+    line.number() == number and line.size() == @scanned()[number].size
+  }
+
+  Line { lender: @id, chain: try @machine.lend() }
+}
 
 inline fn Driver.check_lender(self, lender: Int) {
   if lender != @id { panic("that line is another driver's") }
