@@ -6,7 +6,9 @@
 
 import ./buffers { Buffers, Chain, are_given }
 import ./feed { Feed, Nanos }
-import ./landing { Landing, is_latest, split_at, split_is_chained }
+import ./landing {
+  Landing, chain_ends, chain_fits, chain_length, is_latest, split_at, split_is_chained,
+}
 import ./ring { Filled, Ring }
 import ./scanner { Posting, Scanner, describes }
 
@@ -26,6 +28,7 @@ pub type Machine<F: Feed> {
   pub readonly buffers: Buffers,
 }
   claim @buffers.log.buffer_size == @buffers.memory.buffer_size
+  claim @buffers.memory.capacity() == @buffers.spares.total() * @buffers.memory.buffer_size
   claim @scanner.has_written(@buffers.memory)
   claim are_told(@buffers.memory.landings, @buffers.log.landings, @ring.filled)
   // The scanner has written just the buffers that were given out, and has the rest of them.
@@ -39,11 +42,17 @@ spec fn are_told(landings: [Landing], collected: [Landing], filled: [Filled]) ->
     and every n, descriptor in filled { describes(descriptor, landings[collected.size + n]) }
 }
 
+// How many buffers a line that has been scanned takes.
+pub spec fn Machine.buffers_for_line(self, number: Int) -> Int {
+  chain_length(@scanner.scanned.get(number)?.size else 0, @buffers.memory.buffer_size)
+}
+
 // A lent line's buffers hold just what was scanned, whatever has happened since it was lent.
 pub proof fn Machine.holds_line(self, chain: Chain) {
   require @buffers.log.has_lent(chain)
   claim 0 <= chain.line_number < @scanner.scanned.size
   claim @buffers.bytes_of(chain) == @scanner.scanned[chain.line_number]
+  claim @buffers.log.spans[chain.first].size() == @buffers_for_line(chain.line_number)
 
   log = @buffers.log
   memory = @buffers.memory
@@ -56,6 +65,29 @@ pub proof fn Machine.holds_line(self, chain: Chain) {
 
   split_at(memory.landings, memory.buffer_size, @scanner.scanned, span.start)
   memory.holds_rest(@scanner.scanned, span.start, log.buffers, log.entry_of(chain))
+}
+
+// If no buffer is spare, in the ring or in a whole queued line, then the unfinished line has all
+// that aren't lent, and still needs more.
+pub proof fn Machine.lacks_only_lent_buffers(self) {
+  require @scanner.has_more() and @ring.filled.size == 0 and @ring.posted.size == 0
+  require not @buffers.has_spare() and not @buffers.has_line()
+
+  spec log = @buffers.log
+  claim log.lent_lines < @scanner.scanned.size and log.lent_buffers() > 0
+  claim log.lent_buffers() + @buffers_for_line(log.lent_lines) > @buffers.spares.total()
+
+  if log.queue().size() > 0 {
+    split_at(@buffers.memory.landings, log.buffer_size, @scanner.scanned, log.queue().start)
+    chain_ends(log.landings, log.buffer_size, log.queue().start)
+  }
+
+  needed = @buffers_for_line(log.lent_lines)
+  prove needed > log.queue().size()
+  chain_fits(@scanner.scanned[log.lent_lines].size, log.buffer_size)
+  if needed > @buffers.spares.total() {
+    mul_monotonic(@buffers.spares.total(), needed - 1, log.buffer_size)
+  }
 }
 
 // The ring starts full, so the scanner needn't wait for the driver's first turn.
@@ -145,7 +177,11 @@ pub inline fn Machine.lend(edit self) -> Chain? {
 
 pub inline fn Machine.take_back(edit self, chain: Chain) {
   proved require chain.line_number >= 0
+  claim chain.line_number < @scanner.scanned.size and @buffers.has_spare()
+  claim @buffers.log.lent_buffers()
+    == (old @buffers.log).lent_buffers() - @buffers_for_line(chain.line_number)
 
+  proof if @buffers.log.has_lent(chain) { @holds_line(chain) }
   @buffers.take_back(chain)
 }
 

@@ -7,6 +7,7 @@ pub module
 
 import ./buffers { Buffers, Chain }
 import ./feed as feeds
+import ./landing { chain_length }
 import ./machine { Machine }
 import ./planks
 import ./ring { Ring }
@@ -107,15 +108,19 @@ pub unique type Driver<F: Feed> {
     or (@machine.scanner.interrupt is :enabled and @machine.ring.filled.size == 0)
   // The conveyor is never held while the driver has a buffer that it could post.
   claim not (@machine.ring.room() > 0 and @machine.buffers.has_spare())
-  // So the limits on a turn and a release stay what the settings made them.
+  // The limits stay what the settings made them.
   claim every method {
     @budget == old @budget
       and @machine.timing == old @machine.timing
       and @machine.ring.size() == (old @machine.ring).size()
+      and @buffer_count() == (old self).buffer_count()
+      and @buffer_size() == (old self).buffer_size()
   }
   // A line that has been scanned stays as it was, and only `next_line` moves on to the next.
   claim every method { (old self).scanned().is_prefix_of(@scanned()) }
   claim every method except [next_line] { @delivered() == (old self).delivered() }
+  // The caller has just the buffers of the lines that it has taken and not released.
+  claim every method except [next_line, release] { @lent_buffers() == (old self).lent_buffers() }
 
 // Every line that the scanner has had from the feed, in order.
 pub spec fn Driver.scanned(self) -> [List<u8>] { @machine.scanner.scanned }
@@ -128,11 +133,23 @@ pub spec fn Driver.completed(self) -> Int { @machine.buffers.log.whole_lines }
 
 pub spec fn Driver.delivered(self) -> Int { @machine.buffers.log.lent_lines }
 
+pub spec fn Driver.buffer_count(self) -> Int { @machine.buffers.spares.total() }
+
+pub spec fn Driver.buffer_size(self) -> Int { @machine.buffers.memory.buffer_size }
+
+// How many buffers a line of this size takes.
+pub spec fn Driver.buffers_for(self, size: Int) -> Int { chain_length(size, @buffer_size()) }
+
+// How many the caller has.
+pub spec fn Driver.lent_buffers(self) -> Int { @machine.buffers.log.lent_buffers() }
+
 // Allocates all the memory that the driver will use. The virtual clock starts at 0.
 pub fn Driver.new(take feed: F, settings: Settings = Settings {}) -> Driver<F> uses Random {
   claim result.budget == settings.budget and result.machine.timing == settings.timing
   claim result.machine.ring.size() == settings.ring_size
-  claim result.delivered() == 0
+  claim result.buffer_count() == settings.buffer_count
+  claim result.buffer_size() == settings.buffer_size
+  claim result.delivered() == 0 and result.lent_buffers() == 0
 
   pool = Buffers(settings.buffer_count, settings.buffer_size)
   Driver {
@@ -164,11 +181,17 @@ pub fn Driver.wait(edit self) -> Bool fails OutOfBuffers | LineTooLong {
   claim if succeeds and not result { @delivered() == @scanned().size }
   claim if fails LineTooLong(line) {
     line.line_number == @delivered()
-      and line.size == @scanned()[@delivered()].size > @machine.buffers.memory.capacity()
+      and line.size == @scanned()[@delivered()].size > @buffer_count() * @buffer_size()
   }
 
   claim if fails OutOfBuffers {
     @machine.ring.posted.size == 0 and not @machine.buffers.has_spare()
+  }
+
+  // It blames the caller only if the next line really doesn't fit beside the ones that it has.
+  claim if fails OutOfBuffers {
+    @lent_buffers() > 0
+      and @lent_buffers() + @buffers_for(@scanned()[@delivered()].size) > @buffer_count()
   }
 
   if @has_work() { return true }
@@ -176,7 +199,10 @@ pub fn Driver.wait(edit self) -> Bool fails OutOfBuffers | LineTooLong {
   match @machine.scanner.conveyor {
     :finished => return false
     :jammed(line) => fail line
-    :running | :held => if not @machine.ring.can_fill() { fail OutOfBuffers {} }
+    :running | :held => if not @machine.ring.can_fill() {
+      proof @machine.lacks_only_lent_buffers()
+      fail OutOfBuffers {}
+    }
   }
 
   @machine.pass(@machine.scanner.due - @now())
@@ -253,6 +279,9 @@ pub fn Driver.next_line(edit self) -> Line? {
     line.number() == number and line.size() == @scanned()[number].size
   }
 
+  claim @lent_buffers()
+    == (old self).lent_buffers() + if result is some(line) { @buffers_for(line.size()) } else { 0 }
+
   Line { lender: @id, chain: try @machine.lend() }
 }
 
@@ -292,6 +321,10 @@ pub fn Driver.copy_line(self, line: Line, edit out: [u8]) {
 pub fn Driver.release(edit self, take line: Line) {
   claim terminates
   claim @now() - old @now() <= release_limit(@machine.ring.size(), @machine.timing)
+
+  // All of its buffers come back, and a scanner that had run out has one again.
+  claim @lent_buffers() == (old self).lent_buffers() - @buffers_for(@scanned()[line.number()].size)
+  claim if (old @machine.ring).room() > 0 { @machine.ring.posted.size > 0 }
 
   Line { lender, chain } = take line
   @check_lender(lender)

@@ -15,6 +15,7 @@ pub type Spares {
   pub readonly is_out: ProofOnly<List<Bool>> = proof_only([]),
 }
   claim 0 <= @count <= @stack.size and @is_out.size == @given.size
+  claim @total() > 0
   claim is_apart(@stack, @count, @given, @is_out)
 
 // No buffer is in the stack twice. One that's out isn't in it at all, and hasn't been given again.
