@@ -29,6 +29,9 @@ pub type Machine<F: Feed> {
 }
   claim @buffers.log.buffer_size == @buffers.memory.buffer_size
   claim @buffers.memory.capacity() == @buffers.spares.total() * @buffers.memory.buffer_size
+  // A buffer that's being held back is ready to land.
+  claim if @scanner.conveyor is :held { @scanner.due <= @now }
+  // The memory, the ring and the log all follow what the scanner has written.
   claim @scanner.has_written(@buffers.memory)
   claim are_told(@buffers.memory.landings, @buffers.log.landings, @ring.filled)
   // The scanner has written just the buffers that were given out, and has the rest of them.

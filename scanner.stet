@@ -119,6 +119,8 @@ pub inline fn Scanner.fill_until(
   claim @interrupt
     == if has_landed and old @interrupt is :enabled { :raised } else { old @interrupt }
 
+  claim if has_landed { @conveyor is not :held } else { identical(self, old self) }
+
   // It only fills what was posted.
   claim ring.filled.size >= old ring.filled.size and ring.room() == (old ring).room()
   claim ring.size() == (old ring).size()
@@ -134,7 +136,9 @@ pub inline fn Scanner.fill_until(
 
     decreases unfilled
     invariant if ring.filled.size > old ring.filled.size {
-      has_landed and @interrupt == if old @interrupt is :enabled { :raised } else { old @interrupt }
+      has_landed
+        and @conveyor is not :held
+        and @interrupt == if old @interrupt is :enabled { :raised } else { old @interrupt }
     } else {
       identical(self, old self) and identical(ring, old ring)
     }
@@ -177,7 +181,7 @@ simd fn Scanner.write_run(
 ) -> Size {
   require buffers.size == statuses.size, scanner_owns(statuses[0]), @due <= now
   spec was_in_step = (old self).has_more() and (old self).has_written(old memory)
-  claim 0 < result <= statuses.size
+  claim 0 < result <= statuses.size and @conveyor is not :held
   claim is_given_back(old statuses, statuses, result)
   claim @interrupt == if old @interrupt is :enabled { :raised } else { old @interrupt }
 
@@ -199,7 +203,7 @@ simd fn Scanner.write_run(
   loop {
     decreases statuses.size - count
     invariant is_given_back(old statuses, statuses, count) and (count > 0 or due <= now)
-    invariant @has_more() and (old @scanned).is_prefix_of(@scanned)
+    invariant @conveyor is :running and (old @scanned).is_prefix_of(@scanned)
     invariant if was_in_step { @has_split(memory, written) }
     invariant are_landed(old memory.landings, memory.landings, buffers, statuses, count)
 

@@ -162,7 +162,17 @@ pub fn Driver.new(take feed: F, settings: Settings = Settings {}) -> Driver<F> u
 pub fn Driver.now(self) -> Nanos { @machine.now }
 
 // Accounts for the caller's own work. The scanner runs on in that time, and the driver doesn't.
-pub fn Driver.spend(edit self, time: Nanos) { @machine.pass(time) }
+pub fn Driver.spend(edit self, time: Nanos) {
+  // A held conveyor moves again as soon as the scanner has a buffer, and stays held only without
+  // one.
+  claim if old @machine.scanner.conveyor is :held and old @machine.ring.posted.size > 0 {
+    @machine.ring.filled.size > old @machine.ring.filled.size
+  }
+
+  claim if @machine.scanner.conveyor is :held { @machine.ring.posted.size == 0 }
+
+  @machine.pass(time)
+}
 
 // For a caller with nothing else to do. Runs the clock on until the driver has work, and returns
 // true. It returns false once the feed has ended and `next_line` has returned all of its lines.

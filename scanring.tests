@@ -151,6 +151,26 @@ test "a caller that has all the buffers is told so, and loses nothing" {
   expect is_refused and texts == ["elm"]
 }
 
+test "a release returns every buffer of its line, and the held conveyor moves again at once" {
+  lines = [(0, "this line takes all the buffers!"), (0, "and this one needs them all too.")]
+  var driver = Driver(recording(lines), Settings { ..small, ring_size: 8 })
+  driver.spend(100)
+  while driver.poll() > 0 {}
+  line = try driver.next_line()
+  held = driver.stats()
+  released_at = driver.now()
+  driver.release(take line)
+
+  // The second line was due at 9 ns. Each of its buffers lands as soon as it's posted.
+  expect held.scanned_lines == 1 and held.holds == 1 and held.held_time == released_at - 9
+  driver.spend(0)
+  expect driver.stats().scanned_lines == 2 and driver.now() == released_at + 8 * timing.descriptor
+
+  var texts = List<Text>()
+  driver.drain(edit texts)
+  expect texts == ["and this one needs them all too."]
+}
+
 test "a line that's too long is reported after the lines before it" {
   lines = [(0, "oak"), (0, "this line is just a byte too long"), (0, "elm")]
   var driver = Driver(recording(lines), small), texts = List<Text>()
