@@ -1,6 +1,6 @@
 // Passes five million lines through the driver, and compares every byte with a second copy of the
-// feed. The caller keeps each turn's lines until after the next turn, and returns them newest
-// first.
+// feed, both joined and in pieces. The caller keeps each turn's lines until after the next turn,
+// and returns them newest first.
 
 import scanring { Driver, Feed, Line, Planks, Settings, Traffic }
 
@@ -9,6 +9,10 @@ const settings = Settings {}
 
 fn is_next_line(driver: Driver<Planks>, line: Line, edit expected: Planks) -> Bool {
   if expected.advance() is none { return false }
+  var joined = List.filled(line.size(), u8(0))
+  driver.copy_line(line, edit joined)
+  if joined != expected.line() { return false }
+
   var rest = expected.line()
   for piece in driver.pieces(line) { rest = rest.strip_prefix(piece) else return false }
   rest.is_empty()

@@ -9,10 +9,10 @@ status=0
 # Checks a program that has just taken a line, and goes on with the given statements.
 check() {
   {
-    echo 'import scanring { Driver, Planks }'
+    echo 'import scanring { Driver, Line, Planks }'
     echo 'fn main() {'
     echo '  var driver = Driver(Planks())'
-    echo '  line = driver.next_line() else return'
+    echo '  line: Line = driver.next_line() else return'
     printf '  %s\n' "$@"
     echo '}'
   } > "$program"
@@ -40,6 +40,9 @@ refused not-finished "if line.size() > 0 { $release }"
 refused use-after-move "$release" "$release"
 refused use-after-move "$release" "$read"
 refused unmet-trait 'twin = copy line' 'driver.release(take twin)' "$release"
+
+# Nor can a caller get rid of a line by taking it apart.
+refused not-yours 'Line { .. } = take line'
 
 # A copy of the driver would take the line for one of its own.
 refused unmet-trait 'var twin = copy driver' 'twin.release(take line)'
