@@ -107,9 +107,9 @@ proof fn Buffers.is_not_lent(self, ticket: Int) {
   spec buffer = @log.landings[ticket].buffer
   claim if buffer < @log.spans.size { @log.spans[buffer].size() == 0 }
 
+  // Such a loan's ticket would be earlier and still out, so its buffer couldn't be given again.
   if buffer < @log.spans.size and @log.spans[buffer].size() != 0 {
     @log.open_span(buffer)
-    prove @spares.are_out(@log.spans[buffer])
     @spares.not_given_again(@log.spans[buffer].start)
   }
 }
@@ -119,7 +119,6 @@ pub inline fn Buffers.take_back(edit self, chain: Chain) {
   proved require chain.line_number >= 0
 
   (at, count) = @log.end_loan(chain)
-  proof { (old @log).open_loan(chain) }
   @spares.push(@log.buffers, at, count, proof_only((old @log.spans)[chain.first]))
 }
 

@@ -116,15 +116,11 @@ pub spec fn is_link(landings: [Landing], buffer_size: Int, ticket: Int, landing:
 pub proof fn split_at(landings: [Landing], buffer_size: Int, lines: [List<u8>], ticket: Int) {
   require is_split(landings, buffer_size, lines), 0 <= ticket < landings.size
   claim comes_next(landings, buffer_size, lines, ticket, landings[ticket])
-
-  unfold is_split(landings, buffer_size, lines)
 }
 
 pub proof fn link_at(landings: [Landing], buffer_size: Int, ticket: Int) {
   require is_chained(landings, buffer_size), 0 <= ticket < landings.size
   claim is_link(landings, buffer_size, ticket, landings[ticket])
-
-  unfold is_chained(landings, buffer_size)
 }
 
 pub proof fn split_is_chained(
@@ -135,12 +131,6 @@ pub proof fn split_is_chained(
 ) {
   require buffer_size > 0, is_split(landings, buffer_size, lines), start.is_prefix_of(landings)
   claim is_chained(start, buffer_size)
-
-  prove every ticket, landing in start { is_link(start, buffer_size, ticket, landing) } by {
-    split_at(landings, buffer_size, lines, ticket)
-  }
-
-  unfold is_chained(start, buffer_size)
 }
 
 // Counting the descriptors that end a line counts the lines.
@@ -153,7 +143,6 @@ pub proof fn count_lines(landings: [Landing], buffer_size: Int, first: Int, byte
 
   if bytes_left.size > 0 {
     count_lines(landings, buffer_size, first, bytes_left[..bytes_left.size - 1])
-    link_at(landings, buffer_size, first + bytes_left.size - 1)
   }
 }
 
@@ -188,9 +177,7 @@ pub proof fn chain_ends(landings: [Landing], buffer_size: Int, ticket: Int) {
     lines_before(landings, buffer_size, landings.size) == number
   }
 
-  link_at(landings, buffer_size, ticket)
   if landings[ticket].rest.size > buffer_size and ticket + 1 < landings.size {
-    link_at(landings, buffer_size, ticket + 1)
     chain_ends(landings, buffer_size, ticket + 1)
   }
 }

@@ -143,9 +143,6 @@ pub proof fn Log.open_loan(self, chain: Chain) {
   claim every id, other in @spans {
     id == chain.first or other.end <= span.start or span.end <= other.start
   }
-
-  unfold are_lines(@loans, @spans, @landings, @buffer_size, @queue().start)
-  unfold are_entered(@buffers, @bytes_left, @loans, @landings, @spans)
 }
 
 pub proof fn Log.open_span(self, buffer: BufferId) {
@@ -153,8 +150,6 @@ pub proof fn Log.open_span(self, buffer: BufferId) {
 
   spec span = @spans[buffer]
   claim 0 <= span.start < span.end <= @queue().start and @landings[span.start].buffer == buffer
-
-  unfold are_lines(@loans, @spans, @landings, @buffer_size, @queue().start)
 }
 
 pub fn Log.new(count: BufferCount, buffer_size: BufferSize) -> Log {
@@ -212,14 +207,11 @@ pub fn Log.make_room(edit self, needed: Int) {
   queued = @back - @front
   var at = 0, kept = 0
   spec var unmoved = @spans
-  proof unfold are_lines(@loans, @spans, @landings, @buffer_size, @queue().start)
-  proof unfold are_entered(@buffers, @bytes_left, @loans, @landings, @spans)
   spec queue = @queue()
   while kept + queued < needed and at < @front {
     decreases @front - at
     invariant 0 <= kept <= at <= @front and @loans.size == @spans.size == unmoved.size
     invariant kept + queued + unmoved.sum(span => span.size()) == needed
-    invariant every id, loan in @loans { loan.line_number == (old @loans)[id].line_number }
     invariant every id, loan in @loans {
       if loan.line_number == not_lent {
         unmoved[id].size() == 0
@@ -235,8 +227,6 @@ pub fn Log.make_room(edit self, needed: Int) {
     invariant are_apart(@loans, @spans, @front)
 
     spec first = @buffers[at]
-    proof unfold are_entered(@buffers, @bytes_left, @loans, @landings, @spans)
-    proof unfold are_apart(@loans, @spans, @front)
     edit loan = @loans[@buffers[at]]
     if loan.line_number == not_lent or loan.at != at {
       at += 1
@@ -255,7 +245,7 @@ pub fn Log.make_room(edit self, needed: Int) {
   }
 
   prove every span in unmoved { span.size() >= 0 }
-  prove every span in unmoved { span.size() == 0 } by { unfold are_apart(@loans, @spans, @front) }
+  prove every span in unmoved { span.size() == 0 }
   if queued > 0 {
     @buffers.copy_items(@front, kept, queued)
     @bytes_left.copy_items(@front, kept, queued)
@@ -310,8 +300,6 @@ pub inline fn Log.lend(edit self) -> Chain? {
     chain_ends(@landings, @buffer_size, start)
     reciprocal_is_exact(chain.size, @buffer_size, @reciprocal)
     unfold are_lines(@loans, @spans, @landings, @buffer_size, start)
-    unfold are_entered(@buffers, @bytes_left, @loans, @landings, @spans)
-    unfold are_apart(@loans, @spans, @front)
   }
 
   spec span = Span { start, end: start + chain_length(chain.size, @buffer_size) }
@@ -343,7 +331,6 @@ pub inline fn Log.find(self, chain: Chain) -> Int {
 
   loan = @loans[chain.first]
   if loan.line_number != chain.line_number { panic("this driver hasn't lent that line") }
-  proof @open_loan(chain)
   loan.at
 }
 

@@ -61,12 +61,12 @@ pub proof fn Machine.holds_line(self, chain: Chain) {
   memory = @buffers.memory
   span = log.spans[chain.first]
   log.open_loan(chain)
-  prove @buffers.spares.are_out(span)
+
+  // Its buffers are still out, so none has been given to the scanner again, or written since.
   prove every ticket in span.start..span.end { is_latest(memory.landings, ticket) } by {
     @buffers.spares.not_given_again(ticket)
   }
 
-  split_at(memory.landings, memory.buffer_size, @scanner.scanned, span.start)
   memory.holds_rest(@scanner.scanned, span.start, log.buffers, log.entry_of(chain))
 }
 

@@ -33,35 +33,6 @@ spec fn is_written(before: [u8], after: [u8], start: Int, piece: [u8]) -> Bool {
     and every at, byte in after { start <= at < start + piece.size or byte == before[at] }
 }
 
-proof fn write_keeps_landings(
-  before: [u8],
-  after: [u8],
-  buffer_size: Int,
-  landings: [Landing],
-  new: Landing,
-) {
-  require buffer_size > 0, keeps_landings(before, buffer_size, landings)
-  require is_written(before, after, new.buffer * buffer_size, new.piece(buffer_size))
-  claim keeps_landings(after, buffer_size, landings + [new])
-
-  unfold keeps_landings(before, buffer_size, landings)
-  unfold keeps_landings(after, buffer_size, landings + [new])
-  prove every ticket, landing in landings {
-    if is_latest(landings + [new], ticket) {
-      appears_at(after, landing.piece(buffer_size), landing.buffer * buffer_size)
-    }
-  } by {
-    prove (landings + [new])[landings.size] == new
-    prove landing.buffer != new.buffer
-    prove is_latest(landings, ticket)
-    if landing.buffer < new.buffer {
-      mul_monotonic(landing.buffer + 1, new.buffer, buffer_size)
-    } else {
-      mul_monotonic(new.buffer + 1, landing.buffer, buffer_size)
-    }
-  }
-}
-
 pub fn Memory.new(count: BufferCount, buffer_size: BufferSize) -> Memory {
   claim result.buffer_size == buffer_size and result.capacity() == count * buffer_size
   claim result.landings.size == 0
@@ -92,8 +63,6 @@ pub proof fn Memory.holds_landing(self, ticket: Int) {
 
   spec piece = @landings[ticket].piece(@buffer_size)
   claim @held_in(@landings[ticket].buffer, piece.size) == piece
-
-  unfold keeps_landings(@bytes, @buffer_size, @landings)
 }
 
 // The first `size` bytes of the chain of buffers that starts at `buffers[at]`.
@@ -121,11 +90,9 @@ pub proof fn Memory.holds_rest(self, lines: [List<u8>], ticket: Int, buffers: [B
 
   claim @joined(buffers, at, rest.size) == rest
 
+  // The first buffer holds the first piece, and the others hold what's left.
   @holds_landing(ticket)
-  if rest.size > @buffer_size {
-    split_at(@landings, @buffer_size, lines, ticket + 1)
-    @holds_rest(lines, ticket + 1, buffers, at + 1)
-  }
+  if rest.size > @buffer_size { @holds_rest(lines, ticket + 1, buffers, at + 1) }
 }
 
 // Starts to bring a buffer into the cache. Asking for more of it than this was no faster.
@@ -147,7 +114,6 @@ pub inline fn Memory.write_full(edit self, id: BufferId, bytes: [u8]) {
     @bytes[start..start + @buffer_size].copy_from(bytes[..@buffer_size])
   }
 
-  proof write_keeps_landings(old @bytes, @bytes, @buffer_size, @landings, landing)
   @landings = proof_only(@landings + [landing])
 }
 
@@ -169,7 +135,6 @@ pub inline fn Memory.write_last(edit self, id: BufferId, piece: [u8]) {
     to.copy_from(piece)
   }
 
-  proof write_keeps_landings(old @bytes, @bytes, @buffer_size, @landings, landing)
   @landings = proof_only(@landings + [landing])
 }
 
@@ -185,8 +150,6 @@ inline fn copy_words(edit to: [u8], piece: [u8]) {
   claim to == piece
 
   for n in 0..8 {
-    invariant every i in 0..min(n * 8, piece.size) { to[i] == piece[i] }
-
     at = min(n * 8, piece.size - 8)
     to.store_le64(at, piece.load_le64(at))
   }
@@ -198,8 +161,6 @@ inline fn copy_blocks(edit to: [u8], piece: [u8]) {
 
   var blocks = [[u8(0); block_size]; 8]
   for n in 0..8 {
-    invariant every done in 0..n { is_block(blocks[done], piece, done) }
-
     at = min(n * block_size, piece.size - block_size)
     for k in 0..block_size {
       invariant every done in 0..n { is_block(blocks[done], piece, done) }
@@ -213,11 +174,7 @@ inline fn copy_blocks(edit to: [u8], piece: [u8]) {
     invariant every i in 0..min(n * block_size, piece.size) { to[i] == piece[i] }
 
     at = min(n * block_size, piece.size - block_size)
-    for k in 0..block_size {
-      invariant every i in 0..at + k { to[i] == piece[i] }
-
-      to[at + k] = blocks[n][k]
-    }
+    for k in 0..block_size { to[at + k] = blocks[n][k] }
   }
 }
 

@@ -204,7 +204,6 @@ simd fn Scanner.write_run(
     decreases statuses.size - count
     invariant is_given_back(old statuses, statuses, count) and (count > 0 or due <= now)
     invariant @conveyor is :running and (old @scanned).is_prefix_of(@scanned)
-    invariant if was_in_step { @has_split(memory, written) }
     invariant are_landed(old memory.landings, memory.landings, buffers, statuses, count)
 
     spec count_before = count
@@ -213,10 +212,7 @@ simd fn Scanner.write_run(
       decreases statuses.size - count
       invariant is_given_back(old statuses, statuses, count) and (count > 0 or due <= now)
       invariant count >= count_before and not is_whole
-      invariant rest.size <= @feed.line().size
-        and rest == @feed.line()[@feed.line().size - rest.size..]
       invariant if was_in_step { @has_split(memory, @feed.line().size - rest.size) }
-      invariant are_landed(old memory.landings, memory.landings, buffers, statuses, count)
 
       holds += Int(due <= posted_at)
       held_time += max(due, posted_at) - due

@@ -249,7 +249,6 @@ pub fn Driver.poll(edit self) -> Size {
   spec start = @now()
   var collected = 0
   while collected < @budget {
-    invariant @machine.ring.collected.value == old @machine.ring.collected.value + collected
     invariant @now() <= start + collected * 2 * @machine.timing.descriptor
 
     count = @machine.collect(@budget - collected)

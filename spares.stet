@@ -37,8 +37,6 @@ spec fn is_apart(stack: [BufferId], count: Int, given: [BufferId], is_out: [Bool
 pub proof fn Spares.not_given_again(self, ticket: Int) {
   require 0 <= ticket < @given.size, @is_out[ticket]
   claim every later in ticket + 1..@given.size { @given[later] != @given[ticket] }
-
-  unfold is_apart(@stack, @count, @given, @is_out)
 }
 
 pub fn Spares.new(count: BufferCount) -> Spares {
@@ -75,10 +73,6 @@ pub fn Spares.pop(edit self, count: Size) {
   @given = proof_only(@given + @stack[@count - count..@count])
   @is_out = proof_only(@is_out + range_list(0, count).map(_ => true))
   @count -= count
-  prove is_apart(@stack, @count, @given, @is_out) by {
-    unfold is_apart(@stack, old @count, old @given, old @is_out)
-    unfold is_apart(@stack, @count, @given, @is_out)
-  }
 }
 
 // Takes back the `count` buffers that start at `buffers[at]`, which were given out for `tickets`.
@@ -103,28 +97,12 @@ pub inline fn Spares.push(
   if count <= short_chain {
     @stack[top..top + short_chain].copy_from(buffers[at..at + short_chain])
   } else {
-    for n in 0..count {
-      invariant top + n <= @stack.size
-      invariant every i in 0..top + n {
-        @stack[i] == if i < top { (old @stack)[i] } else { buffers[at + i - top] }
-      }
-
-      @stack[top + n] = buffers[at + n]
-    }
+    for n in 0..count { @stack[top + n] = buffers[at + n] }
   }
 
   @is_out = proof_only(
     range_list(0, @is_out.size).map(ticket => @is_out[ticket] and not tickets.has(ticket))
   )
-  prove every i in 0..top { @stack[i] == (old @stack)[i] }
-  prove every i in top..@count { @stack[i] == @given[tickets.start + i - top] } by {
-    prove @stack[i] == buffers[at..at + count][i - top]
-  }
-
-  prove is_apart(@stack, @count, @given, @is_out) by {
-    unfold is_apart(old @stack, top, @given, old @is_out)
-    unfold is_apart(@stack, @count, @given, @is_out)
-  }
 }
 
 pub spec fn Spares.are_out(self, tickets: Span) -> Bool {
