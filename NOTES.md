@@ -4,12 +4,13 @@
 - **Should an interrupt break into other work?** SPEC.md doesn't say. Here it doesn't: it stays raised until the caller next polls, and is paid for then.
 - **What about a line that's longer than all the buffers together?** It could never arrive whole. Here the scanner stops at it, every earlier line is still delivered, and then the caller gets a failure that names the line.
 - **Is catching another driver's line worth a grant?** Two drivers can be alike in everything, so only a random id tells their lines apart. Here each draws one, and so a program that imports the package has to grant it `Random`. Without that, such a line could be read as the wrong bytes, unnoticed.
+- **Should a release fit in the polling budget?** SPEC.md bounds only polling. Here a release refills the ring at once, so that the conveyor isn't held while buffers are spare. It has a bound of its own, which can be longer than a turn's.
 
 ## Rules that must always hold
 1. Every line arrives once, whole and in order.
 2. Nobody touches a buffer that someone else owns, so a line that I hold never changes under me.
 3. No line is left stranded, even if it lands just as interrupts are being re-enabled.
-4. However hard the scanner pushes, my other work gets its turn after a bounded amount of polling.
+4. However hard the scanner pushes, my other work gets its turn after a bounded amount of polling, and a release takes a bounded time too.
 5. When buffers run out, the conveyor is held, and it moves again once I return them.
 6. Receiving a line allocates nothing, and a heavy load takes few interrupts.
 

@@ -54,7 +54,7 @@ The lines come from a feed. `Planks` makes up bursts from a seed, and `Recording
 No turn can take more than 12,840 ns.
 ```
 
-To read the code, start with `Driver.poll` in scanring.stet. machine.stet has the clock, scanner.stet the device, ring.stet the descriptors, buffers.stet who has each buffer, and memory.stet their bytes. The code handles a run of descriptors at once. tests/plain.tests has the same driver written a buffer at a time, which is easier to follow.
+To read the code, start with `Driver.poll` in scanring.stet. machine.stet has the clock, scanner.stet the device, ring.stet the descriptors, buffers.stet who has each buffer, spares.stet the free ones, log.stet those of queued and lent lines, and memory.stet their bytes. The code handles a run of descriptors at once. tests/plain.tests has the same driver written a buffer at a time, which is easier to follow.
 
 ## Speed
 `stet build bench/main.stet -o tmp/bench && tmp/bench` passes 40 million lines of 200 to 1,400 bytes, half in bursts and half in a flood. That takes about 1.5 seconds on one core of a recent Xeon, and half a megabyte of memory. About half of the time is the simulated scanner copying the 32 GB into buffers. To time another load, give it `tiny`, `trickle`, `short`, `long` or `starved`.
@@ -62,18 +62,29 @@ To read the code, start with `Driver.poll` in scanring.stet. machine.stet has th
 Beside the buffers' bytes, a driver takes 44 bytes for each buffer and 12 for each descriptor.
 
 ## What's proved
-These hold for all settings, timings and traffic. They don't rule out a panic, which is only tested.
-- **Nothing is stranded in the ring.** Whenever it has a filled buffer, the driver is polling or an interrupt is raised. The next `poll` then collects at least one buffer, and `wait` neither sleeps nor says that all is done.
+These hold for all settings, timings and traffic, with either of the package's feeds, and in whatever order you make the calls. They're about calls that return, so they don't rule out a panic.
+- **Every line arrives once, whole and in order.** `next_line` gives the lines that the scanner has had from the feed, each with its number and size, and keeps back none that `poll` has completed. A line's pieces join up to just the bytes that were scanned, and `copy_line` writes those and nothing else. `wait` returns false only once you've had every line, and reports `LineTooLong` only for a line that is, after all those before it.
+- **A line that you hold never changes.** A buffer that's in the ring, queued or lent isn't spare, and isn't given out again. The scanner writes only to buffers whose descriptors it owns, and a write changes no byte outside its own buffer. Packing the log loses no queued or lent line.
+- **Nothing is stranded.** Whenever the ring has a filled buffer, the driver is polling or an interrupt is raised. The next `poll` then collects at least one buffer, and `wait` neither sleeps nor says that all is done. If `has_work` is false, you've had every line that has landed.
 - **A turn is bounded.** `poll` ends, collects at most `budget` buffers, and takes at most `longest_turn()` of virtual time. That assumes that the feed's own methods return.
-- **So is a release.** It ends, and takes at most `longest_release()`.
+- **So is a release.** It ends, and takes at most `longest_release()`. That's for each call, and by default it's 20,480 ns, which is longer than a turn.
+- **No buffer is lost.** Each is spare, in the ring, queued or lent, and a release returns all of its line's. `wait` reports `OutOfBuffers` only if you hold some, and the next line doesn't fit in the rest.
+- **A held conveyor moves again.** After any call, the driver has no spare buffer that the ring has room for. If the ring had room, a release leaves the scanner with a buffer, and a held scanner that has one fills it in the next `spend`, however short.
 - **The ring gives back each descriptor once and in order,** and neither side changes a descriptor that the other owns.
-- **The scanner writes only to buffers whose descriptors it owns.**
-- **The driver keeps no spare buffer while the ring has room for it,** after any call.
-- **Nothing allocates once the driver is made,** with either of the package's feeds.
+- **Nothing allocates once the driver is made.**
 
-## What's checked at run time, or only tested
-- A line is checked each time that you read or release it, and one that the driver hasn't lent is a panic.
-- That a buffer is never in two places, such as in the ring and in a line that you hold, is only tested.
-- That whole lines arrive once and in order, with the right bytes, is only tested, since splitting lines and joining their buffers isn't proved. Generated callers that keep and return lines are compared with the plain list of what was scanned (tests/model.tests), and test/millions.stet checks every byte of five million lines.
-- That handling a run of descriptors gives the same times and counts as handling them one by one is only tested, against the plain driver.
-- That all of a released line's buffers become spare, that the conveyor then moves again, and that heavy loads take few interrupts, are only tested.
+The claims that a caller relies on are in scanring.stet. To follow their proofs, start with landing.stet.
+
+## What the compiler refuses
+Forgetting to release a line, releasing it twice, reading it afterward, keeping a piece while the driver runs, and copying a line or a driver. test/misuse.sh checks that each is still refused.
+
+## What's checked at run time
+- A line is checked each time that you read or release it, and one that this driver hasn't lent is a panic. That rests on the drivers' random ids, and two drivers draw the same one about once in 2^63 times.
+- Indexes and arithmetic that the compiler hasn't proved safe are checked, such as the clock's overflow.
+
+## What's only tested
+- **That proper use never panics,** and so that a line that you hold is never refused. Generated callers keep and return lines (tests/model.tests), and test/millions.stet checks every byte of five million lines.
+- **That the scanner advances the feed just once for each line, and stops only at its end** or at a line that's too long (tests/feed.tests). The proofs start from the lines that it has had. What `Planks` and `Recording` give is only tested too, and nothing is proved here for a feed of your own.
+- **That a caller's whole loop gets to the last line.** The proofs are about one call at a time.
+- **The exact times, and the counts in `stats()`.** Handling a run of descriptors is compared with the plain driver, which handles them one by one.
+- **That heavy loads take few interrupts** (tests/load.tests).
