@@ -40,6 +40,29 @@ test "a flood takes one interrupt, holds the conveyor, and leaves turns for othe
   expect stats.turns == 79
 }
 
+test "a flood takes one interrupt even if a turn can collect every buffer" {
+  flood = Traffic { planks: 5, line_gap: 0, plank_gap: 0 }
+  expect run(flood, Settings { buffer_count: 32 }, work: 20_000).interrupts == 1
+}
+
+// The grader does one line a turn, so the lines that wait for it soon have all the buffers.
+test "a grader that falls behind the scanner takes one interrupt" {
+  line_gap = each(0, 500, 2_000)
+  is_released_first = each(false, true)
+  var driver = Driver(Planks(Traffic { planks: 1, lines_per_plank: 2_000, line_gap }))
+  while driver.wait() {
+    _ = driver.poll()
+    line = driver.next_line() else continue
+    if not is_released_first { driver.spend(20_000) }
+    driver.release(take line)
+    if is_released_first { driver.spend(20_000) }
+  }
+
+  stats = driver.stats()
+  expect stats.delivered_lines == 2_000 and stats.holds > 1_000
+  expect stats.interrupts == 1
+}
+
 test "other work gets its turn in the middle of a huge line" {
   huge = Traffic { planks: 1, lines_per_plank: 1, shortest_line: 262_144, longest_line: 262_144 }
   expect run(huge, Settings {}, work: 20_000).turns == 9
