@@ -106,6 +106,11 @@ pub unique type Driver<F: Feed> {
   claim @is_polling
     or @machine.scanner.interrupt is :raised
     or (@machine.scanner.interrupt is :enabled and @machine.ring.filled.size == 0)
+  // Running out of buffers is never taken for a lull. The driver waits for an interrupt only while
+  // the scanner is free to run.
+  claim @is_polling
+    or @machine.scanner.interrupt is :raised
+    or (@machine.ring.posted.size > 0 and @machine.scanner.conveyor is not :held)
   // The conveyor is never held while the driver has a buffer that it could post.
   claim not (@machine.ring.room() > 0 and @machine.buffers.has_spare())
   // The limits stay what the settings made them.

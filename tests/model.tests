@@ -27,6 +27,7 @@ type Caller {
   too_long: Int?,            // The size of the line after those, if there is one.
   kept: List<Line> = [],
   received: Size = 0,
+  held_time: Int = 0,  // As of the end of the last turn.
 }
 
 fn Caller.new(world: World) -> Caller {
@@ -59,8 +60,15 @@ fn Caller.buffers_for(self, size: Int) -> Int { max(1, size.ceil_div(@settings.b
 
 fn Caller.poll(edit self) {
   start = @driver.now()
+  turns = @driver.stats().turns
   expect @driver.poll() <= @settings.budget
   expect @driver.now() - start <= @settings.longest_turn()
+
+  // A load that has held the conveyor since the last turn is a heavy one, so the polling goes on.
+  stats = @driver.stats()
+  if stats.turns == turns { return }
+  expect @driver.is_polling or stats.held_time == @held_time
+  @held_time = stats.held_time
 }
 
 // Returns false if no more lines will come.
