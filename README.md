@@ -38,7 +38,7 @@ fn main() {
 
 A program that forgets to release a line, releases it twice or reads it afterward doesn't compile. Giving it to another driver is a panic. To tell its own lines, each driver draws a random id, which affects nothing else, and a driver can't be copied.
 
-When the buffers run out, the scanner holds the conveyor. If that's because you have them, `wait` fails with `OutOfBuffers`, so release a line and carry on. It fails with `LineTooLong` at a line of more than `buffer_count * buffer_size` bytes.
+When the buffers run out, the scanner holds the conveyor, and the driver keeps polling, so falling behind doesn't bring more interrupts. If you have the buffers that the next line needs, `wait` fails with `OutOfBuffers`, so release a line and carry on. It fails with `LineTooLong` at a line of more than `buffer_count * buffer_size` bytes.
 
 The lines come from a feed. `Planks` makes up bursts from a seed, and `Recording` plays back a list of `Scan { gap, bytes }`. For another source, give your own type the two methods of `Feed`, in feed.stet.
 

@@ -141,6 +141,29 @@ pub fn Machine.peek(edit self) -> Bool {
   @ring.can_collect()
 }
 
+// Collects buffers until it has `budget` of them or finds the ring empty, and returns how many.
+pub inline fn Machine.collect_turn(edit self, budget: Int) -> Size {
+  require budget > 0
+  claim @now - old @now <= (2 * result + Int(result < budget)) * @timing.descriptor
+  claim result <= budget and @ring.collected.value == old @ring.collected.value + result
+  claim if old @ring.filled.size > 0 { result > 0 }
+  claim if not (old self).can_refill() { not @can_refill() }
+  claim @ring.size() == (old @ring).size() and (old @scanner.scanned).is_prefix_of(@scanner.scanned)
+  claim @buffers.in_ring >= old @buffers.in_ring - result
+
+  var collected = 0
+  while collected < budget {
+    invariant @now <= old @now + collected * 2 * @timing.descriptor
+    invariant if not (old self).can_refill() { not @can_refill() }
+
+    count = @collect(budget - collected)
+    if count == 0 { return collected }
+    collected += count
+  }
+
+  budget
+}
+
 // Queues a run of at most `limit` filled buffers, and returns how many. Each takes a read, and then
 // a write if there's a spare to put in its place. It returns 0 if the first read finds none.
 pub simd fn Machine.collect(edit self, limit: Int) -> Size {
@@ -188,9 +211,11 @@ pub inline fn Machine.take_back(edit self, chain: Chain) {
   @buffers.take_back(chain)
 }
 
+fn Machine.can_refill(self) -> Bool { @ring.room() > 0 and @buffers.has_spare() }
+
 // Gives the scanner as many spare buffers as the ring has room for.
 pub inline fn Machine.refill(edit self) {
-  if @ring.room() > 0 and @buffers.has_spare() {
+  if @can_refill() {
     @post(min(@ring.room(), @buffers.spares.count), interval: @timing.descriptor)
   }
 }

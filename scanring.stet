@@ -1,7 +1,8 @@
 // A descriptor-ring driver for a sawmill's plank scanner, and a simulated scanner to run it on.
 //
 // An interrupt starts the driver polling. It polls in turns of a limited size, between which the
-// caller does its other work, and goes back to interrupts once it finds the ring empty.
+// caller does its other work, and goes back to interrupts once it finds the ring empty, unless
+// that may be for want of buffers.
 
 pub module
 
@@ -97,6 +98,7 @@ pub unique type Driver<F: Feed> {
   machine: Machine<F>,
   budget: Budget,
   pub readonly is_polling: Bool = false,
+  left_in_ring: Size,  // How many buffers the ring had when the last turn ended.
   interrupts: Size = 0,
   turns: Size = 0,
   late_arrivals: Size = 0,
@@ -111,6 +113,7 @@ pub unique type Driver<F: Feed> {
   claim @is_polling
     or @machine.scanner.interrupt is :raised
     or (@machine.ring.posted.size > 0 and @machine.scanner.conveyor is not :held)
+  claim @left_in_ring <= @machine.buffers.in_ring
   // The conveyor is never held while the driver has a buffer that it could post.
   claim not (@machine.ring.room() > 0 and @machine.buffers.has_spare())
   // The limits stay what the settings made them.
@@ -157,9 +160,11 @@ pub fn Driver.new(take feed: F, settings: Settings = Settings {}) -> Driver<F> u
   claim result.delivered() == 0 and result.lent_buffers() == 0
 
   pool = Buffers(settings.buffer_count, settings.buffer_size)
+  hardware = Machine(feed, Ring(settings.ring_size), pool, settings.timing)
   Driver {
     id: Random.below(Int.max_value()),
-    machine: Machine(feed, Ring(settings.ring_size), pool, settings.timing),
+    left_in_ring: hardware.buffers.in_ring,
+    machine: hardware,
     budget: settings.budget,
   }
 }
@@ -229,7 +234,10 @@ pub fn Driver.has_work(self) -> Bool {
   // A caller that's told to rest has had every line that has landed.
   claim result or @delivered() == @landed()
 
-  @is_polling or @machine.scanner.interrupt is :raised or @machine.buffers.has_line()
+  // If the ring has no buffers, there's nothing to poll for until a line is released.
+  (@is_polling and @machine.buffers.in_ring > 0)
+    or @machine.scanner.interrupt is :raised
+    or @machine.buffers.has_line()
 }
 
 // Gives the driver one turn, and returns how many buffers it collected. `next_line` then has the
@@ -251,27 +259,21 @@ pub fn Driver.poll(edit self) -> Size {
   }
 
   @turns += 1
-  spec start = @now()
-  var collected = 0
-  while collected < @budget {
-    invariant @now() <= start + collected * 2 * @machine.timing.descriptor
+  collected = @machine.collect_turn(@budget)
 
-    count = @machine.collect(@budget - collected)
-    if count == 0 {
-      @return_to_interrupts()
-      return collected
-    }
-
-    collected += count
-  }
-
-  @budget
+  // If the scanner has used every buffer that the last turn left it, it may have run out, and would
+  // interrupt as soon as it got another. It's only a lull if one of them is still unused.
+  is_lull = collected < @budget and collected < @left_in_ring
+  @left_in_ring = @machine.buffers.in_ring
+  if is_lull { @return_to_interrupts() }
+  collected
 }
 
 // A buffer that lands after the ring was found empty, but before the interrupt is enabled, raises
 // nothing. So the ring has to be read once more, and only after the enabling.
 fn Driver.return_to_interrupts(edit self) {
-  proved require @is_polling
+  proved require @is_polling and @machine.buffers.in_ring > 0
+  claim @now() - old @now() <= @machine.timing.descriptor + 2 * @machine.timing.register
 
   @machine.enable_interrupt()
   if @machine.peek() {

@@ -46,12 +46,14 @@ test "a flood takes one interrupt even if a turn can collect every buffer" {
 }
 
 // The grader does one line a turn, so the lines that wait for it soon have all the buffers.
-test "a grader that falls behind the scanner takes one interrupt" {
+test "a grader that falls behind takes no more interrupts once the buffers have run out" {
   line_gap = each(0, 500, 2_000)
   is_released_first = each(false, true)
   var driver = Driver(Planks(Traffic { planks: 1, lines_per_plank: 2_000, line_gap }))
+  var at_first_hold: Stats? = none
   while driver.wait() {
     _ = driver.poll()
+    if at_first_hold is none and driver.stats().holds > 0 { at_first_hold = driver.stats() }
     line = driver.next_line() else continue
     if not is_released_first { driver.spend(20_000) }
     driver.release(take line)
@@ -60,12 +62,16 @@ test "a grader that falls behind the scanner takes one interrupt" {
 
   stats = driver.stats()
   expect stats.delivered_lines == 2_000 and stats.holds > 1_000
-  expect stats.interrupts == 1
+  expect stats.interrupts == at_first_hold?.interrupts
+  if line_gap < 2_000 { expect stats.interrupts == 1 }
 }
 
 test "other work gets its turn in the middle of a huge line" {
   huge = Traffic { planks: 1, lines_per_plank: 1, shortest_line: 262_144, longest_line: 262_144 }
-  expect run(huge, Settings {}, work: 20_000).turns == 9
+
+  // Eight turns collect it. The ninth follows one that left no buffers, so the tenth ends the
+  // polling.
+  expect run(huge, Settings {}, work: 20_000).turns == 10
 }
 
 test "releasing a line that took every buffer refills the whole ring, and takes the longest time" {

@@ -17,6 +17,7 @@ type PlainDriver {
   stats: Stats,
   now: Int = 0,
   is_polling: Bool = false,
+  unused: Int,  // The buffers that have been in the ring since the last turn, and aren't collected.
 
   // Where the buffers are, apart from those that the caller has.
   spare: Int,
@@ -45,7 +46,8 @@ fn PlainDriver.new(take scans: List<Scan>, settings: Settings) -> PlainDriver {
     held_time: 0,
   }
 
-  PlainDriver { settings, scans, stats, spare: settings.buffer_count - posted, posted, due }
+  spare = settings.buffer_count - posted
+  PlainDriver { settings, scans, stats, unused: posted, spare, posted, due }
 }
 
 // Why the scanner can't write another line, if it can't.
@@ -95,7 +97,9 @@ fn PlainDriver.refill(edit self) {
   }
 }
 
-fn PlainDriver.has_work(self) -> Bool { @is_polling or @interrupt is :raised or @lines.size > 0 }
+fn PlainDriver.has_work(self) -> Bool {
+  (@is_polling and @posted + @filled.size > 0) or @interrupt is :raised or @lines.size > 0
+}
 
 fn PlainDriver.wait(edit self) -> Waited {
   if @has_work() { return :has_work }
@@ -115,13 +119,20 @@ fn PlainDriver.poll(edit self) -> Int {
   }
 
   @stats.turns += 1
+  collected = @take_turn()
+  @unused = @posted + @filled.size
+  collected
+}
+
+fn PlainDriver.take_turn(edit self) -> Int {
   for collected in 0..@settings.budget {
     @spend(@settings.timing.descriptor)
     piece = @filled.pop_front() else {
-      @return_to_interrupts()
+      if @unused > 0 { @return_to_interrupts() }
       return collected
     }
 
+    if @unused > 0 { @unused -= 1 }
     @arriving.push(piece.bytes)
     if piece.ends_line { @lines.push_back(replace(edit @arriving, [])) }
     @refill()
