@@ -74,6 +74,15 @@ test "other work gets its turn in the middle of a huge line" {
   expect run(huge, Settings {}, work: 20_000).turns == 10
 }
 
+// A turn can collect all 512 buffers, and then it reads the ring once more and finds it empty.
+test "an unlimited budget still gives a turn a bound" {
+  settings = Settings { budget: Int.max_value() }
+  expect settings.longest_turn() == 2_000 + 513 * 160 + 600
+
+  flood = Traffic { planks: 5, line_gap: 0, plank_gap: 0 }
+  expect run(flood, settings, work: 20_000).interrupts == 1
+}
+
 test "releasing a line that took every buffer refills the whole ring, and takes the longest time" {
   huge = Traffic { planks: 1, lines_per_plank: 1, shortest_line: 262_144, longest_line: 262_144 }
   var driver = Driver(Planks(huge))
