@@ -187,3 +187,19 @@ test "a chained line can be copied out in one piece" {
   driver.release(take line)
   expect out.utf8_lossy() == "heartwood.."
 }
+
+type UpToASecond = Int where 0 <= it <= 1_000_000_000
+
+test "any sizes and budget that are allowed give limits that fit the clock" (
+  ring_size: RingSize,
+  buffer_count: BufferCount,
+  budget: Budget,
+  cost: UpToASecond,
+) {
+  costs = Timing { transfer: cost, descriptor: cost, register: cost, interrupt: cost }
+  settings = Settings { ring_size, buffer_count, budget, timing: costs }
+
+  // No call does more than read and write each buffer's descriptor, and a few things besides.
+  expect settings.longest_turn() <= (2 * buffer_count + 5) * cost
+  expect settings.longest_release() <= ring_size * cost
+}
