@@ -149,11 +149,12 @@ pub inline fn Machine.collect_turn(edit self, budget: Int) -> Size {
   claim if old @ring.filled.size > 0 { result > 0 }
   claim if not (old self).can_refill() { not @can_refill() }
   claim @ring.size() == (old @ring).size() and (old @scanner.scanned).is_prefix_of(@scanner.scanned)
-  claim @buffers.in_ring >= old @buffers.in_ring - result
+  claim @buffers.in_ring >= old @buffers.in_ring - result and result <= @buffers.spares.total()
 
   var collected = 0
   while collected < budget {
     invariant @now <= old @now + collected * 2 * @timing.descriptor
+    invariant collected <= @buffers.log.queue().size()
     invariant if not (old self).can_refill() { not @can_refill() }
 
     count = @collect(budget - collected)

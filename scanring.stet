@@ -43,14 +43,17 @@ pub data Settings {
 
 // The most virtual time that one call of `poll` can take, whatever the scanner does.
 pub fn Settings.longest_turn(self) -> Nanos {
-  claim result == turn_limit(@budget, @timing)
+  claim result == turn_limit(@budget, @buffer_count, @timing)
 
-  @timing.interrupt + 2 * @budget * @timing.descriptor + 2 * @timing.register
+  reads = min(@budget, @buffer_count + 1)
+  @timing.interrupt + 2 * reads * @timing.descriptor + 2 * @timing.register
 }
 
 // An interrupt, a read and a write for each buffer of the budget, and an enabling that's undone.
-spec fn turn_limit(budget: Int, timing: Timing) -> Int {
-  timing.interrupt + budget * (timing.descriptor + timing.descriptor) + timing.register * 2
+// However large the budget is, a turn that has collected every buffer ends at its next read.
+spec fn turn_limit(budget: Int, buffer_count: Int, timing: Timing) -> Int {
+  reads = min(budget, buffer_count + 1)
+  timing.interrupt + reads * (timing.descriptor + timing.descriptor) + timing.register * 2
 }
 
 // The most virtual time that one call of `release` can take, which is a write for each descriptor.
@@ -247,7 +250,7 @@ pub fn Driver.poll(edit self) -> Size {
   claim terminates
   claim @machine.ring.collected.value == old @machine.ring.collected.value + result
   claim result <= @budget
-  claim @now() - old @now() <= turn_limit(@budget, @machine.timing)
+  claim @now() - old @now() <= turn_limit(@budget, @buffer_count(), @machine.timing)
 
   // A buffer that's in the ring is never ignored.
   claim if old @machine.ring.filled.size > 0 { result > 0 }
