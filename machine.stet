@@ -64,6 +64,7 @@ pub proof fn Machine.holds_line(self, chain: Chain) {
 
   // Its buffers are still out, so none has been given to the scanner again, or written since.
   prove every ticket in span.start..span.end { is_latest(memory.landings, ticket) } by {
+    // A later write to the buffer would need a later ticket for it.
     @buffers.spares.not_given_again(ticket)
   }
 
@@ -155,6 +156,9 @@ pub inline fn Machine.collect_turn(edit self, budget: Int) -> Size {
   while collected < budget {
     invariant @now <= old @now + collected * 2 * @timing.descriptor
     invariant collected <= @buffers.log.queue().size()
+
+    // The scanner runs on meanwhile, and only adds lines.
+    invariant (old @scanner.scanned).is_prefix_of(@scanner.scanned)
     invariant if not (old self).can_refill() { not @can_refill() }
 
     count = @collect(budget - collected)

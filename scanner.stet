@@ -202,7 +202,6 @@ simd fn Scanner.write_run(
 
   loop {
     decreases statuses.size - count
-    invariant is_given_back(old statuses, statuses, count) and (count > 0 or due <= now)
     invariant @conveyor is :running and (old @scanned).is_prefix_of(@scanned)
     invariant are_landed(old memory.landings, memory.landings, buffers, statuses, count)
 
@@ -210,6 +209,8 @@ simd fn Scanner.write_run(
     var rest = @feed.line()[written..], is_whole = false
     while count < statuses.size and scanner_owns(statuses[count]) and due <= now {
       decreases statuses.size - count
+
+      // Each descriptor so far was the scanner's, and none after them has changed.
       invariant is_given_back(old statuses, statuses, count) and (count > 0 or due <= now)
       invariant count >= count_before and not is_whole
       invariant if was_in_step { @has_split(memory, @feed.line().size - rest.size) }
