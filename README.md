@@ -62,14 +62,16 @@ To read the code, start with `Driver.poll` in scanring.stet. machine.stet has th
 Beside the buffers' bytes, a driver takes 44 bytes for each buffer and 12 for each descriptor.
 
 ## What's proved
-These hold for all settings, timings and traffic, with either of the package's feeds, and in whatever order you make the calls. They're about calls that return, so they don't rule out a panic.
-- **Every line arrives once, whole and in order.** `next_line` gives the lines that the scanner has had from the feed, each with its number and size, and keeps back none that `poll` has completed. A line's pieces join up to just the bytes that were scanned, and `copy_line` writes those and nothing else. `wait` returns false only once you've had every line, and reports `LineTooLong` only for a line that is, after all those before it.
-- **A line that you hold never changes.** A buffer that's in the ring, queued or lent isn't spare, and isn't given out again. The scanner writes only to buffers whose descriptors it owns, and a write changes no byte outside its own buffer. Packing the log loses no queued or lent line.
-- **Nothing is stranded.** Whenever the ring has a filled buffer, the driver is polling or an interrupt is raised. The next `poll` then collects at least one buffer, and `wait` neither sleeps nor says that all is done. If `has_work` is false, you've had every line that has landed.
-- **A turn is bounded.** `poll` ends, collects at most `budget` buffers, and takes at most `longest_turn()` of virtual time. That assumes that the feed's own methods return.
-- **So is a release.** It ends, and takes at most `longest_release()`. That's for each call, and by default it's 20,480 ns, which is longer than a turn.
-- **No buffer is lost.** Each is spare, in the ring, queued or lent, and a release returns all of its line's. `wait` reports `OutOfBuffers` only if you hold some, and the next line doesn't fit in the rest.
+These hold for all settings, timings and traffic, with either of the package's feeds, and in whatever order you make the calls. They're about calls that return, so they don't rule out a panic. The time limits are in virtual time, and each is for one call.
+- **Every line arrives once, whole and in order.** `next_line` gives the scanned lines in order, each with its number and size, and keeps back none that `poll` has completed. `pieces` and `copy_line` give just the bytes that were scanned, and `copy_line` leaves the rest of your buffer alone.
+- **`wait` tells the truth.** It returns false only once you've had every scanned line. It reports `LineTooLong` only for a line that can't fit in all the buffers, and only after you've had the lines before it. It reports `OutOfBuffers` only if the next line doesn't fit beside the lines that you hold.
+- **A line that you hold never changes.** Its buffers aren't given to the scanner until you release it. The scanner writes only to buffers that it has been given, and a write changes no byte outside its own buffer.
+- **Nothing is stranded.** Whenever the ring has a filled buffer, the driver is polling or an interrupt is raised. The next `poll` then collects at least one buffer, and `wait` returns true at once. If `has_work` is false, you've had every line that has landed.
+- **A turn is bounded.** `poll` ends, collects at most `budget` buffers, and takes at most `longest_turn()`.
+- **So is a release.** It ends, and takes at most `longest_release()`. By default that's 20,480 ns, which is longer than a turn.
+- **No buffer is lost.** Each is spare, in the ring, waiting for `next_line` or held by you, and a release returns all of its line's.
 - **A held conveyor moves again.** After any call, the driver has no spare buffer that the ring has room for. If the ring had room, a release leaves the scanner with a buffer, and a held scanner that has one fills it in the next `spend`, however short.
+- **The driver never sits waiting for an interrupt while the conveyor is held,** or while the scanner has no buffer.
 - **The ring gives back each descriptor once and in order,** and neither side changes a descriptor that the other owns.
 - **Nothing allocates once the driver is made.**
 
@@ -80,6 +82,7 @@ Forgetting to release a line, releasing it twice, reading it afterward, keeping 
 
 ## What's checked at run time
 - A line is checked each time that you read or release it, and one that this driver hasn't lent is a panic. That rests on the drivers' random ids, and two drivers draw the same one about once in 2^63 times.
+- `copy_line` panics if your buffer is shorter than the line.
 - Indexes and arithmetic that the compiler hasn't proved safe are checked, such as the clock's overflow.
 
 ## What's only tested
@@ -87,4 +90,4 @@ Forgetting to release a line, releasing it twice, reading it afterward, keeping 
 - **That the scanner advances the feed just once for each line, and stops only at its end** or at a line that's too long (tests/feed.tests). The proofs start from the lines that it has had. What `Planks` and `Recording` give is only tested too, and nothing is proved here for a feed of your own.
 - **That a caller's whole loop gets to the last line.** The proofs are about one call at a time.
 - **The exact times, and the counts in `stats()`.** Handling a run of descriptors is compared with the plain driver, which handles them one by one.
-- **That heavy loads take few interrupts** (tests/load.tests).
+- **That heavy loads take few interrupts,** even if you fall behind (tests/load.tests), and that the polling goes on if the conveyor has been held at any time since the last turn (tests/model.tests).
