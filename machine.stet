@@ -156,6 +156,7 @@ pub inline fn Machine.collect_turn(edit self, budget: Int) -> Size {
   while collected < budget {
     invariant @now <= old @now + collected * 2 * @timing.descriptor
     invariant collected <= @buffers.log.queue().size()
+    invariant if collected == 0 { @ring.filled.size == old @ring.filled.size }
 
     // The scanner runs on meanwhile, and only adds lines.
     invariant (old @scanner.scanned).is_prefix_of(@scanner.scanned)
@@ -175,6 +176,11 @@ pub simd fn Machine.collect(edit self, limit: Int) -> Size {
   require limit > 0
   claim result <= limit and @ring.collected.value == old @ring.collected.value + result
   claim if result == 0 { old @ring.filled.size == 0 and @ring.filled.size == 0 }
+  claim @now - old @now <= max(2 * result, 1) * @timing.descriptor
+  claim if not (old self).can_refill() { not @can_refill() }
+  claim @ring.size() == (old @ring).size() and (old @scanner.scanned).is_prefix_of(@scanner.scanned)
+  claim @buffers.in_ring >= old @buffers.in_ring - result
+  claim @buffers.log.queue().size() == (old @buffers.log).queue().size() + result
 
   // The scanner can't take back what it has filled, so it needn't catch up before such a read.
   if @ring.can_collect() { @now += @timing.descriptor } else if not @peek() { return 0 }
