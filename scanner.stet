@@ -203,6 +203,8 @@ simd fn Scanner.write_run(
   loop {
     decreases statuses.size - count
     invariant @conveyor is :running and (old @scanned).is_prefix_of(@scanned)
+
+    // Each buffer so far has been written, and its descriptor says with what.
     invariant are_landed(old memory.landings, memory.landings, buffers, statuses, count)
 
     spec count_before = count
