@@ -10,14 +10,25 @@ pub trait Feed: Owned {
 
   // The bytes of the line that `advance` last moved to.
   line(self) -> [u8]
+
+  // Whether that line is its plank's last. A feed's final line is, whatever this says.
+  is_marked_last(self) -> Bool { false }
 }
 
+// The mark isn't here, since a new field would break callers' patterns that take a Scan apart.
 pub data Scan { gap: Nanos, bytes: List<u8> }
 
 // A feed that plays back the lines that it was given.
-pub type Recording { scans: List<Scan>, played: Size = 0 } where played <= scans.size
+pub type Recording { scans: List<Scan>, marks: List<Bool>, played: Size = 0 }
+  where played <= scans.size and marks.size == scans.size
 
-pub fn Recording.new(take scans: List<Scan>) -> Recording { Recording { scans } }
+pub fn Recording.new(take scans: List<Scan>) -> Recording {
+  marks = List.filled(scans.size, false)
+  Recording { scans, marks }
+}
+
+// Marks a line as its plank's last. Lines are numbered from 0, and one that isn't there is a panic.
+pub fn Recording.mark_last(edit self, line_number: Int) { @marks[line_number] = true }
 
 pub Recording is Feed {
   fn advance(edit self) -> Nanos? {
@@ -30,4 +41,6 @@ pub Recording is Feed {
   fn line(self) -> [u8] {
     if @played == 0 { [] } else { @scans[@played - 1].bytes }
   }
+
+  fn is_marked_last(self) -> Bool { @played > 0 and @marks[@played - 1] }
 }

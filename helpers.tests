@@ -8,7 +8,9 @@ pub fn panics(action: concurrent fn()) -> Bool {
   false
 }
 
-// Each line comes with the gap before it.
-pub fn recording(lines: [(Int, Str)]) -> Recording {
-  Recording(lines.map(((gap, text)) => Scan { gap, bytes: copy text.bytes }))
+// Each line comes with the gap before it. `marked` has the numbers of those that end a plank.
+pub fn recording(lines: [(Int, Str)], marked: [Int] = []) -> Recording {
+  var feed = Recording(lines.map(((gap, text)) => Scan { gap, bytes: copy text.bytes }))
+  for number in marked { feed.mark_last(number) }
+  feed
 }

@@ -56,4 +56,6 @@ pub Planks is Feed {
   }
 
   fn line(self) -> [u8] { @grain[@start..@start + @size] }
+
+  fn is_marked_last(self) -> Bool { @lines_left == 0 }
 }

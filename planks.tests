@@ -11,6 +11,12 @@ test "lines come in a burst for each plank" {
   expect scans(traffic).map(scan => scan.gap) == [900, 5, 5, 900, 5, 5]
 }
 
+test "each plank's last line is marked" {
+  var planks = Planks(Traffic { planks: 2, lines_per_plank: 3 }), marks = List<Bool>()
+  while planks.advance() is not none { marks.push(planks.is_marked_last()) }
+  expect marks == [false, false, true, false, false, true]
+}
+
 test "lines have every size in the range, and no other" {
   traffic = Traffic { planks: 1, lines_per_plank: 100, shortest_line: 3, longest_line: 5 }
   expect Set.of(scans(traffic).map(scan => Int(scan.bytes.size))) == Set.of([3, 4, 5])
