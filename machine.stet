@@ -107,7 +107,7 @@ pub fn Machine.new(
   post_spares(edit ring, edit buffers, count)
   Machine {
     timing,
-    scanner: Scanner(feed, timing.transfer, buffers.memory.capacity()),
+    scanner: Scanner(feed, timing.transfer, buffers.memory.capacity(), buffers.spares.total()),
     ring,
     buffers,
   }

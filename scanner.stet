@@ -1,8 +1,9 @@
 // The simulated scanner. It writes each line of its feed into the ring's buffers, as virtual time
 // passes, and holds the conveyor whenever it has no buffer to write to.
 
-import ./buffers { BufferId }
+import ./buffers { BufferCount, BufferId }
 import ./feed { Feed, Nanos }
+import ./labels { Label, Labels }
 import ./landing {
   Landing, is_split, left_over, lines_before, next_landing, split_more_lines, split_one_more,
   starts_line,
@@ -32,6 +33,7 @@ pub type Scanner<F: Feed> {
   feed: F,
   transfer_time: Nanos,  // How long it takes to write one buffer.
   written: Size = 0,     // How many bytes of the feed's current line have landed.
+  pub readonly labels: Labels,
 
   // When the next buffer lands, unless the conveyor has to be held.
   pub readonly due: Nanos = 0,
@@ -78,11 +80,16 @@ pub spec fn Scanner.is_at_line(self, capacity: Int) -> Bool {
   }
 }
 
-pub fn Scanner.new(take feed: F, transfer_time: Nanos, capacity: Size) -> Scanner<F> {
+pub fn Scanner.new(
+  take feed: F,
+  transfer_time: Nanos,
+  capacity: Size,
+  buffer_count: BufferCount,
+) -> Scanner<F> {
   claim result.lines == 0 and result.written == 0 and result.is_at_line(capacity)
 
-  var scanner = Scanner { feed, transfer_time }
-  if scanner.start_line(capacity) is some(time) { scanner.due = time }
+  var scanner = Scanner { feed, transfer_time, labels: Labels(buffer_count) }
+  if scanner.start_line(capacity) is some(gap) { scanner.due = gap + transfer_time }
   scanner
 }
 
@@ -92,6 +99,13 @@ pub fn Scanner.enable_interrupt(edit self) { @interrupt = :enabled }
 pub fn Scanner.mask_interrupt(edit self) { @interrupt = :masked }
 
 pub fn Scanner.has_more(self) -> Bool { @conveyor is :running | :held }
+
+// The label of a line that has landed whole. It's kept at least until the line has been lent.
+pub inline fn Scanner.label(self, line_number: Int) -> Label {
+  proved require 0 <= line_number < @lines
+
+  @labels.recent(@lines - line_number)
+}
 
 // Does all that the scanner would have done by `now`. Call this before posting a buffer, or else
 // say in `posting` when each was posted.
@@ -248,14 +262,13 @@ simd fn Scanner.write_run(
     }
 
     written = 0
-    @lines += 1
     spec scanned_before = @scanned
-    gap = @start_line(memory.capacity())
+    gap = @end_line(memory.capacity())
     proof if was_in_step {
       split_more_lines(memory.landings, memory.buffer_size, scanned_before, @scanned)
     }
 
-    due += gap else break
+    due += (gap else break) + @transfer_time
   }
 
   posting.first_at = posted_at
@@ -308,7 +321,21 @@ fn Scanner.hold_until(edit self, now: Nanos) {
   @due = now
 }
 
-// Returns how long it is until the next line's first buffer lands, or none if the conveyor stops.
+// Labels the line that has just landed, and starts the next. That has to come first, since only
+// the end of the feed shows that a line was its final one.
+inline fn Scanner.end_line(edit self, capacity: Size) -> Nanos? {
+  is_marked = @feed.is_marked_last()
+  @lines += 1
+  gap = @start_line(capacity) else {
+    @labels.add(is_last: is_marked or @conveyor is :finished, gap: 0)
+    return none
+  }
+
+  @labels.add(is_last: is_marked, gap)
+  gap
+}
+
+// Returns the gap before the next line, or none if the conveyor stops.
 inline fn Scanner.start_line(edit self, capacity: Size) -> Nanos? {
   gap = @feed.advance() else {
     @conveyor = :finished
@@ -322,5 +349,5 @@ inline fn Scanner.start_line(edit self, capacity: Size) -> Nanos? {
     return none
   }
 
-  gap + @transfer_time
+  gap
 }

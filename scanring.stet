@@ -8,6 +8,7 @@ pub module
 
 import ./buffers { Buffers, Chain }
 import ./feed as feeds
+import ./labels { Label }
 import ./landing { chain_length }
 import ./machine { Machine }
 import ./planks
@@ -77,13 +78,24 @@ pub data Stats {
 
 // A whole scan line, still in the buffers that the scanner wrote it to. It can't be copied or
 // dropped, so it goes back by `release` exactly once. Giving it to another driver is a panic.
-pub unique type Line { lender: Int, chain: Chain } must finish
+pub unique type Line { lender: Int, chain: Chain, label: Label } must finish
   claim @chain.line_number >= 0
 
 // Lines are numbered from 0.
 pub fn Line.number(self) -> Int { @chain.line_number }
 
 pub fn Line.size(self) -> Int { @chain.size }
+
+// Planks are numbered from 0, and so are the places in each.
+pub fn Line.plank_number(self) -> Int { @label.plank_number }
+
+pub fn Line.place(self) -> Int { @label.place }
+
+// The sum of the feed's gaps since the plank's first line. Holding the conveyor doesn't add to it.
+pub fn Line.offset(self) -> Nanos { @label.offset }
+
+// Whether it's the last line of its plank.
+pub fn Line.is_last(self) -> Bool { @label.is_last }
 
 // Waiting would never end, since the next line needs buffers that the caller has. Release a line,
 // and carry on. Nothing has been lost.
@@ -301,7 +313,8 @@ pub fn Driver.next_line(edit self) -> Line? {
   claim @lent_buffers()
     == (old self).lent_buffers() + if result is some(line) { @buffers_for(line.size()) } else { 0 }
 
-  Line { lender: @id, chain: try @machine.lend() }
+  chain = try @machine.lend()
+  Line { lender: @id, chain, label: @machine.scanner.label(chain.line_number) }
 }
 
 inline fn Driver.check_lender(self, lender: Int) {
@@ -345,7 +358,7 @@ pub fn Driver.release(edit self, take line: Line) {
   claim @lent_buffers() == (old self).lent_buffers() - @buffers_for(@scanned()[line.number()].size)
   claim if (old @machine.ring).room() > 0 { @machine.ring.posted.size > 0 }
 
-  Line { lender, chain } = take line
+  Line { lender, chain, label: _ } = take line
   @check_lender(lender)
   @machine.take_back(chain)
   @machine.refill()
