@@ -195,7 +195,7 @@ pub inline fn Log.append(edit self, run: Run, landed: ProofOnly<List<Landing>>) 
 
 // Drops the lines that have come back, once they're over half of the log. So the log needs at most
 // two entries for each buffer, and fewer entries are moved than dropped. `needed` is how many
-// buffers are queued or lent.
+// buffers are queued or lent. Lines that were side by side stay so, which a bundle relies on.
 pub fn Log.make_room(edit self, needed: Int) {
   proved require needed == @queue().size() + @lent_buffers()
   claim @queue() == (old self).queue()
@@ -332,6 +332,11 @@ pub inline fn Log.find(self, chain: Chain) -> Int {
   loan = @loans[chain.first]
   if loan.line_number != chain.line_number { panic("this driver hasn't lent that line") }
   loan.at
+}
+
+// The chain of the lent line that starts in this buffer.
+pub inline fn Log.lent_chain(self, first: BufferId, line_number: Int) -> Chain {
+  Chain { first, line_number, size: @bytes_left[@loans[first].at] }
 }
 
 // Ends a line's loan, and returns where its chain is and how long.

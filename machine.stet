@@ -200,6 +200,17 @@ pub simd fn Machine.collect(edit self, limit: Int) -> Size {
   count
 }
 
+// Whether some lines of the oldest plank are queued, and no more of it is to come.
+pub fn Machine.has_plank(self) -> Bool {
+  if not @buffers.has_line() { return false }
+
+  oldest = @scanner.label(@buffers.log.lent_lines)
+  newest = @scanner.label(@buffers.log.whole_lines - 1)
+  newest.is_last
+    or newest.plank_number > oldest.plank_number
+    or (@scanner.conveyor is :jammed(_) and @buffers.log.whole_lines == @scanner.lines)
+}
+
 pub inline fn Machine.lend(edit self) -> Chain? {
   claim if result is some(chain) { @scanner.scanned.get(chain.line_number)?.size == chain.size }
 

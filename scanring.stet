@@ -7,6 +7,7 @@
 pub module
 
 import ./buffers { Buffers, Chain }
+import ./bundles { Bundle, Bundles }
 import ./feed as feeds
 import ./labels { Label }
 import ./landing { chain_length }
@@ -68,7 +69,7 @@ spec fn release_limit(ring_size: Int, timing: Timing) -> Int { ring_size * timin
 
 pub data Stats {
   scanned_lines: Size,    // Lines that the scanner has written in full.
-  delivered_lines: Size,  // Lines that `next_line` has returned.
+  delivered_lines: Size,  // Lines that the caller has taken, singly or in planks.
   interrupts: Size,       // Interrupts that started the polling.
   turns: Size,            // Calls of `poll` that read the ring.
   late_arrivals: Size,    // Times that a buffer landed just as the interrupt was being re-enabled.
@@ -97,6 +98,33 @@ pub fn Line.offset(self) -> Nanos { @label.offset }
 // Whether it's the last line of its plank.
 pub fn Line.is_last(self) -> Bool { @label.is_last }
 
+// The lines of one plank, but for any that were taken singly, still in their buffers. It has a
+// line's rules, and goes back by `release_plank`.
+pub unique type Plank { lender: Int, bundle: Bundle } must finish
+
+pub fn Plank.number(self) -> Int { @bundle.label.plank_number }
+
+// The place of its first line, which is 0 unless some were taken singly.
+pub fn Plank.first_place(self) -> Int { @bundle.label.place }
+
+pub fn Plank.line_count(self) -> Int { @bundle.line_count }
+
+// How many bytes its lines have in all.
+pub fn Plank.size(self) -> Int { @bundle.size }
+
+// Whether a line that's too long stopped the scanner before the plank's last.
+pub fn Plank.is_cut_short(self) -> Bool { @bundle.is_cut_short }
+
+// All that a `Line` tells, for one that's part of a plank.
+pub data LineInfo {
+  number: Int,
+  size: Int,
+  plank_number: Int,
+  place: Int,
+  offset: Nanos,
+  is_last: Bool,
+}
+
 // Waiting would never end, since the next line needs buffers that the caller has. Release a line,
 // and carry on. Nothing has been lost.
 pub data OutOfBuffers {}
@@ -109,8 +137,9 @@ OutOfBuffers is Shown {
 
 // A driver can't be copied, since the copy would take the original's lines for its own.
 pub unique type Driver<F: Feed> {
-  id: Int,  // It's random, as two drivers can be alike in all else. It only marks the lines.
+  id: Int,  // It's random, as two drivers can be alike in all else. It only marks what's lent.
   machine: Machine<F>,
+  bundles: Bundles,
   budget: Budget,
   pub readonly is_polling: Bool = false,
   left_in_ring: Size,  // How many buffers the ring had when the last turn ended.
@@ -139,11 +168,13 @@ pub unique type Driver<F: Feed> {
       and @buffer_count() == (old self).buffer_count()
       and @buffer_size() == (old self).buffer_size()
   }
-  // A line that has been scanned stays as it was, and only `next_line` moves on to the next.
+  // A line that has been scanned stays as it was, and only taking it moves on to the next.
   claim every method { (old self).scanned().is_prefix_of(@scanned()) }
-  claim every method except [next_line] { @delivered() == (old self).delivered() }
+  claim every method except [next_line, next_plank] { @delivered() == (old self).delivered() }
   // The caller has just the buffers of the lines that it has taken and not released.
-  claim every method except [next_line, release] { @lent_buffers() == (old self).lent_buffers() }
+  claim every method except [next_line, next_plank, release, release_plank] {
+    @lent_buffers() == (old self).lent_buffers()
+  }
 
 // Every line that the scanner has had from the feed, in order.
 pub spec fn Driver.scanned(self) -> [List<u8>] { @machine.scanner.scanned }
@@ -180,6 +211,7 @@ pub fn Driver.new(take feed: F, settings: Settings = Settings {}) -> Driver<F> u
     id: Random.below(Int.max_value()),
     left_in_ring: hardware.buffers.in_ring,
     machine: hardware,
+    bundles: Bundles(settings.buffer_count),
     budget: settings.budget,
   }
 }
@@ -318,7 +350,7 @@ pub fn Driver.next_line(edit self) -> Line? {
 }
 
 inline fn Driver.check_lender(self, lender: Int) {
-  if lender != @id { panic("that line is another driver's") }
+  if lender != @id { panic("that line or plank is another driver's") }
 }
 
 // The line's bytes, as one slice for each of its buffers. Nothing is copied.
@@ -339,8 +371,13 @@ pub fn Driver.copy_line(self, line: Line, edit out: [u8]) {
   spec bytes = @scanned()[line.number()]
   claim out[..bytes.size] == bytes and out[bytes.size..] == (old out)[bytes.size..]
 
+  join(@pieces(line), edit out)
+}
+
+inline fn join(pieces: Pieces, edit out: [u8]) {
+  spec bytes = pieces.unread()
   var copied = 0
-  for piece in @pieces(line) {
+  for piece in copy pieces {
     invariant 0 <= copied <= out.size and out[..copied] + _rest.unread() == bytes
     invariant out[copied..] == (old out)[copied..]
 
@@ -361,6 +398,56 @@ pub fn Driver.release(edit self, take line: Line) {
   Line { lender, chain, label: _ } = take line
   @check_lender(lender)
   @machine.take_back(chain)
+  @machine.refill()
+}
+
+// Returns the oldest plank, once `poll` has completed all of its lines.
+pub fn Driver.next_plank(edit self) -> Plank? {
+  Plank { lender: @id, bundle: try @bundles.lend(edit @machine) }
+}
+
+inline fn Driver.find(self, plank: Plank, place: Int) -> (Chain, Label) {
+  @check_lender(plank.lender)
+  if place < plank.first_place() or place - plank.first_place() >= plank.line_count() {
+    panic("the plank has no line at that place")
+  }
+
+  @bundles.find(@machine.buffers.log, plank.bundle, place - plank.first_place())
+}
+
+// Tells of the plank's line at this place. Here and below, a place that it doesn't have is a panic.
+pub fn Driver.line_at(self, plank: Plank, place: Int) -> LineInfo {
+  (chain, label) = @find(plank, place)
+  LineInfo {
+    number: chain.line_number,
+    size: chain.size,
+    plank_number: label.plank_number,
+    place: label.place,
+    offset: label.offset,
+    is_last: label.is_last,
+  }
+}
+
+// Like `pieces`, for the plank's line at this place.
+pub fn Driver.pieces_at(self, plank: Plank, place: Int) -> Pieces {
+  from self
+
+  (chain, _) = @find(plank, place)
+  @machine.buffers.pieces(chain)
+}
+
+// Like `copy_line`, for the plank's line at this place.
+pub fn Driver.copy_line_at(self, plank: Plank, place: Int, edit out: [u8]) {
+  require @line_at(plank, place).size <= out.size
+
+  join(@pieces_at(plank, place), edit out)
+}
+
+// Returns all of a plank's buffers, and then refills the ring just once.
+pub fn Driver.release_plank(edit self, take plank: Plank) {
+  Plank { lender, bundle } = take plank
+  @check_lender(lender)
+  @bundles.take_back(edit @machine, bundle)
   @machine.refill()
 }
 

@@ -110,6 +110,63 @@ test "a line is refused by another driver, even one that has lent a line just li
   })
 }
 
+fn forget_plank(take plank: Plank) { Plank { .. } = take plank }
+
+type PlankUse = line_at | pieces_at | copy_line_at | release_plank
+
+// Uses the plank in one way, and is then rid of it.
+fn Driver.use_up(edit self, take plank: Plank, use: PlankUse, place: Int, room: Size = 3) {
+  var out = List.filled(room, u8(0))
+  match use {
+    :line_at => _ = @line_at(plank, place)
+    :pieces_at => _ = @pieces_at(plank, place)
+    :copy_line_at => @copy_line_at(plank, place, edit out)
+    :release_plank => return @release_plank(take plank)
+  }
+
+  forget_plank(take plank)
+}
+
+// It has a plank of three lines and a plank of one, both complete.
+fn driver_with_planks() -> Driver<Recording> {
+  var driver = Driver(recording([(0, "oak"), (0, "elm"), (0, "ash"), (0, "fir")], marked: [2]))
+  driver.spend(1_000)
+  _ = driver.poll()
+  driver
+}
+
+test "a plank is refused by another driver, even one that has lent a plank just like it" {
+  use = each(PlankUse.all)
+  is_own = each(false, true)
+  expect is_own != panics(() => {
+    var driver = driver_with_planks(), other = driver_with_planks(), lent = List<Plank>()
+    if other.next_plank() is some(plank) { lent.push(take plank) }
+    if driver.next_plank() is some(plank) { lent.push(take plank) }
+    driver.use_up(lent.remove(Int(is_own)), use, place: 0)
+    for plank in take lent { forget_plank(take plank) }
+  })
+}
+
+test "a place that a plank doesn't have is a panic, even if the line there is lent" {
+  use = each(PlankUse.line_at, :pieces_at, :copy_line_at)
+  place = each(Int.min_value(), -1, 0, 1, 2, 3, Int.max_value())
+  expect (place is 1 | 2) != panics(() => {
+    var driver = driver_with_planks()
+    if driver.next_line() is some(line) { forget(take line) }
+    plank = driver.next_plank() else return
+    if driver.next_plank() is some(next) { forget_plank(take next) }
+    driver.use_up(take plank, use, place)
+  })
+}
+
+test "a plank's line can't be copied to a buffer that's too short" {
+  expect panics(() => {
+    var driver = driver_with_planks()
+    plank = driver.next_plank() else return
+    driver.use_up(take plank, :copy_line_at, place: 0, room: 2)
+  })
+}
+
 // The loop of a caller that has no other work.
 fn Driver.drain(edit self, edit texts: List<Text>) {
   while @wait() {
