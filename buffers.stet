@@ -66,6 +66,11 @@ pub spec fn Buffers.is_new(self) -> Bool {
 
 pub fn Buffers.has_spare(self) -> Bool { @spares.count > 0 }
 
+// Whether the caller has any buffer.
+pub fn Buffers.has_lent_any(self) -> Bool {
+  @spares.count + @in_ring + (@log.back - @log.front) < @spares.total()
+}
+
 // Whether a whole line is waiting to be lent.
 pub fn Buffers.has_line(self) -> Bool { @log.has_line() }
 

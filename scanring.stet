@@ -135,6 +135,16 @@ OutOfBuffers is Shown {
   }
 }
 
+// Waiting would never end, since what's left of the oldest plank needs more than all the buffers.
+// Take its lines singly until the rest fits. Nothing has been lost.
+pub data PlankTooLong { plank_number: Int }
+
+PlankTooLong is Shown {
+  fn text(self) -> LogLine {
+    "plank {@plank_number} needs more than buffer_count buffers, so take some of its lines singly"
+  }
+}
+
 // A driver can't be copied, since the copy would take the original's lines for its own.
 pub unique type Driver<F: Feed> {
   id: Int,  // It's random, as two drivers can be alike in all else. It only marks what's lent.
@@ -180,7 +190,7 @@ pub unique type Driver<F: Feed> {
 pub spec fn Driver.scanned(self) -> [List<u8>] { @machine.scanner.scanned }
 
 // How many of them have landed whole, how many of those `poll` has completed, and how many of those
-// `next_line` has returned.
+// the caller has taken.
 pub spec fn Driver.landed(self) -> Int { @machine.scanner.lines }
 
 pub spec fn Driver.completed(self) -> Int { @machine.buffers.log.whole_lines }
@@ -232,7 +242,7 @@ pub fn Driver.spend(edit self, time: Nanos) {
 }
 
 // For a caller with nothing else to do. Runs the clock on until the driver has work, and returns
-// true. It returns false once the feed has ended and `next_line` has returned all of its lines.
+// true. It returns false once the feed has ended and the caller has had all of its lines.
 pub fn Driver.wait(edit self) -> Bool fails OutOfBuffers | LineTooLong {
   // It never sleeps, gives up or says that all is done while something waits for the caller.
   claim if old @machine.ring.filled.size > 0 or (old @machine.buffers).has_line() {
@@ -261,13 +271,27 @@ pub fn Driver.wait(edit self) -> Bool fails OutOfBuffers | LineTooLong {
       and @lent_buffers() + @buffers_for(@scanned()[@delivered()].size) > @buffer_count()
   }
 
-  if @has_work() { return true }
+  @has_work() or @sleep()
+}
 
+// Like `wait`, but the complete lines of an unfinished plank aren't work, so the clock runs on.
+pub fn Driver.wait_for_plank(edit self) -> Bool fails OutOfBuffers | PlankTooLong | LineTooLong {
+  if @needs_poll() or @machine.has_plank() { return true }
+
+  @sleep() catch OutOfBuffers(failure) {
+    if @machine.buffers.has_lent_any() { fail failure }
+    oldest = @machine.scanner.label(@machine.buffers.log.lent_lines)
+    fail PlankTooLong { plank_number: oldest.plank_number }
+  }
+}
+
+// Runs the clock on until the next buffer lands, or returns false if the feed has ended.
+inline fn Driver.sleep(edit self) -> Bool {
   match @machine.scanner.conveyor {
     :finished => return false
     :jammed(line) => fail line
     :running | :held => if not @machine.ring.can_fill() {
-      proof @machine.lacks_only_lent_buffers()
+      proof if not @machine.buffers.has_line() { @machine.lacks_only_lent_buffers() }
       fail OutOfBuffers {}
     }
   }
@@ -281,10 +305,12 @@ pub fn Driver.has_work(self) -> Bool {
   // A caller that's told to rest has had every line that has landed.
   claim result or @delivered() == @landed()
 
-  // If the ring has no buffers, there's nothing to poll for until a line is released.
-  (@is_polling and @machine.buffers.in_ring > 0)
-    or @machine.scanner.interrupt is :raised
-    or @machine.buffers.has_line()
+  @needs_poll() or @machine.buffers.has_line()
+}
+
+// If the ring has no buffers, there's nothing to poll for until a line is released.
+inline fn Driver.needs_poll(self) -> Bool {
+  (@is_polling and @machine.buffers.in_ring > 0) or @machine.scanner.interrupt is :raised
 }
 
 // Gives the driver one turn, and returns how many buffers it collected. `next_line` then has the

@@ -1,6 +1,9 @@
 // Taking planks whole, as a user of the package sees it.
 
-import scanring { Driver, Feed, LineInfo, Plank, Settings }
+import scanring {
+  Driver, Feed, LineInfo, LineTooLong, Nanos, OutOfBuffers, Plank, PlankTooLong, Planks, Settings,
+  Traffic,
+}
 import ./samples { five_lines, four_buffers, line_bytes, recording }
 
 // A driver, and the planks that its caller holds, oldest first.
@@ -26,6 +29,38 @@ fn Grader.ask(edit self) -> Told? {
 
   @held.push(take plank)
   told
+}
+
+type Fetched = plank(Told) | finished | out_of_buffers | plank_too_long(Int) | line_too_long(Int)
+
+// Waits, polls and asks, until a plank comes or the wait returns false or fails.
+fn Grader.fetch(edit self) -> Fetched {
+  loop {
+    has_work = @driver.wait_for_plank() catch e {
+      return match e {
+        OutOfBuffers(_) => :out_of_buffers
+        PlankTooLong(plank) => :plank_too_long(plank.plank_number)
+        LineTooLong(line) => :line_too_long(line.line_number)
+      }
+    }
+
+    if not has_work { return :finished }
+    _ = @driver.poll()
+    if @ask() is some(told) { return :plank(told) }
+  }
+}
+
+// The two waits, where they mustn't fail.
+fn Grader.wait(edit self) -> Bool {
+  @driver.wait() catch e { panic("{e}") }
+}
+
+fn Grader.wait_for_plank(edit self) -> Bool {
+  @driver.wait_for_plank() catch e { panic("{e}") }
+}
+
+fn Grader.pieces(self, plank: Int, place: Int) -> List<List<u8>> {
+  @driver.pieces_at(@held[plank], place).map(piece => copy piece)
 }
 
 // Takes a line singly and releases it.
@@ -97,4 +132,121 @@ test "releasing a plank that took every buffer takes no longer than releasing a 
   grader.release_newest()
   expect grader.driver.now() - start == Settings {}.longest_release()
   grader.finish()
+}
+
+test "a plank that's kept is still whole after a later one has been released" {
+  var grader = Grader(five_lines())
+  expect grader.fetch() == :plank(Told { number: 0, lines: 3, size: 603 })
+  expect grader.fetch() == :plank(Told { number: 1, lines: 2, size: 1_025 })
+  expect grader.driver.stats().delivered_lines == 5
+
+  grader.release_newest()
+  third = line_bytes(2, 600)
+  expect grader.pieces(plank: 0, place: 2) == [copy third[..512], copy third[512..]]
+  expect grader.pieces(plank: 0, place: 0) == [line_bytes(0, 3)]
+  expect grader.fetch() is :finished
+  grader.finish()
+}
+
+test "after a line has been taken singly, the plank has the rest" {
+  var grader = Grader(five_lines())
+  expect grader.wait() and grader.driver.poll() > 0
+  grader.skip_line()
+  expect grader.fetch() == :plank(Told { number: 0, first_place: 1, lines: 2, size: 600 })
+  expect grader.driver.line_at(grader.held[0], 1)
+    == LineInfo { number: 1, size: 0, plank_number: 0, place: 1, offset: 10, is_last: false }
+
+  grader.finish()
+}
+
+test "the lines of an unfinished plank are work for one wait, and not for the other" {
+  var grader = Grader(recording([(0, 10), (1_000_000, 10)]))
+  expect grader.wait_for_plank() and grader.driver.now() == 100
+  expect grader.driver.poll() == 1 and grader.driver.now() == 2_720
+  expect grader.ask() is none
+  expect grader.wait() and grader.driver.now() == 2_720
+  expect grader.wait_for_plank() and grader.driver.now() == 1_000_200
+  expect grader.driver.poll() == 1
+
+  // There's nothing to poll for, so only the plank makes this true.
+  ready_at = grader.driver.now()
+  expect grader.wait_for_plank() and grader.driver.now() == ready_at
+  expect grader.ask() == Told { number: 0, lines: 2, size: 20 }
+  grader.finish()
+}
+
+test "a plank may fill the buffers, and a longer one comes once the rest of it fits" {
+  var grader = Grader(recording(List.filled(10, (0, 10)), marked: [3, 8]), four_buffers)
+  expect grader.fetch() == :plank(Told { number: 0, lines: 4, size: 40 })
+  expect grader.fetch() is :out_of_buffers
+
+  grader.release_newest()
+  expect grader.fetch() == :plank_too_long(1)
+
+  grader.skip_line()
+  expect grader.fetch() == :plank(Told { number: 1, first_place: 1, lines: 4, size: 40 })
+
+  grader.release_newest()
+  expect grader.fetch() == :plank(Told { number: 2, lines: 1, size: 10 })
+  expect grader.fetch() is :finished
+  grader.finish()
+}
+
+test "either wait reports a line that's too long, after the plank that it cut short" {
+  feed = recording([(0, 10), (0, 10), (0, 10), (0, 41), (0, 10)], marked: [0])
+  var grader = Grader(feed, four_buffers)
+  expect grader.fetch() == :plank(Told { number: 0, lines: 1, size: 10 })
+  expect grader.fetch() == :plank(Told { number: 1, lines: 2, size: 20, is_cut_short: true })
+  for place in 0..2 {
+    expect not grader.driver.line_at(grader.held[1], place).is_last
+  }
+
+  expect grader.fetch() == :line_too_long(3)
+  expect grader.driver.wait() fails LineTooLong { line_number: 3, size: 41, capacity: 40 }
+  grader.finish()
+}
+
+test "made-up planks come whole if there are enough buffers" {
+  var grader = Grader(Planks(Traffic { planks: 10 }), Settings { buffer_count: 4_096 }), bytes = 0
+  for number in 0..10 {
+    :plank(told) = grader.fetch() else panic("a plank is missing")
+    expect told == Told { number, lines: 1_000, size: told.size }
+    expect grader.driver.line_at(grader.held[0], 999).offset == 499_500
+    bytes += told.size
+    grader.release_newest()
+  }
+
+  expect grader.fetch() is :finished and bytes == 8_058_699
+  grader.finish()
+}
+
+test "a made-up plank is too long for the default buffers" {
+  var grader = Grader(Planks(Traffic { planks: 10 }))
+  expect grader.fetch() == :plank_too_long(0)
+  grader.finish()
+}
+
+// A feed that knows nothing of marks.
+type Unmarked { lines_left: Size }
+
+Unmarked is Feed {
+  fn advance(edit self) -> Nanos? {
+    if @lines_left == 0 { return none }
+    @lines_left -= 1
+    50
+  }
+
+  fn line(self) -> [u8] { "oak" }
+}
+
+test "a feed that marks nothing gives one plank" {
+  var grader = Grader(Unmarked { lines_left: 3 })
+  expect grader.fetch() == :plank(Told { number: 0, lines: 3, size: 9 })
+  expect grader.fetch() is :finished
+  grader.finish()
+}
+
+test "a feed of no lines has no plank to wait for" {
+  var driver = Driver(Unmarked { lines_left: 0 })
+  expect not driver.wait_for_plank() and driver.now() == 0
 }
