@@ -2,7 +2,10 @@
 // of the lines that were scanned. The worlds are small, so that rings wrap and buffers run out.
 
 import random
-import scanring { Driver, Line, LineTooLong, OutOfBuffers, Recording, Scan, Settings, Timing }
+import scanring {
+  Driver, Line, LineInfo, LineTooLong, OutOfBuffers, Plank, PlankTooLong, Recording, Scan, Settings,
+  Timing,
+}
 
 type Few = Int where 1 <= it <= 5
 type Brief = Int where 0 <= it <= 30
@@ -14,18 +17,28 @@ data World {
   buffer_size: Few,
   budget: Few,
   costs: [Brief; 4],
-  lines: List<(Brief, LineSize)>,
+  lines: List<(Brief, LineSize, Bool)>,  // Each has a gap, a size and perhaps a mark.
 }
 
-// `release` picks one of the lines that the caller has.
-type Step = poll | wait | spend(Brief) | keep_next | release(u8)
+// A release picks one of the lines or planks that the caller has.
+type Step =
+  | poll
+  | wait
+  | spend(Brief)
+  | keep_next
+  | release(u8)
+  | wait_for_plank
+  | keep_plank
+  | release_plank(u8)
 
 type Caller {
   settings: Settings,
   driver: Driver<Recording>,
   expected: List<List<u8>>,  // The lines that have to arrive.
+  infos: List<LineInfo>,     // What each has to tell.
   too_long: Int?,            // The size of the line after those, if there is one.
   kept: List<Line> = [],
+  planks: List<Plank> = [],
   received: Size = 0,
   held_time: Int = 0,  // As of the end of the last turn.
 }
@@ -41,7 +54,7 @@ fn Caller.new(world: World) -> Caller {
   }
 
   var scans = List<Scan>(), expected = List<List<u8>>(), too_long: Int? = none
-  for number, (gap, size) in world.lines {
+  for number, (gap, size, _) in world.lines {
     bytes = List.filled_by(size, at => u8.wrap(number * 11 + at))
     scans.push(Scan { gap, bytes })
     if too_long is not none { continue }
@@ -52,11 +65,51 @@ fn Caller.new(world: World) -> Caller {
     }
   }
 
-  Caller { settings, driver: Driver(Recording(scans), settings), expected, too_long }
+  var feed = Recording(scans)
+  for number, (_, _, is_marked) in world.lines {
+    if is_marked { feed.mark_last(number) }
+  }
+
+  infos = List.filled_by(expected.size, number => world.info(number))
+  Caller { settings, driver: Driver(feed, settings), expected, infos, too_long }
+}
+
+fn World.info(self, number: Int) -> LineInfo {
+  (_, size, is_marked) = @lines[number]
+  first = (@lines[..number].find_last_where(line => line.2) else -1) + 1
+  LineInfo {
+    number,
+    size,
+    plank_number: @lines[..number].count(line => line.2),
+    place: number - first,
+    offset: @lines[first + 1..number + 1].sum(line => line.0),
+    is_last: is_marked or number == @lines.size - 1,
+  }
 }
 
 // The buffers that a line takes.
 fn Caller.buffers_for(self, size: Int) -> Int { max(1, size.ceil_div(@settings.buffer_size)) }
+
+fn Caller.buffers_for_all(self, lines: [LineInfo]) -> Int {
+  lines.sum(line => @buffers_for(line.size))
+}
+
+// The lines that a plank has to have.
+fn Caller.lines_of(self, plank: Plank) -> List<LineInfo> {
+  @infos.filter(line => line.plank_number == plank.number() and line.place >= plank.first_place())
+}
+
+// The lines of the oldest plank that haven't been taken.
+fn Caller.rest_of_plank(self) -> List<LineInfo> {
+  @infos[@received..].filter(line => line.plank_number == @infos[@received].plank_number)
+}
+
+fn Caller.held_buffers(self) -> Int {
+  var held = 0
+  for line in @kept { held += @buffers_for(line.size()) }
+  for plank in @planks { held += @buffers_for_all(@lines_of(plank)) }
+  held
+}
 
 fn Caller.poll(edit self) {
   start = @driver.now()
@@ -77,9 +130,7 @@ fn Caller.wait(edit self) -> Bool {
     match e {
       OutOfBuffers(_) => {
         // This is only true if the next line doesn't fit beside the ones that are kept.
-        var needed = @buffers_for(@expected[@received].size)
-        for line in @kept { needed += @buffers_for(line.size()) }
-        expect needed > @settings.buffer_count
+        expect @held_buffers() + @buffers_for(@expected[@received].size) > @settings.buffer_count
         return true
       }
       LineTooLong(line) => {
@@ -93,6 +144,34 @@ fn Caller.wait(edit self) -> Bool {
   expect has_work == @driver.has_work()
   if not has_work { expect @received == @expected.size and @too_long is none }
   has_work
+}
+
+type Waited = has_work | out_of_buffers | plank_too_long | no_more
+
+fn Caller.wait_for_plank(edit self) -> Waited {
+  held = @held_buffers()
+  fits = held + @buffers_for_all(@rest_of_plank()) <= @settings.buffer_count
+  has_work = @driver.wait_for_plank() catch e {
+    match e {
+      OutOfBuffers(_) => {
+        expect held > 0 and not fits
+        return :out_of_buffers
+      }
+      PlankTooLong(plank) => {
+        expect held == 0 and not fits and plank.plank_number == @infos[@received].plank_number
+        return :plank_too_long
+      }
+      LineTooLong(line) => {
+        expect line.line_number == @received and line.size == @too_long
+        expect @received == @expected.size
+        return :no_more
+      }
+    }
+  }
+
+  if has_work { return :has_work }
+  expect @received == @expected.size and @too_long is none
+  :no_more
 }
 
 fn Caller.keep_next(edit self) {
@@ -113,12 +192,46 @@ fn Caller.release(edit self, pick: Size) {
   expect @driver.now() - start <= writes * @settings.timing.descriptor
 }
 
+fn Caller.keep_plank(edit self) {
+  lines = @rest_of_plank()
+  @planks.push(@driver.next_plank() else return)
+  expect @lines_of(@planks[@planks.size - 1]) == lines
+  @received += lines.size
+}
+
+fn Caller.release_plank(edit self, pick: Size) {
+  if @planks.is_empty() { return }
+  start = @driver.now()
+  @driver.release_plank(@planks.remove(pick % @planks.size))
+  expect @driver.now() - start <= @settings.longest_release()
+}
+
+fn Caller.check_plank(self, plank: Plank) {
+  lines = @lines_of(plank)
+  expect plank.first_place() == lines[0].place and plank.line_count() == lines.size
+  expect plank.size() == lines.sum(line => line.size)
+  expect plank.is_cut_short() == not lines.any(line => line.is_last)
+  for line in lines {
+    var bytes = List<u8>(), copied = List.filled(line.size, u8(0))
+    for piece in @driver.pieces_at(plank, line.place) { bytes.extend(piece) }
+    @driver.copy_line_at(plank, line.place, edit copied)
+    expect bytes == @expected[line.number] and copied == bytes
+    expect @driver.line_at(plank, line.place) == line
+  }
+}
+
 fn Caller.check(self) {
   for line in @kept {
     var bytes = List<u8>()
     for piece in @driver.pieces(line) { bytes.extend(piece) }
     expect bytes == @expected[line.number()] and bytes.size == line.size()
+
+    info = @infos[line.number()]
+    expect line.plank_number() == info.plank_number and line.place() == info.place
+    expect line.offset() == info.offset and line.is_last() == info.is_last
   }
+
+  for plank in @planks { @check_plank(plank) }
 
   // A line that has been scanned and not received is never left with a sleeping driver.
   stats = @driver.stats()
@@ -126,21 +239,48 @@ fn Caller.check(self) {
   expect @driver.has_work() or stats.scanned_lines == @received
 }
 
-// Whatever has happened so far, a caller that returns its lines gets all the rest.
-fn Caller.finish(take self) {
-  var caller = take self
-  while caller.kept.size > 0 { caller.release(0) }
-  while caller.wait() {
-    caller.poll()
-    caller.keep_next()
-    caller.check()
-    caller.release(0)
+fn Caller.take_lines(edit self) {
+  while @wait() {
+    @poll()
+    @keep_next()
+    @check()
+    @release(0)
   }
-
-  caller.kept.drop_empty()
 }
 
-fn run(world: World, steps: [Step]) {
+// A loop that spun would use up its rounds. A buffer takes one to collect it and at most two to end
+// the polling, and a line takes one more to leave.
+fn Caller.take_planks(edit self) {
+  for _ in 0..4 * (@buffers_for_all(@infos) + 1) {
+    match @wait_for_plank() {
+      :has_work => {
+        @poll()
+        @keep_plank()
+      }
+      :plank_too_long => @keep_next()
+      :out_of_buffers => panic("the caller holds nothing")
+      :no_more => return
+    }
+
+    @check()
+    @release(0)
+    @release_plank(0)
+  }
+
+  panic("the loop doesn't end")
+}
+
+// Whatever has happened so far, a caller that returns what it has gets all the rest.
+fn Caller.finish(take self, by_planks: Bool) {
+  var caller = take self
+  while caller.kept.size > 0 { caller.release(0) }
+  while caller.planks.size > 0 { caller.release_plank(0) }
+  if by_planks { caller.take_planks() } else { caller.take_lines() }
+  caller.kept.drop_empty()
+  caller.planks.drop_empty()
+}
+
+fn run(world: World, steps: [Step], ends_by_planks: Bool) {
   var caller = Caller(world)
   for step in steps {
     match step {
@@ -149,19 +289,22 @@ fn run(world: World, steps: [Step]) {
       :spend(time) => caller.driver.spend(time)
       :keep_next => caller.keep_next()
       :release(pick) => caller.release(pick)
+      :wait_for_plank => _ = caller.wait_for_plank()
+      :keep_plank => caller.keep_plank()
+      :release_plank(pick) => caller.release_plank(pick)
     }
 
     caller.check()
   }
 
-  caller.finish()
+  caller.finish(ends_by_planks)
 }
 
 test "every line arrives once, whole and in order, whatever the caller does" (
   world: World,
   steps: List<Step>,
 ) {
-  run(world, steps)
+  for ends_by_planks in [false, true] { run(world, steps, ends_by_planks) }
 }
 
 // Generated lists are short, and often stop at a line that's too long, so these runs are made long.
@@ -169,18 +312,22 @@ test "so it does over a long run" (seed: u32) {
   var rng = random.new(seed)
   buffer_count = 1 + rng.below(5)
   buffer_size = 1 + rng.below(5)
-  var lines = List<(Brief, LineSize)>(), steps = List<Step>()
+  var lines = List<(Brief, LineSize, Bool)>(), steps = List<Step>()
   for _ in 0..100 {
-    lines.push((rng.below(31), rng.below(min(9, buffer_count * buffer_size) + 1)))
+    size = rng.below(min(9, buffer_count * buffer_size) + 1)
+    lines.push((rng.below(31), size, rng.below(3) == 0))
   }
 
-  for _ in 0..600 {
+  for _ in 0..1_000 {
     steps.push(try rng.choice([
       Step.poll,
       :wait,
       :spend(rng.below(31)),
       :keep_next,
       :release(u8(rng.below(5))),
+      :wait_for_plank,
+      :keep_plank,
+      :release_plank(u8(rng.below(5))),
     ]))
   }
 
@@ -193,5 +340,5 @@ test "so it does over a long run" (seed: u32) {
     lines,
   }
 
-  run(world, steps)
+  for ends_by_planks in [false, true] { run(world, steps, ends_by_planks) }
 }
