@@ -3,17 +3,19 @@
 
 import random
 import scanring {
-  Driver, Feed, Line, LineTooLong, OutOfBuffers, Planks, Recording, Scan, Settings, Stats, Timing,
-  Traffic,
+  Driver, Feed, Line, LineTooLong, OutOfBuffers, Plank, PlankTooLong, Planks, Recording, Scan,
+  Settings, Stats, Timing, Traffic,
 }
 
 type Piece { bytes: List<u8>, ends_line: Bool }
+type PlainLine = List<List<u8>>
 type Interrupt = enabled | raised | masked
-type Waited = has_work | finished | out_of_buffers | too_long(LineTooLong)
+type Waited = has_work | finished | out_of_buffers | too_long(LineTooLong) | plank_too_long(Int)
 
 type PlainDriver {
   settings: Settings,
   scans: List<Scan>,
+  marked: List<Int>,  // The numbers of the lines that are marked.
   stats: Stats,
   now: Int = 0,
   is_polling: Bool = false,
@@ -23,8 +25,8 @@ type PlainDriver {
   spare: Int,
   posted: Int,
   filled: Deque<Piece> = Deque(),
-  arriving: List<List<u8>> = [],
-  lines: Deque<List<List<u8>>> = Deque(),
+  arriving: PlainLine = [],
+  lines: Deque<PlainLine> = Deque(),
 
   // The scanner.
   due: Int,
@@ -33,7 +35,11 @@ type PlainDriver {
   interrupt: Interrupt = :enabled,
 }
 
-fn PlainDriver.new(take scans: List<Scan>, settings: Settings) -> PlainDriver {
+fn PlainDriver.new(
+  take scans: List<Scan>,
+  take marked: List<Int>,
+  settings: Settings,
+) -> PlainDriver {
   posted = min(settings.ring_size, settings.buffer_count)
   due = (scans.first()?.gap else 0) + settings.timing.transfer
   stats = Stats {
@@ -47,7 +53,7 @@ fn PlainDriver.new(take scans: List<Scan>, settings: Settings) -> PlainDriver {
   }
 
   spare = settings.buffer_count - posted
-  PlainDriver { settings, scans, stats, unused: posted, spare, posted, due }
+  PlainDriver { settings, scans, marked, stats, unused: posted, spare, posted, due }
 }
 
 // Why the scanner can't write another line, if it can't.
@@ -97,8 +103,33 @@ fn PlainDriver.refill(edit self) {
   }
 }
 
-fn PlainDriver.has_work(self) -> Bool {
-  (@is_polling and @posted + @filled.size > 0) or @interrupt is :raised or @lines.size > 0
+fn PlainDriver.needs_poll(self) -> Bool {
+  (@is_polling and @posted + @filled.size > 0) or @interrupt is :raised
+}
+
+fn PlainDriver.has_work(self) -> Bool { @needs_poll() or @lines.size > 0 }
+
+// How many lines the plank that's ready has, or 0 if none is.
+fn PlainDriver.ready_lines(self) -> Int {
+  for n in 0..@lines.size {
+    number = @stats.delivered_lines + n
+    if @marked.has(number) or number == @scans.size - 1 { return n + 1 }
+    if @ending() is some(:too_long(line)) and line.line_number == number + 1 { return n + 1 }
+  }
+
+  0
+}
+
+fn PlainDriver.wait_for_plank(edit self, holds_any: Bool) -> Waited {
+  if @needs_poll() or @ready_lines() > 0 { return :has_work }
+  if @ending() is some(ending) { return ending }
+  if @posted == 0 {
+    if holds_any { return :out_of_buffers }
+    return :plank_too_long(@marked.count(number => number < @stats.delivered_lines))
+  }
+
+  @spend(@due - @now)
+  :has_work
 }
 
 fn PlainDriver.wait(edit self) -> Waited {
@@ -153,16 +184,20 @@ fn PlainDriver.return_to_interrupts(edit self) {
   }
 }
 
-// Both drivers, and the lines that their caller has.
+// Both drivers, and the lines and planks that their caller has.
 type Pair {
   driver: Driver<Recording>,
   plain: PlainDriver,
   kept: List<Line> = [],
-  plain_kept: List<List<List<u8>>> = [],
+  plain_kept: List<PlainLine> = [],
+  planks: List<Plank> = [],
+  plain_planks: List<List<PlainLine>> = [],
 }
 
-fn Pair.new(scans: [Scan], settings: Settings) -> Pair {
-  Pair { driver: Driver(Recording(copy scans), settings), plain: PlainDriver(copy scans, settings) }
+fn Pair.new(scans: [Scan], settings: Settings, marked: [Int] = []) -> Pair {
+  var feed = Recording(copy scans)
+  for number in marked { feed.mark_last(number) }
+  Pair { driver: Driver(feed, settings), plain: PlainDriver(copy scans, copy marked, settings) }
 }
 
 fn Pair.compare(self) {
@@ -171,15 +206,20 @@ fn Pair.compare(self) {
 }
 
 // Returns false if no more lines will come.
-fn Pair.wait(edit self) -> Bool {
-  waited: Waited = (if @driver.wait() { Waited.has_work } else { :finished }) catch e {
+fn Pair.wait(edit self, for_plank: Bool = false) -> Bool {
+  waited: Waited = {
+    has_work = if for_plank { @driver.wait_for_plank() } else { @driver.wait() }
+    if has_work { Waited.has_work } else { :finished }
+  } catch e {
     match e {
       OutOfBuffers(_) => :out_of_buffers
       LineTooLong(line) => :too_long(line)
+      PlankTooLong(plank) => :plank_too_long(plank.plank_number)
     }
   }
 
-  expect waited == @plain.wait()
+  holds_any = @kept.size + @planks.size > 0
+  expect waited == if for_plank { @plain.wait_for_plank(holds_any) } else { @plain.wait() }
   @compare()
   waited is :has_work | :out_of_buffers
 }
@@ -220,9 +260,38 @@ fn Pair.release(edit self, at: Int) {
   @compare()
 }
 
+fn Pair.keep_plank(edit self) {
+  var lines = List<PlainLine>()
+  for _ in 0..@plain.ready_lines() {
+    lines.push(@plain.lines.pop_front() else panic("it's ready"))
+  }
+
+  @plain.stats.delivered_lines += lines.size
+  if lines.size > 0 { @plain_planks.push(lines) }
+
+  if @driver.next_plank() is some(plank) { @planks.push(take plank) }
+  expect @planks.size == @plain_planks.size
+  @compare()
+}
+
+fn Pair.release_plank(edit self, at: Int) {
+  lines = @plain_planks.remove(at)
+  expect @planks[at].line_count() == lines.size
+  for n, pieces in lines {
+    place = @planks[at].first_place() + n
+    expect @driver.pieces_at(@planks[at], place).map(piece => copy piece) == pieces
+    @plain.spare += pieces.size
+  }
+
+  @driver.release_plank(@planks.remove(at))
+  @plain.refill()
+  @compare()
+}
+
 // The usual caller's loop.
 fn Pair.finish(take self, work: Size) {
   var pair = take self
+  while pair.planks.size > 0 { pair.release_plank(0) }
   loop {
     while pair.kept.size > 0 { pair.release(0) }
     pair.spend(work)
@@ -232,6 +301,7 @@ fn Pair.finish(take self, work: Size) {
   }
 
   pair.kept.drop_empty()
+  pair.planks.drop_empty()
 }
 
 // A number from 0 to `most`, which is often small, so that times tie and limits are met.
@@ -261,13 +331,24 @@ fn compare_generated(seed: u32, most_buffers: Int, largest_buffer: Int, lines: I
     scans.push(Scan { gap: up_to(edit rng, longest_gap), bytes: rng.bytes(size) })
   }
 
-  var pair = Pair(scans, settings)
-  for _ in 0..2 * lines {
-    match rng.below(5) {
+  plank_length = 1 + up_to(edit rng, most_buffers)
+  var marked = List<Int>()
+  for number in 0..lines {
+    if rng.below(plank_length) == 0 { marked.push(number) }
+  }
+
+  var pair = Pair(scans, settings, marked)
+  for _ in 0..4 * lines {
+    match rng.below(8) {
       0 => pair.poll()
       1 => _ = pair.wait()
       2 => pair.spend(up_to(edit rng, 1_000))
       3 => pair.keep(1 + up_to(edit rng, most_buffers))
+      4 => _ = pair.wait(for_plank: true)
+      5 => pair.keep_plank()
+      6 => for _ in 0..rng.below(pair.planks.size + 1) {
+        pair.release_plank(rng.below(pair.planks.size))
+      }
       else => for _ in 0..rng.below(pair.kept.size + 1) { pair.release(rng.below(pair.kept.size)) }
     }
   }

@@ -148,6 +148,27 @@ test "a plank that's kept is still whole after a later one has been released" {
   grader.finish()
 }
 
+// The log of buffers is packed many times, and the first time moves the plank that's kept.
+test "a plank that's kept doesn't change, however many others pass" {
+  marked = List.filled_by(100, n => 3 * n + 2)
+  var grader = Grader(recording(List.filled(300, (5, 15)), marked), Settings {
+    buffer_count: 12,
+    buffer_size: 10,
+  })
+
+  for number in 0..100 {
+    expect grader.fetch() == :plank(Told { number, lines: 3, size: 45 })
+    if number != 1 { grader.release_newest() }
+  }
+
+  for place in 0..3 {
+    expect grader.pieces(plank: 0, place).flat_map(piece => piece) == line_bytes(3 + place, 15)
+    expect grader.driver.line_at(grader.held[0], place).offset == 5 * place
+  }
+
+  grader.finish()
+}
+
 test "after a line has been taken singly, the plank has the rest" {
   var grader = Grader(five_lines())
   expect grader.wait() and grader.driver.poll() > 0
