@@ -15,6 +15,14 @@ fn round<F: Feed>(edit driver: Driver<F>, edit out: [u8]) {
     driver.release(take line)
   }
 
+  _ = driver.wait_for_plank()
+  if driver.next_plank() is some(plank) {
+    _ = driver.line_at(plank, plank.first_place())
+    for _ in driver.pieces_at(plank, plank.first_place()) {}
+    driver.copy_line_at(plank, plank.first_place(), edit out)
+    driver.release_plank(take plank)
+  }
+
   driver.spend(1)
   _ = driver.stats()
 }

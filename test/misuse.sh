@@ -1,18 +1,18 @@
 #!/bin/sh
-# Checks that each misuse of a line is refused by the compiler, and for the right reason.
+# Checks that each misuse of a line or a plank is refused by the compiler, and for the right reason.
 set -u
 mkdir -p tmp
 program=tmp/misuse.stet
 trap 'rm -f "$program"' EXIT
 status=0
 
-# Checks a program that has just taken a line, and goes on with the given statements.
+# Checks a program that has just taken a line or a plank, and goes on with the given statements.
 check() {
   {
-    echo 'import scanring { Driver, Line, Planks }'
+    echo "import scanring { Driver, $type, Planks }"
     echo 'fn main() {'
     echo '  var driver = Driver(Planks())'
-    echo '  line: Line = driver.next_line() else return'
+    echo "  lent: $type = $next else return"
     printf '  %s\n' "$@"
     echo '}'
   } > "$program"
@@ -29,26 +29,32 @@ refused() {
   fi
 }
 
-release='driver.release(take line)'
-read='for piece in driver.pieces(line) { Console.print(piece.utf8_lossy()) }'
+check_misuses() {
+  type=$1 next=$2 pieces=$3 give_back=$4
+  release="driver.$give_back(take lent)"
+  read="for piece in $pieces { Console.print(piece.utf8_lossy()) }"
 
-# The proper use has to compile, or the refusals below would show nothing.
-check "$read" "$release" || status=1
+  # The proper use has to compile, or the refusals below would show nothing.
+  check "$read" "$release" || status=1
 
-refused not-finished "$read"
-refused not-finished "if line.size() > 0 { $release }"
-refused use-after-move "$release" "$release"
-refused use-after-move "$release" "$read"
-refused unmet-trait 'twin = copy line' 'driver.release(take twin)' "$release"
+  refused not-finished "$read"
+  refused not-finished "if lent.size() > 0 { $release }"
+  refused use-after-move "$release" "$release"
+  refused use-after-move "$release" "$read"
+  refused unmet-trait 'twin = copy lent' "driver.$give_back(take twin)" "$release"
 
-# Nor can a caller get rid of a line by taking it apart.
-refused not-yours 'Line { .. } = take line'
+  # Nor can a caller get rid of it by taking it apart.
+  refused not-yours "$type { .. } = take lent"
 
-# A copy of the driver would take the line for one of its own.
-refused unmet-trait 'var twin = copy driver' 'twin.release(take line)'
+  # A copy of the driver would take it for one of its own.
+  refused unmet-trait 'var twin = copy driver' "twin.$give_back(take lent)"
 
-# A piece lies in the line's buffer, so it mustn't be kept past the release either.
-refused borrow-conflict 'var pieces = driver.pieces(line)' "$release" '_ = pieces.next()'
-refused borrow-conflict "for piece in driver.pieces(line) { driver.spend(1); _ = piece[0] }" "$release"
+  # A piece lies in a lent buffer, so it mustn't be kept past the release either.
+  refused borrow-conflict "var pieces = $pieces" "$release" '_ = pieces.next()'
+  refused borrow-conflict "for piece in $pieces { driver.spend(1); _ = piece[0] }" "$release"
+}
+
+check_misuses Line 'driver.next_line()' 'driver.pieces(lent)' release
+check_misuses Plank 'driver.next_plank()' 'driver.pieces_at(lent, 0)' release_plank
 
 exit $status
