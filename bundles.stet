@@ -25,10 +25,16 @@ pub fn Bundles.new(count: BufferCount) -> Bundles {
 pub fn Bundles.lend<F: Feed>(edit self, edit machine: Machine<F>) -> Bundle? {
   if not machine.has_plank() { return none }
 
+  proof machine.keeps_labels()
   at = machine.buffers.log.front
   first = try machine.lend()
   var chain = first, line_count = 0, size = 0, is_cut_short = false
   loop {
+    invariant line_count >= 0 and chain.line_number == first.line_number + line_count
+    invariant chain.line_number + 1
+      == machine.buffers.log.lent_lines
+      <= machine.buffers.log.whole_lines
+
     label = machine.scanner.label(chain.line_number)
     owner = machine.buffers.log.buffers[at + line_count]
     @slots[owner] = Slot { first: chain.first, offset: label.offset }
@@ -46,6 +52,8 @@ pub fn Bundles.lend<F: Feed>(edit self, edit machine: Machine<F>) -> Bundle? {
 
 // The bundle's nth line.
 pub inline fn Bundles.find(self, log: Log, bundle: Bundle, n: Int) -> (Chain, Label) {
+  proved require bundle.first.line_number >= 0
+
   slot = @slots[log.buffers[log.find(bundle.first) + n]]
   label = Label {
     plank_number: bundle.label.plank_number,
@@ -59,6 +67,8 @@ pub inline fn Bundles.find(self, log: Log, bundle: Bundle, n: Int) -> (Chain, La
 
 // The first line goes back last, since the others are found from it.
 pub fn Bundles.take_back<F: Feed>(self, edit machine: Machine<F>, bundle: Bundle) {
+  proved require bundle.first.line_number >= 0
+
   for n in reverse 0..bundle.line_count {
     (chain, _) = @find(machine.buffers.log, bundle, n)
     machine.take_back(chain)

@@ -10,13 +10,78 @@ const blank = Label { plank_number: 0, place: 0, offset: 0, is_last: false }
 
 // The labels of the latest lines. There's a slot for each buffer, and a line that hasn't been lent
 // has a buffer, so its label is still here.
-pub type Labels { slots: List<Label>, next_slot: Int = 0, next: Label = blank }
-  claim 0 <= @next_slot < @slots.size
+pub type Labels {
+  slots: List<Label>,
+  next_slot: Int = 0,
+  next: Label = blank,
 
-pub fn Labels.new(count: BufferCount) -> Labels { Labels { slots: List.filled(count, blank) } }
+  // For the proofs, the label of every line so far.
+  pub readonly history: ProofOnly<List<Label>> = proof_only([]),
+}
+  claim 0 <= @next_slot < @slots.size
+  claim are_kept(@slots, @next_slot, @history)
+  claim are_numbered(@history) and is_numbered(@history, @history.size, @next)
+
+spec fn are_kept(slots: [Label], next_slot: Int, history: [Label]) -> Bool {
+  opaque
+  every number, label in history {
+    at = next_slot - (history.size - number)
+    if history.size - number <= slots.size {
+      slots.get(if at >= 0 { at } else { at + slots.size }) == label
+    }
+  }
+}
+
+spec fn are_numbered(history: [Label]) -> Bool {
+  opaque
+  every number, label in history { is_numbered(history, number, label) }
+}
+
+// A line starts a new plank just if the one before it was last.
+spec fn is_numbered(history: [Label], number: Int, label: Label) -> Bool {
+  before = history.get(number - 1) else return label.plank_number == 0 and label.place == 0
+  if before.is_last {
+    label.plank_number == before.plank_number + 1 and label.place == 0
+  } else {
+    label.plank_number == before.plank_number and label.place == before.place + 1
+  }
+}
+
+// Whether a plank ends at one of the lines from `start` up to `end`.
+pub spec fn has_last(labels: [Label], start: Int, end: Int) -> Bool {
+  any number, label in labels { start <= number < end and label.is_last }
+}
+
+// Two lines are on the same plank just if none ends between them.
+pub proof fn Labels.compare(self, earlier: Int, later: Int) {
+  require 0 <= earlier <= later < @history.size
+  decreases later
+  claim if has_last(@history, earlier, later) {
+    @history[later].plank_number > @history[earlier].plank_number
+  } else {
+    @history[later].plank_number == @history[earlier].plank_number
+      and @history[later].place == @history[earlier].place + later - earlier
+  }
+
+  if earlier < later {
+    @compare(earlier, later - 1)
+    prove is_numbered(@history, later, @history[later])
+  }
+}
+
+pub spec fn Labels.capacity(self) -> Int { @slots.size }
+
+pub fn Labels.new(count: BufferCount) -> Labels {
+  claim result.capacity() == count and result.history.size == 0
+
+  Labels { slots: List.filled(count, blank) }
+}
 
 // Labels the next line. `gap` is the one after it.
 pub inline fn Labels.add(edit self, is_last: Bool, gap: Nanos) {
+  claim @history == old @history + [Label { ..old @next, is_last }]
+
+  @history = proof_only(@history + [Label { ..@next, is_last }])
   @slots[@next_slot] = Label { ..@next, is_last }
   @next_slot = if @next_slot + 1 < @slots.size { @next_slot + 1 } else { 0 }
   if is_last {
@@ -30,6 +95,7 @@ pub inline fn Labels.add(edit self, is_last: Bool, gap: Nanos) {
 // The label of the line that came `age` lines before the next.
 pub inline fn Labels.recent(self, age: Int) -> Label {
   proved require 0 < age <= @slots.size
+  claim if age <= @history.size { result == @history[@history.size - age] }
 
   @slots[if age <= @next_slot { @next_slot - age } else { @next_slot - age + @slots.size }]
 }

@@ -146,6 +146,20 @@ pub proof fn count_lines(landings: [Landing], buffer_size: Int, first: Int, byte
   }
 }
 
+// A ticket ends at most one line.
+pub proof fn lines_between(landings: [Landing], buffer_size: Int, start: Int, end: Int) {
+  require is_chained(landings, buffer_size), 0 <= start <= end <= landings.size
+  decreases end
+
+  spec lines = lines_before(landings, buffer_size, end) - lines_before(landings, buffer_size, start)
+  claim 0 <= lines <= end - start
+
+  if start < end {
+    lines_between(landings, buffer_size, start, end - 1)
+    link_at(landings, buffer_size, end - 1)
+  }
+}
+
 // How many buffers a line takes. An empty one takes one.
 pub spec fn chain_length(size: Int, buffer_size: Int) -> Int {
   decreases size

@@ -6,8 +6,10 @@
 
 import ./buffers { Buffers, Chain, are_given }
 import ./feed { Feed, Nanos }
+import ./labels { has_last }
 import ./landing {
-  Landing, chain_ends, chain_fits, chain_length, is_latest, split_at, split_is_chained,
+  Landing, chain_ends, chain_fits, chain_length, is_latest, lines_between, split_at,
+  split_is_chained,
 }
 import ./ring { Filled, Ring }
 import ./scanner { Posting, Scanner, describes }
@@ -29,6 +31,7 @@ pub type Machine<F: Feed> {
 }
   claim @buffers.log.buffer_size == @buffers.memory.buffer_size
   claim @buffers.memory.capacity() == @buffers.spares.total() * @buffers.memory.buffer_size
+  claim @scanner.labels.capacity() == @buffers.spares.total()
   // A buffer that's being held back is ready to land.
   claim if @scanner.conveyor is :held { @scanner.due <= @now }
   // The memory, the ring and the log all follow what the scanner has written.
@@ -94,6 +97,18 @@ pub proof fn Machine.lacks_only_lent_buffers(self) {
   }
 }
 
+// Each line that has landed and hasn't been lent has a buffer, so its label is still kept.
+pub proof fn Machine.keeps_labels(self) {
+  spec log = @buffers.log
+  claim log.lent_lines <= log.whole_lines <= @scanner.lines
+  claim @scanner.lines <= log.lent_lines + @scanner.labels.capacity()
+
+  landings = @buffers.memory.landings
+  split_is_chained(landings, log.buffer_size, @scanner.scanned, landings)
+  lines_between(landings, log.buffer_size, log.queue().start, log.landings.size)
+  lines_between(landings, log.buffer_size, log.landings.size, landings.size)
+}
+
 // The ring starts full, so the scanner needn't wait for the driver's first turn.
 pub fn Machine.new(
   take feed: F,
@@ -149,7 +164,7 @@ pub inline fn Machine.collect_turn(edit self, budget: Int) -> Size {
   claim result <= budget and @ring.collected.value == old @ring.collected.value + result
   claim if old @ring.filled.size > 0 { result > 0 }
   claim if not (old self).can_refill() { not @can_refill() }
-  claim @ring.size() == (old @ring).size() and (old @scanner.scanned).is_prefix_of(@scanner.scanned)
+  claim @ring.size() == (old @ring).size() and @scanner.follows(old @scanner)
   claim @buffers.in_ring >= old @buffers.in_ring - result and result <= @buffers.spares.total()
 
   var collected = 0
@@ -159,7 +174,7 @@ pub inline fn Machine.collect_turn(edit self, budget: Int) -> Size {
     invariant if collected == 0 { @ring.filled.size == old @ring.filled.size }
 
     // The scanner runs on meanwhile, and only adds lines.
-    invariant (old @scanner.scanned).is_prefix_of(@scanner.scanned)
+    invariant @scanner.follows(old @scanner)
     invariant if not (old self).can_refill() { not @can_refill() }
 
     count = @collect(budget - collected)
@@ -178,7 +193,7 @@ pub simd fn Machine.collect(edit self, limit: Int) -> Size {
   claim if result == 0 { old @ring.filled.size == 0 and @ring.filled.size == 0 }
   claim @now - old @now <= max(2 * result, 1) * @timing.descriptor
   claim if not (old self).can_refill() { not @can_refill() }
-  claim @ring.size() == (old @ring).size() and (old @scanner.scanned).is_prefix_of(@scanner.scanned)
+  claim @ring.size() == (old @ring).size() and @scanner.follows(old @scanner)
   claim @buffers.in_ring >= old @buffers.in_ring - result
   claim @buffers.log.queue().size() == (old @buffers.log).queue().size() + result
 
@@ -200,9 +215,23 @@ pub simd fn Machine.collect(edit self, limit: Int) -> Size {
   count
 }
 
-// Whether some lines of the oldest plank are queued, and no more of it is to come.
+// A queued line is its plank's last, or the last before one that's too long.
+pub spec fn Machine.is_plank_ready(self) -> Bool {
+  log = @buffers.log
+  has_last(@scanner.labels.history, log.lent_lines, log.whole_lines)
+    or (@scanner.conveyor is :jammed(line) and log.lent_lines < log.whole_lines == line.line_number)
+}
+
+// Only the two ends of the queue are read, so asking costs no more for a long plank.
 pub fn Machine.has_plank(self) -> Bool {
+  claim result == @is_plank_ready()
+
   if not @buffers.has_line() { return false }
+
+  proof {
+    @keeps_labels()
+    @scanner.labels.compare(@buffers.log.lent_lines, @buffers.log.whole_lines - 1)
+  }
 
   oldest = @scanner.label(@buffers.log.lent_lines)
   newest = @scanner.label(@buffers.log.whole_lines - 1)

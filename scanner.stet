@@ -57,6 +57,7 @@ spec fn Scanner.has_split(self, memory: Memory, written: Int) -> Bool {
   is_split(landings, memory.buffer_size, @scanned)
     and @lines == lines_before(landings, memory.buffer_size, landings.size)
     and @is_at_line(memory.capacity())
+    and @has_labeled()
     and if not @has_more() {
       is_between_lines
     } else if is_between_lines {
@@ -80,6 +81,19 @@ pub spec fn Scanner.is_at_line(self, capacity: Int) -> Bool {
   }
 }
 
+// Each line that has landed has a label, and the feed's final line ends its plank.
+pub spec fn Scanner.has_labeled(self) -> Bool {
+  @labels.history.size == @lines
+    and if @conveyor is :finished and @lines > 0 { @labels.history[@lines - 1].is_last }
+}
+
+// The scanner has only added lines and labels since then.
+pub spec fn Scanner.follows(self, before: Scanner<F>) -> Bool {
+  before.scanned.is_prefix_of(@scanned)
+    and before.labels.history.is_prefix_of(@labels.history)
+    and before.labels.capacity() == @labels.capacity()
+}
+
 pub fn Scanner.new(
   take feed: F,
   transfer_time: Nanos,
@@ -87,6 +101,7 @@ pub fn Scanner.new(
   buffer_count: BufferCount,
 ) -> Scanner<F> {
   claim result.lines == 0 and result.written == 0 and result.is_at_line(capacity)
+  claim result.has_labeled() and result.labels.capacity() == buffer_count
 
   var scanner = Scanner { feed, transfer_time, labels: Labels(buffer_count) }
   if scanner.start_line(capacity) is some(gap) { scanner.due = gap + transfer_time }
@@ -102,7 +117,8 @@ pub fn Scanner.has_more(self) -> Bool { @conveyor is :running | :held }
 
 // The label of a line that has landed whole. It's kept at least until the line has been lent.
 pub inline fn Scanner.label(self, line_number: Int) -> Label {
-  proved require 0 <= line_number < @lines
+  proved require @has_labeled() and 0 <= line_number < @lines <= line_number + @labels.capacity()
+  claim result == @labels.history[line_number]
 
   @labels.recent(@lines - line_number)
 }
@@ -141,7 +157,7 @@ pub inline fn Scanner.fill_until(
 
   // Each buffer in turn gets the next piece of a line, and its descriptor says how much is left.
   claim if (old self).has_written(old memory) { @has_written(memory) }
-  claim (old @scanned).is_prefix_of(@scanned)
+  claim @follows(old self)
   claim has_filled(old ring, ring, old memory.landings, memory.landings)
 
   var rest = posting
@@ -158,7 +174,7 @@ pub inline fn Scanner.fill_until(
     }
 
     invariant if (old self).has_written(old memory) { @has_written(memory) }
-    invariant (old @scanned).is_prefix_of(@scanned)
+    invariant @follows(old self)
     invariant has_filled(old ring, ring, old memory.landings, memory.landings)
 
     ring.fill((ids, edit statuses) => @write_run(now, edit rest, ids, edit statuses, edit memory))
@@ -200,7 +216,7 @@ simd fn Scanner.write_run(
   claim @interrupt == if old @interrupt is :enabled { :raised } else { old @interrupt }
 
   claim if was_in_step { @has_written(memory) }
-  claim (old @scanned).is_prefix_of(@scanned)
+  claim @follows(old self)
   claim are_landed(old memory.landings, memory.landings, buffers, statuses, result)
 
   // It writes only to buffers that it has been given.
@@ -216,7 +232,7 @@ simd fn Scanner.write_run(
 
   loop {
     decreases statuses.size - count
-    invariant @conveyor is :running and (old @scanned).is_prefix_of(@scanned)
+    invariant @conveyor is :running and @follows(old self)
 
     // Each buffer so far has been written, and its descriptor says with what.
     invariant are_landed(old memory.landings, memory.landings, buffers, statuses, count)

@@ -9,12 +9,14 @@ pub module
 import ./buffers { Buffers, Chain }
 import ./bundles { Bundle, Bundles }
 import ./feed as feeds
-import ./labels { Label }
+import ./labels
 import ./landing { chain_length }
 import ./machine { Machine }
 import ./planks
 import ./ring { Ring }
 import ./scanner
+
+pub type Label = labels.Label
 
 pub type Nanos = feeds.Nanos
 pub trait Feed = feeds.Feed
@@ -101,6 +103,7 @@ pub fn Line.is_last(self) -> Bool { @label.is_last }
 // The lines of one plank, but for any that were taken singly, still in their buffers. It has a
 // line's rules, and goes back by `release_plank`.
 pub unique type Plank { lender: Int, bundle: Bundle } must finish
+  claim @bundle.first.line_number >= 0 and @bundle.line_count > 0
 
 pub fn Plank.number(self) -> Int { @bundle.label.plank_number }
 
@@ -180,6 +183,7 @@ pub unique type Driver<F: Feed> {
   }
   // A line that has been scanned stays as it was, and only taking it moves on to the next.
   claim every method { (old self).scanned().is_prefix_of(@scanned()) }
+  claim every method { (old self).labels().is_prefix_of(@labels()) }
   claim every method except [next_line, next_plank] { @delivered() == (old self).delivered() }
   // The caller has just the buffers of the lines that it has taken and not released.
   claim every method except [next_line, next_plank, release, release_plank] {
@@ -196,6 +200,9 @@ pub spec fn Driver.landed(self) -> Int { @machine.scanner.lines }
 pub spec fn Driver.completed(self) -> Int { @machine.buffers.log.whole_lines }
 
 pub spec fn Driver.delivered(self) -> Int { @machine.buffers.log.lent_lines }
+
+// The label of each that has landed whole.
+pub spec fn Driver.labels(self) -> [Label] { @machine.scanner.labels.history }
 
 pub spec fn Driver.buffer_count(self) -> Int { @machine.buffers.spares.total() }
 
@@ -280,6 +287,11 @@ pub fn Driver.wait_for_plank(edit self) -> Bool fails OutOfBuffers | PlankTooLon
 
   @sleep() catch OutOfBuffers(failure) {
     if @machine.buffers.has_lent_any() { fail failure }
+    proof {
+      @machine.keeps_labels()
+      if not @machine.buffers.has_line() { @machine.lacks_only_lent_buffers() }
+    }
+
     oldest = @machine.scanner.label(@machine.buffers.log.lent_lines)
     fail PlankTooLong { plank_number: oldest.plank_number }
   }
@@ -287,6 +299,8 @@ pub fn Driver.wait_for_plank(edit self) -> Bool fails OutOfBuffers | PlankTooLon
 
 // Runs the clock on until the next buffer lands, or returns false if the feed has ended.
 inline fn Driver.sleep(edit self) -> Bool {
+  proved require not @needs_poll()
+
   match @machine.scanner.conveyor {
     :finished => return false
     :jammed(line) => fail line
@@ -365,12 +379,15 @@ pub fn Driver.next_line(edit self) -> Line? {
   claim (result is not none) == (number < (old self).completed())
   claim @delivered() == number + Int(result is not none)
   claim if result is some(line) {
-    line.number() == number and line.size() == @scanned()[number].size
+    line.number() == number
+      and line.size() == @scanned()[number].size
+      and line.label == @labels()[number]
   }
 
   claim @lent_buffers()
     == (old self).lent_buffers() + if result is some(line) { @buffers_for(line.size()) } else { 0 }
 
+  proof @machine.keeps_labels()
   chain = try @machine.lend()
   Line { lender: @id, chain, label: @machine.scanner.label(chain.line_number) }
 }
