@@ -336,7 +336,12 @@ pub inline fn Log.find(self, chain: Chain) -> Int {
 
 // The chain of the lent line that starts in this buffer.
 pub inline fn Log.lent_chain(self, first: BufferId, line_number: Int) -> Chain {
-  Chain { first, line_number, size: @bytes_left[@loans[first].at] }
+  proved require line_number >= 0
+  claim @has_lent(result) and result.line_number == line_number
+  claim result.size == @bytes_left[@entry_of(result)]
+
+  chain = Chain { first, line_number, size: 0 }
+  Chain { ..chain, size: @bytes_left[@find(chain)] }
 }
 
 // Ends a line's loan, and returns where its chain is and how long.

@@ -53,11 +53,18 @@ pub spec fn Machine.buffers_for_line(self, number: Int) -> Int {
   chain_length(@scanner.scanned.get(number)?.size else 0, @buffers.memory.buffer_size)
 }
 
+// And how many these lines take together.
+pub spec fn Machine.buffers_for_lines(self, lines: [List<u8>]) -> Int {
+  lines.sum(line => chain_length(line.size, @buffers.memory.buffer_size))
+}
+
 // A lent line's buffers hold just what was scanned, whatever has happened since it was lent.
 pub proof fn Machine.holds_line(self, chain: Chain) {
   require @buffers.log.has_lent(chain)
   claim 0 <= chain.line_number < @scanner.scanned.size
   claim @buffers.bytes_of(chain) == @scanner.scanned[chain.line_number]
+  claim @buffers.log.bytes_left[@buffers.log.entry_of(chain)]
+    == @scanner.scanned[chain.line_number].size
   claim @buffers.log.spans[chain.first].size() == @buffers_for_line(chain.line_number)
 
   log = @buffers.log

@@ -118,6 +118,11 @@ pub fn Plank.size(self) -> Int { @bundle.size }
 // Whether a line that's too long stopped the scanner before the plank's last.
 pub fn Plank.is_cut_short(self) -> Bool { @bundle.is_cut_short }
 
+// The number of its line at this place.
+pub spec fn Plank.line_number(self, place: Int) -> Int {
+  @bundle.first.line_number + place - @bundle.label.place
+}
+
 // All that a `Line` tells, for one that's part of a plank.
 pub data LineInfo {
   number: Int,
@@ -211,7 +216,10 @@ pub spec fn Driver.buffer_size(self) -> Int { @machine.buffers.memory.buffer_siz
 // How many buffers a line of this size takes.
 pub spec fn Driver.buffers_for(self, size: Int) -> Int { chain_length(size, @buffer_size()) }
 
-// How many the caller has.
+// The lines that a plank was lent with.
+pub spec fn Driver.lines_of(self, plank: Plank) -> [List<u8>] { plank.bundle.lines(@scanned()) }
+
+// How many buffers the caller has.
 pub spec fn Driver.lent_buffers(self) -> Int { @machine.buffers.log.lent_buffers() }
 
 // Allocates all the memory that the driver will use. The virtual clock starts at 0.
@@ -446,6 +454,29 @@ pub fn Driver.release(edit self, take line: Line) {
 
 // Returns the oldest plank, once `poll` has completed all of its lines.
 pub fn Driver.next_plank(edit self) -> Plank? {
+  claim terminates
+  claim @now() == old @now()
+
+  // No line is skipped or repeated, and no plank that's ready is kept back.
+  spec start = (old self).delivered()
+  claim (result is not none) == (old @machine).is_plank_ready()
+  claim @delivered() == start + if result is some(plank) { plank.line_count() } else { 0 }
+
+  // A plank has just its own lines, and all of them that are left.
+  claim if result is some(plank) {
+    plank.line_number(plank.first_place()) == start
+      and plank.bundle.is_one_plank(@labels())
+      and plank.size() == @scanned()[start..@delivered()].sum(line => line.size)
+  }
+
+  claim if result is some(plank) and plank.is_cut_short() {
+    @scanned()[@delivered()].size > @buffer_count() * @buffer_size()
+  }
+
+  claim @lent_buffers()
+    == (old self).lent_buffers() + @machine.buffers_for_lines(@scanned()[start..@delivered()])
+
+  proof @machine.keeps_labels()
   Plank { lender: @id, bundle: try @bundles.lend(edit @machine) }
 }
 
@@ -460,7 +491,14 @@ inline fn Driver.find(self, plank: Plank, place: Int) -> (Chain, Label) {
 
 // Tells of the plank's line at this place. Here and below, a place that it doesn't have is a panic.
 pub fn Driver.line_at(self, plank: Plank, place: Int) -> LineInfo {
+  spec end = plank.first_place() + plank.line_count()
+  claim plank.first_place() <= place < end
+  claim result.number == plank.line_number(place) and result.size == @scanned()[result.number].size
+  claim result.plank_number == plank.number() and result.place == place
+  claim result.is_last == (place == end - 1 and not plank.is_cut_short())
+
   (chain, label) = @find(plank, place)
+  proof @machine.holds_line(chain)
   LineInfo {
     number: chain.line_number,
     size: chain.size,
@@ -475,19 +513,30 @@ pub fn Driver.line_at(self, plank: Plank, place: Int) -> LineInfo {
 pub fn Driver.pieces_at(self, plank: Plank, place: Int) -> Pieces {
   from self
 
+  claim 0 <= place - plank.first_place() < plank.line_count()
+  claim result.unread() == @scanned()[plank.line_number(place)]
+
   (chain, _) = @find(plank, place)
+  proof @machine.holds_line(chain)
   @machine.buffers.pieces(chain)
 }
 
 // Like `copy_line`, for the plank's line at this place.
 pub fn Driver.copy_line_at(self, plank: Plank, place: Int, edit out: [u8]) {
   require @line_at(plank, place).size <= out.size
+  spec bytes = @scanned()[plank.line_number(place)]
+  claim out[..bytes.size] == bytes and out[bytes.size..] == (old out)[bytes.size..]
 
   join(@pieces_at(plank, place), edit out)
 }
 
 // Returns all of a plank's buffers, and then refills the ring just once.
 pub fn Driver.release_plank(edit self, take plank: Plank) {
+  claim terminates
+  claim @now() - old @now() <= release_limit(@machine.ring.size(), @machine.timing)
+  claim @lent_buffers() == (old self).lent_buffers() - @machine.buffers_for_lines(@lines_of(plank))
+  claim if (old @machine.ring).room() > 0 { @machine.ring.posted.size > 0 }
+
   Plank { lender, bundle } = take plank
   @check_lender(lender)
   @bundles.take_back(edit @machine, bundle)
