@@ -168,6 +168,39 @@ pub spec fn chain_length(size: Int, buffer_size: Int) -> Int {
   if 0 < buffer_size < size { 1 + chain_length(size - buffer_size, buffer_size) } else { 1 }
 }
 
+pub spec fn total_length(lines: [List<u8>], buffer_size: Int) -> Int {
+  lines.sum(line => chain_length(line.size, buffer_size))
+}
+
+// A run of tickets has the buffers of its whole lines, and some of the next line's.
+pub proof fn tickets_between(
+  landings: [Landing],
+  buffer_size: Int,
+  lines: [List<u8>],
+  start: Int,
+  end: Int,
+) {
+  require buffer_size > 0, is_split(landings, buffer_size, lines)
+  require 0 <= start <= end <= landings.size, starts_line(landings, buffer_size, start)
+  decreases end
+
+  spec first = lines_before(landings, buffer_size, start)
+  spec next = lines_before(landings, buffer_size, end)
+  spec unwritten = chain_length(left_over(landings, buffer_size, end).size, buffer_size)
+  claim 0 <= first <= next <= lines.size
+  claim if starts_line(landings, buffer_size, end) {
+    end - start == total_length(lines[first..next], buffer_size)
+  } else {
+    next < lines.size
+      and end - start + unwritten == total_length(lines[first..next + 1], buffer_size)
+  }
+
+  if end > 0 { split_at(landings, buffer_size, lines, end - 1) }
+  if start < end {
+    tickets_between(landings, buffer_size, lines, start, end - 1)
+  }
+}
+
 pub proof fn chain_fits(size: Int, buffer_size: Int) {
   require buffer_size > 0
   decreases size

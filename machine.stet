@@ -9,7 +9,7 @@ import ./feed { Feed, Nanos }
 import ./labels { has_last }
 import ./landing {
   Landing, chain_ends, chain_fits, chain_length, is_latest, lines_between, split_at,
-  split_is_chained,
+  split_is_chained, tickets_between, total_length,
 }
 import ./ring { Filled, Ring }
 import ./scanner { Posting, Scanner, describes }
@@ -55,7 +55,7 @@ pub spec fn Machine.buffers_for_line(self, number: Int) -> Int {
 
 // And how many these lines take together.
 pub spec fn Machine.buffers_for_lines(self, lines: [List<u8>]) -> Int {
-  lines.sum(line => chain_length(line.size, @buffers.memory.buffer_size))
+  total_length(lines, @buffers.memory.buffer_size)
 }
 
 // A lent line's buffers hold just what was scanned, whatever has happened since it was lent.
@@ -102,6 +102,20 @@ pub proof fn Machine.lacks_only_lent_buffers(self) {
   if needed > @buffers.spares.total() {
     mul_monotonic(@buffers.spares.total(), needed - 1, log.buffer_size)
   }
+}
+
+// If no buffer is spare or in the ring, then the lines that haven't been lent have all the others,
+// and the one that's being written still needs more.
+pub proof fn Machine.lacks_buffers_for_rest(self) {
+  require @scanner.has_more() and @ring.filled.size == 0 and @ring.posted.size == 0
+  require not @buffers.has_spare() and @buffers.log.lent_lines <= @scanner.lines
+
+  spec log = @buffers.log
+  spec rest = @scanner.scanned[log.lent_lines..]
+  claim log.lent_buffers() + @buffers_for_lines(rest) > @buffers.spares.total()
+
+  landings = @buffers.memory.landings
+  tickets_between(landings, log.buffer_size, @scanner.scanned, log.queue().start, landings.size)
 }
 
 // Each line that has landed and hasn't been lent has a buffer, so its label is still kept.
@@ -171,6 +185,7 @@ pub inline fn Machine.collect_turn(edit self, budget: Int) -> Size {
   claim result <= budget and @ring.collected.value == old @ring.collected.value + result
   claim if old @ring.filled.size > 0 { result > 0 }
   claim if not (old self).can_refill() { not @can_refill() }
+  claim if old @scanner.interrupt is :masked { @scanner.interrupt is :masked }
   claim @ring.size() == (old @ring).size() and @scanner.follows(old @scanner)
   claim @buffers.in_ring >= old @buffers.in_ring - result and result <= @buffers.spares.total()
 
@@ -183,6 +198,7 @@ pub inline fn Machine.collect_turn(edit self, budget: Int) -> Size {
     // The scanner runs on meanwhile, and only adds lines.
     invariant @scanner.follows(old @scanner)
     invariant if not (old self).can_refill() { not @can_refill() }
+    invariant if old @scanner.interrupt is :masked { @scanner.interrupt is :masked }
 
     count = @collect(budget - collected)
     if count == 0 { return collected }
@@ -200,6 +216,7 @@ pub simd fn Machine.collect(edit self, limit: Int) -> Size {
   claim if result == 0 { old @ring.filled.size == 0 and @ring.filled.size == 0 }
   claim @now - old @now <= max(2 * result, 1) * @timing.descriptor
   claim if not (old self).can_refill() { not @can_refill() }
+  claim if old @scanner.interrupt is :masked { @scanner.interrupt is :masked }
   claim @ring.size() == (old @ring).size() and @scanner.follows(old @scanner)
   claim @buffers.in_ring >= old @buffers.in_ring - result
   claim @buffers.log.queue().size() == (old @buffers.log).queue().size() + result

@@ -9,14 +9,12 @@ pub module
 import ./buffers { Buffers, Chain }
 import ./bundles { Bundle, Bundles }
 import ./feed as feeds
-import ./labels
+import ./labels { has_last }
 import ./landing { chain_length }
 import ./machine { Machine }
 import ./planks
 import ./ring { Ring }
 import ./scanner
-
-pub type Label = labels.Label
 
 pub type Nanos = feeds.Nanos
 pub trait Feed = feeds.Feed
@@ -27,6 +25,7 @@ pub type Traffic = planks.Traffic
 pub type Timing = machine.Timing
 pub type Pieces = buffers.Pieces
 pub type LineTooLong = scanner.LineTooLong
+pub type Label = labels.Label  // A caller needs this only in its claims.
 
 pub type RingSize = ring.RingSize
 pub type BufferCount = buffers.BufferCount
@@ -175,6 +174,9 @@ pub unique type Driver<F: Feed> {
   claim @is_polling
     or @machine.scanner.interrupt is :raised
     or (@machine.ring.posted.size > 0 and @machine.scanner.conveyor is not :held)
+  // An interrupt is never raised for nothing, or while the driver is polling.
+  claim if @machine.scanner.interrupt is :raised { @machine.ring.filled.size > 0 }
+  claim if @is_polling { @machine.scanner.interrupt is :masked }
   claim @left_in_ring <= @machine.buffers.in_ring
   // The conveyor is never held while the driver has a buffer that it could post.
   claim not (@machine.ring.room() > 0 and @machine.buffers.has_spare())
@@ -291,18 +293,54 @@ pub fn Driver.wait(edit self) -> Bool fails OutOfBuffers | LineTooLong {
 
 // Like `wait`, but the complete lines of an unfinished plank aren't work, so the clock runs on.
 pub fn Driver.wait_for_plank(edit self) -> Bool fails OutOfBuffers | PlankTooLong | LineTooLong {
+  // It never sleeps or gives up while a plank is ready, or a buffer waits in the ring.
+  claim if (old @machine).is_plank_ready() or old @machine.ring.filled.size > 0 {
+    succeeds and result and @now() == old @now()
+  }
+
+  // It wakes the caller only for a plank or a `poll` that gets somewhere, so a loop can't spin.
+  claim if succeeds and result { @machine.is_plank_ready() or @needs_poll() }
+  claim if succeeds and result and not identical(self, old self) { @machine.ring.filled.size > 0 }
+
+  // When it says that there's no more, every line has arrived, up to one that's really too long.
+  claim if succeeds and not result {
+    @machine.scanner.conveyor is :finished and @delivered() == @scanned().size
+  }
+
+  claim if fails LineTooLong(line) {
+    line.line_number == @delivered()
+      and line.size == @scanned()[@delivered()].size > @buffer_count() * @buffer_size()
+  }
+
+  // It lacks buffers only if the oldest plank really doesn't fit beside what the caller has.
+  claim if fails OutOfBuffers(_) { @plank_overflows() and @lent_buffers() > 0 }
+  claim if fails PlankTooLong(plank) {
+    @plank_overflows()
+      and @lent_buffers() == 0
+      and plank.plank_number == @labels()[@delivered()].plank_number
+  }
+
+  proof @machine.keeps_labels()
   if @needs_poll() or @machine.has_plank() { return true }
 
   @sleep() catch OutOfBuffers(failure) {
-    if @machine.buffers.has_lent_any() { fail failure }
     proof {
-      @machine.keeps_labels()
+      @machine.lacks_buffers_for_rest()
       if not @machine.buffers.has_line() { @machine.lacks_only_lent_buffers() }
     }
 
+    if @machine.buffers.has_lent_any() { fail failure }
     oldest = @machine.scanner.label(@machine.buffers.log.lent_lines)
     fail PlankTooLong { plank_number: oldest.plank_number }
   }
+}
+
+// The scanned lines that the caller hasn't had are all of one plank, and need more buffers than the
+// caller has left them.
+pub spec fn Driver.plank_overflows(self) -> Bool {
+  @delivered() < @scanned().size
+    and not has_last(@labels(), @delivered(), @landed())
+    and @lent_buffers() + @machine.buffers_for_lines(@scanned()[@delivered()..]) > @buffer_count()
 }
 
 // Runs the clock on until the next buffer lands, or returns false if the feed has ended.
@@ -335,6 +373,12 @@ inline fn Driver.needs_poll(self) -> Bool {
   (@is_polling and @machine.buffers.in_ring > 0) or @machine.scanner.interrupt is :raised
 }
 
+// The most calls of `poll` that can collect nothing before there's nothing to poll for.
+spec fn Driver.idle_polls_left(self) -> Int {
+  if @machine.ring.filled.size > 0 or not @needs_poll() { return 0 }
+  if @left_in_ring > 0 { 1 } else { 2 }
+}
+
 // Gives the driver one turn, and returns how many buffers it collected. `next_line` then has the
 // lines that are complete. It takes no time if the driver isn't polling and there's no interrupt.
 pub fn Driver.poll(edit self) -> Size {
@@ -346,6 +390,11 @@ pub fn Driver.poll(edit self) -> Size {
 
   // A buffer that's in the ring is never ignored.
   claim if old @machine.ring.filled.size > 0 { result > 0 }
+
+  // And a caller that's told to poll isn't kept polling for nothing.
+  claim if (old self).needs_poll() and result == 0 {
+    @idle_polls_left() < (old self).idle_polls_left()
+  }
 
   if not @is_polling {
     if not @machine.handle_interrupt() { return 0 }
