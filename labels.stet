@@ -63,10 +63,7 @@ pub proof fn Labels.compare(self, earlier: Int, later: Int) {
       and @history[later].place == @history[earlier].place + later - earlier
   }
 
-  if earlier < later {
-    @compare(earlier, later - 1)
-    prove is_numbered(@history, later, @history[later])
-  }
+  if earlier < later { @compare(earlier, later - 1) }
 }
 
 pub spec fn Labels.capacity(self) -> Int { @slots.size }

@@ -154,10 +154,7 @@ pub proof fn lines_between(landings: [Landing], buffer_size: Int, start: Int, en
   spec lines = lines_before(landings, buffer_size, end) - lines_before(landings, buffer_size, start)
   claim 0 <= lines <= end - start
 
-  if start < end {
-    lines_between(landings, buffer_size, start, end - 1)
-    link_at(landings, buffer_size, end - 1)
-  }
+  if start < end { lines_between(landings, buffer_size, start, end - 1) }
 }
 
 // How many buffers a line takes. An empty one takes one.
@@ -195,7 +192,6 @@ pub proof fn tickets_between(
       and end - start + unwritten == total_length(lines[first..next + 1], buffer_size)
   }
 
-  if end > 0 { split_at(landings, buffer_size, lines, end - 1) }
   if start < end {
     tickets_between(landings, buffer_size, lines, start, end - 1)
   }

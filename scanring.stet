@@ -479,7 +479,6 @@ inline fn join(pieces: Pieces, edit out: [u8]) {
   var copied = 0
   for piece in copy pieces {
     invariant 0 <= copied <= out.size and out[..copied] + _rest.unread() == bytes
-    invariant out[copied..] == (old out)[copied..]
 
     out[copied..copied + piece.size].copy_from(piece)
     copied += piece.size
