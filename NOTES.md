@@ -25,5 +25,6 @@ None.
 - A release refills the ring at once, and takes virtual time for each descriptor that it refills. Taking and reading a line or a plank take none.
 - A plank has at least one line. If I've taken all of its lines singly, the next plank that I get is the one after it.
 - A line that's too long doesn't end the plank before it, even as the feed's final line. Only a mark on the line before it does.
+- A wait fails for want of buffers as soon as the scanner has none, even if its next line isn't due yet.
 - While I hold anything, a wait that lacks buffers fails as out of buffers, even if the plank will turn out to be too long.
 - The clock holds about 292 years, and running it past that is a panic. So is a line that would be due after that, as soon as the line before it lands.

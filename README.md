@@ -29,7 +29,7 @@ fn main() {
 |-|-|
 | `Driver(feed, settings)` | Allocates all the memory. `Settings` has the ring's size, the buffers' count and size, the budget, and what each access costs. |
 | `poll()` | Gives the driver one turn, of at most `budget` buffers and `settings.longest_turn()` nanoseconds. |
-| `next_line()` | Lends you the oldest whole line, which has a `number()` and a `size()`. |
+| `next_line()` | Lends you the oldest whole line, which has a `number()` and a `size()`, and tells its `plank_number()`, `place()`, `offset()` and `is_last()`. |
 | `pieces(line)` | The line's bytes where they lie, as one slice for each buffer. `copy_line` joins them in a buffer of yours. |
 | `release(take line)` | Returns the line's buffers. You can keep lines, and release them in any order. It takes at most `settings.longest_release()` nanoseconds. |
 | `spend(nanos)` | Accounts for your own work. |
@@ -40,10 +40,51 @@ A program that forgets to release a line, releases it twice or reads it afterwar
 
 When the buffers run out, the scanner holds the conveyor, and the driver keeps polling, so falling behind doesn't bring more interrupts. If you have the buffers that the next line needs, `wait` fails with `OutOfBuffers`, so release a line and carry on. It fails with `LineTooLong` at a line of more than `buffer_count * buffer_size` bytes.
 
-The lines come from a feed. `Planks` makes up bursts from a seed, and `Recording` plays back a list of `Scan { gap, bytes }`. For another source, give your own type the two methods of `Feed`, in feed.stet.
+The lines come from a feed. `Planks` makes up bursts from a seed, and `Recording` plays back a list of `Scan { gap, bytes }`. For another source, give your own type the methods `advance` and `line` of `Feed`, in feed.stet.
+
+## Taking whole planks
+A feed can mark a line as its plank's last. `Planks` marks each plank's, a recording has `mark_last(line_number)`, and a feed of your own can add `is_marked_last`. A feed's final line ends its plank, marked or not. Planks are numbered from 0, and so are the places in each. A line's offset is the sum of the feed's gaps since its plank's first line, and holding the conveyor doesn't change it.
+
+This grader finds how far along each plank its widest line lies.
+
+```stet
+import mill/scanring { Driver, Planks, Settings, Traffic }
+
+fn main() {
+  // A plank has 1,000 lines of up to 1,400 bytes, and so each line takes at most 3 buffers.
+  var driver = Driver(Planks(Traffic { planks: 10 }), Settings { buffer_count: 3_000 })
+  while driver.wait_for_plank() {
+    _ = driver.poll()
+    while driver.next_plank() is some(plank) {
+      first = plank.first_place()
+      var widest = driver.line_at(plank, first)
+      for place in first + 1..first + plank.line_count() {
+        line = driver.line_at(plank, place)
+        if line.size > widest.size { widest = line }
+      }
+
+      Console.print("plank {plank.number()}: {plank.size()} bytes, widest at {widest.offset} ns")
+      driver.release_plank(take plank)
+      driver.spend(200_000)  // Plan its cuts.
+    }
+  }
+}
+```
+
+**How many buffers it needs.** All of a plank has to be in the buffers at once. A line takes its size divided by `buffer_size`, rounded up, and at least one. So `buffer_count` has to be at least the sum of that over your longest plank, plus the buffers of whatever you hold meanwhile. For the default traffic, a plank takes about 2,060, and never more than 3,000, so the default 512 is too few. Double it to keep one plank while the next arrives. The ring needn't grow.
+
+| Call | What it does |
+|-|-|
+| `next_plank()` | Lends you the oldest plank once `poll` has completed it, less any lines that you took singly. It has a `number()`, a `first_place()`, a `line_count()`, a `size()` in bytes and `is_cut_short()`. |
+| `line_at(plank, place)` | A `LineInfo`, with all that a single line tells. Any place takes the same few steps to find, and one that the plank doesn't have is a panic. |
+| `pieces_at(plank, place)` | That line's bytes where they lie. `copy_line_at` joins them in a buffer of yours. |
+| `release_plank(take plank)` | Returns all of its buffers, within `settings.longest_release()`. You can keep planks and lines, and release them in any order. |
+| `wait_for_plank()` | Runs the clock on until a plank is ready or there's something to poll for, or returns false once you've had every line. |
+
+If `wait_for_plank` can't go on for want of buffers, it fails with `OutOfBuffers` if you hold a line or a plank, and otherwise with `PlankTooLong`, which has the `plank_number`. Nothing is lost, so take and release lines singly until the rest fits. If a line that's too long stops the scanner, the untaken lines of its plank before it come as a plank that's cut short, and then either wait fails with `LineTooLong`.
 
 ## The demo
-`stet build demo/main.stet -o tmp/demo && tmp/demo` grades five million lines in under half a second, with 20 microseconds of planning after each turn. The last column is how much of the time the conveyor was held.
+`stet build demo/main.stet -o tmp/demo && tmp/demo` grades five million lines in about half a second, with 20 microseconds of planning after each turn. The last column is how much of the time the conveyor was held.
 
 ```
  traffic      lines    knots  interrupts    turns  longest turn     clock    held
@@ -54,22 +95,25 @@ The lines come from a feed. `Planks` makes up bursts from a seed, and `Recording
 No turn can take more than 12,840 ns.
 ```
 
-To read the code, start with `Driver.poll` in scanring.stet. machine.stet has the clock, scanner.stet the device, ring.stet the descriptors, buffers.stet who has each buffer, spares.stet the free ones, log.stet those of queued and lent lines, and memory.stet their bytes. The code handles a run of descriptors at once. tests/plain.tests has the same driver written a buffer at a time, which is easier to follow.
+To read the code, start with `Driver.poll` in scanring.stet. machine.stet has the clock, scanner.stet the device, ring.stet the descriptors, buffers.stet who has each buffer, spares.stet the free ones, log.stet those of queued and lent lines, and memory.stet their bytes. labels.stet has where each line lies on its plank, and bundles.stet lends a plank's lines together. The code handles a run of descriptors at once. tests/plain.tests has the same driver written a buffer at a time, which is easier to follow.
 
 ## Speed
-`stet build bench/main.stet -o tmp/bench && tmp/bench` passes 40 million lines of 200 to 1,400 bytes, half in bursts and half in a flood. That takes about 1.5 seconds on one core of a recent Xeon, and half a megabyte of memory. About half of the time is the simulated scanner copying the 32 GB into buffers. To time another load, give it `tiny`, `trickle`, `short`, `long` or `starved`.
+`stet build bench/main.stet -o tmp/bench && tmp/bench` passes 40 million lines of 200 to 1,400 bytes, half in bursts and half in a flood. That takes about 2.5 seconds on one core of a shared Xeon, and half a megabyte of memory. About half of the time is the simulated scanner copying the 32 GB into buffers, and about a tenth is labeling each line with its plank. To time another load, give it `tiny`, `trickle`, `short`, `long` or `starved`.
 
-Beside the buffers' bytes, a driver takes 44 bytes for each buffer and 12 for each descriptor.
+Beside the buffers' bytes, a driver takes 81 bytes for each buffer and 12 for each descriptor.
 
 ## What's proved
 These hold for all settings, timings and traffic, with either of the package's feeds, and in whatever order you make the calls. They're about calls that return, so they don't rule out a panic. The time limits are in virtual time, and each is for one call.
-- **Every line arrives once, whole and in order.** `next_line` gives the scanned lines in order, each with its number and size, and keeps back none that `poll` has completed. `pieces` and `copy_line` give just the bytes that were scanned, and `copy_line` leaves the rest of your buffer alone.
+- **Every line arrives once, whole and in order.** `next_line` and `next_plank` between them give the scanned lines in order, each with its number and size, and `next_line` keeps back none that `poll` has completed. `pieces`, `copy_line` and their forms for a plank give just the bytes that were scanned, and a copy leaves the rest of your buffer alone.
+- **A plank has just its own lines.** It starts at the first line that you haven't had, and its lines have its number and one place after another. It ends at the first that the scanner labeled as last, or else it says that it's cut short, and the next line really is too long. Its counts of lines and bytes are right. `next_plank` gives it just when `poll` has completed that much, and takes no time.
 - **`wait` tells the truth.** It returns false only once you've had every scanned line. It reports `LineTooLong` only for a line that can't fit in all the buffers, and only after you've had the lines before it. It reports `OutOfBuffers` only if the next line doesn't fit beside the lines that you hold.
-- **A line that you hold never changes.** Its buffers aren't given to the scanner until you release it. The scanner writes only to buffers that it has been given, and a write changes no byte outside its own buffer.
+- **So does `wait_for_plank`,** with the same rules for false and `LineTooLong`. It returns true at once if a plank is ready. It lacks buffers only if the rest of the oldest plank doesn't fit beside what you hold, and then reports `OutOfBuffers` if you hold anything, and otherwise `PlankTooLong` with that plank's number.
+- **It doesn't wake you for nothing.** When it returns true, a plank is ready or there's something to poll for. After at most two polls that collect nothing, either there's nothing to poll for or the next collects a buffer.
+- **A line that you hold never changes,** alone or in a plank. Its buffers aren't given to the scanner until you release it. The scanner writes only to buffers that it has been given, and a write changes no byte outside its own buffer.
 - **Nothing is stranded.** Whenever the ring has a filled buffer, the driver is polling or an interrupt is raised. The next `poll` then collects at least one buffer, and `wait` returns true at once. If `has_work` is false, you've had every line that has landed.
 - **A turn is bounded.** `poll` ends, collects at most `budget` buffers, and takes at most `longest_turn()`.
-- **So is a release.** It ends, and takes at most `longest_release()`. By default that's 20,480 ns, which is longer than a turn.
-- **No buffer is lost.** Each is spare, in the ring, waiting for `next_line` or held by you, and a release returns all of its line's.
+- **So is a release,** of a line or a plank. It ends, and takes at most `longest_release()`. By default that's 20,480 ns, which is longer than a turn.
+- **No buffer is lost.** Each is spare, in the ring, waiting to be taken or held by you, and a release returns all of its line's or plank's.
 - **A held conveyor moves again.** After any call, the driver has no spare buffer that the ring has room for. If the ring had room, a release leaves the scanner with a buffer, and a held scanner that has one fills it in the next `spend`, however short.
 - **The driver never sits waiting for an interrupt while the conveyor is held,** or while the scanner has no buffer.
 - **The ring gives back each descriptor once and in order,** and neither side changes a descriptor that the other owns.
@@ -78,16 +122,18 @@ These hold for all settings, timings and traffic, with either of the package's f
 The claims that a caller relies on are in scanring.stet. To follow their proofs, start with landing.stet.
 
 ## What the compiler refuses
-Forgetting to release a line, releasing it twice, reading it afterward, keeping a piece while the driver runs, and copying a line or a driver. test/misuse.sh checks that each is still refused.
+Forgetting to release a line or a plank, releasing it twice, reading it afterward, keeping a piece while the driver runs, and copying a line, a plank or a driver. test/misuse.sh checks that each is still refused.
 
 ## What's checked at run time
-- A line is checked each time that you read or release it, and one that this driver hasn't lent is a panic. That rests on the drivers' random ids, and two drivers draw the same one about once in 2^63 times.
-- `copy_line` panics if your buffer is shorter than the line.
+- A line or a plank is checked each time that you read or release it, and one that this driver hasn't lent is a panic. That rests on the drivers' random ids, and two drivers draw the same one about once in 2^63 times.
+- A place that a plank doesn't have is a panic. The line that's found for a place is checked to be the right one, on every call.
+- `copy_line` and `copy_line_at` panic if your buffer is shorter than the line.
 - Indexes and arithmetic that the compiler hasn't proved safe are checked, such as the clock's overflow.
 
 ## What's only tested
-- **That proper use never panics,** and so that a line that you hold is never refused. Generated callers keep and return lines (tests/model.tests), and test/millions.stet checks every byte of five million lines.
+- **That proper use never panics,** and so that a line that you hold is never refused, and a plank's is always found. Generated callers keep and return lines and planks (tests/model.tests). test/millions.stet checks every byte of five million lines, and test/many_planks.stet of ten million in planks of up to a million.
+- **That the lines labeled as last are the ones that the feed marked, and every offset** (tests/labels.tests, tests/model.tests). The proofs about planks start from the labels.
 - **That the scanner advances the feed just once for each line, and stops only at its end** or at a line that's too long (tests/feed.tests). The proofs start from the lines that it has had. What `Planks` and `Recording` give is only tested too, and nothing is proved here for a feed of your own.
-- **That a caller's whole loop gets to the last line.** The proofs are about one call at a time.
+- **That a caller's whole loop gets to the last line,** with either wait. The proofs are about one call at a time.
 - **The exact times, and the counts in `stats()`.** Handling a run of descriptors is compared with the plain driver, which handles them one by one.
 - **That heavy loads take few interrupts,** even if you fall behind (tests/load.tests), and that the polling goes on if the conveyor has been held at any time since the last turn (tests/model.tests).

@@ -6,7 +6,7 @@
 
 import ./buffers { BufferCount, BufferId, Chain }
 import ./feed { Feed }
-import ./labels { Label, has_last }
+import ./labels { Label }
 import ./log { Log }
 import ./machine { Machine }
 
@@ -100,7 +100,7 @@ pub fn Bundles.lend<F: Feed>(edit self, edit machine: Machine<F>) -> Bundle? {
   Bundle { first, label: machine.scanner.label(first.line_number), line_count, size, is_cut_short }
 }
 
-// The bundle's nth line.
+// The bundle's nth line. Its buffers are side by side in the log, wherever packing has moved them.
 pub inline fn Bundles.find(self, log: Log, bundle: Bundle, n: Int) -> (Chain, Label) {
   proved require bundle.first.line_number >= 0 and n >= 0
 
