@@ -1,7 +1,8 @@
 # Notes
 
 ## Open questions
-None.
+- **What if the ring can't gather that many lines?** The ticket raises the interrupt only at the count or at a plank's last line. If the scanner runs out of buffers first, or stops at a line that's too long, neither would ever come, against rules 3 and 5. Here those raise it too, as soon as the scanner fills the last buffer that it has, or lands the line before the one that's too long.
+- **Should the number of lines to gather be a field of `Settings`?** A program that takes a `Settings` apart with a pattern would then stop building, and today's programs have to build unchanged. Here it's given to `Driver`, after the settings.
 
 ## Rules that must always hold
 1. Every line arrives once, whole and in order, however I mix planks and single lines.
@@ -12,13 +13,17 @@ None.
 6. Receiving a line or a plank allocates nothing, and a heavy load takes few interrupts.
 7. A plank that I'm given has just its own lines, in order, with none missing but those that I took singly, unless it says that it was cut short.
 8. Waiting for a plank never sleeps while one is ready, and a loop of waiting, polling and taking planks never spins without end.
+9. A plank's last line never waits for later lines to be gathered.
+10. Gathering 0 lines, every virtual time and count is as it was before lines could be gathered.
 
 ## Other rules
 - An empty line is a line, and takes one buffer.
-- Any buffer that lands can raise the interrupt, and not just a line's last. So a line may be longer than the ring.
+- Gathering 0, any buffer that lands can raise the interrupt, and not just a line's last. A line may be longer than the ring, however many I gather.
 - A turn that uses its whole budget leaves the driver polling, even if that emptied the ring. So does one that collects every buffer that the last turn left in the ring, or finds that it left none.
 - A ring that may have run out of buffers isn't empty, so a `while driver.is_polling` loop doesn't end while the ring has none. Loop on `has_work` or a wait.
-- Interrupts aren't delayed to gather lines, so a caller that always keeps up with the scanner gets one for every line or few.
+- A line is gathered when its last buffer lands, even if an earlier turn collected its start.
+- A buffer that lands just as interrupts are being re-enabled keeps the driver polling, and isn't gathered.
+- Running out of buffers ends the gathering even if it's only for a moment, in the middle of a release.
 - An interrupt doesn't break into other work. It stays raised until the caller next polls, and is paid for then.
 - A line that's longer than all the buffers together stops the scanner for good. There's no way to skip it.
 - Holding the conveyor puts off every later line by just as long, and the gaps between them stay the same.
