@@ -89,6 +89,9 @@ pub inline fn Labels.add(edit self, is_last: Bool, gap: Nanos) {
   }
 }
 
+// Whether a plank ends at one of the latest `count` lines.
+pub fn Labels.has_recent_last(self, count: Int) -> Bool { @next.place < count }
+
 // The label of the line that came `age` lines before the next.
 pub inline fn Labels.recent(self, age: Int) -> Label {
   proved require 0 < age <= @slots.size

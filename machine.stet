@@ -12,7 +12,7 @@ import ./landing {
   split_is_chained, tickets_between, total_length,
 }
 import ./ring { Filled, Ring }
-import ./scanner { Posting, Scanner, describes }
+import ./scanner { LinesToGather, Posting, Scanner, describes }
 
 // What each thing costs, in nanoseconds of virtual time.
 pub data Timing {
@@ -136,14 +136,16 @@ pub fn Machine.new(
   take ring: Ring,
   take buffers: Buffers,
   timing: Timing,
+  lines_to_gather: LinesToGather,
 ) -> Machine<F> {
   proved require ring.filled.size == 0 and ring.posted.size == 0 and buffers.is_new()
 
   count = min(ring.room(), buffers.spares.count)
   post_spares(edit ring, edit buffers, count)
+  capacity = buffers.memory.capacity()
   Machine {
     timing,
-    scanner: Scanner(feed, timing.transfer, buffers.memory.capacity(), buffers.spares.total()),
+    scanner: Scanner(feed, timing.transfer, capacity, buffers.spares.total(), lines_to_gather),
     ring,
     buffers,
   }
@@ -290,6 +292,12 @@ fn Machine.can_refill(self) -> Bool { @ring.room() > 0 and @buffers.has_spare() 
 
 // Gives the scanner as many spare buffers as the ring has room for.
 pub inline fn Machine.refill(edit self) {
+  // A scanner that's gathering lines interrupts if it runs out between two writes, which posting a
+  // run of them wouldn't show.
+  while @scanner.lines_to_gather > 0 and @scanner.interrupt is :enabled and @can_refill() {
+    @post(1, interval: @timing.descriptor)
+  }
+
   if @can_refill() {
     @post(min(@ring.room(), @buffers.spares.count), interval: @timing.descriptor)
   }

@@ -15,6 +15,9 @@ import ./ring { Filled, Ring, scanner_owns }
 // Enabling it later raises nothing for buffers that are already in the ring.
 pub type Interrupt = enabled | raised | masked
 
+// How many whole lines raise the interrupt. At 0, any buffer does, and not just a line's last.
+pub type LinesToGather = Int where 0 <= it
+
 // A line that all the buffers together can't hold, so that it could never arrive whole.
 pub data LineTooLong { line_number: Int, size: Int, capacity: Int }
 
@@ -39,6 +42,8 @@ pub type Scanner<F: Feed> {
   pub readonly due: Nanos = 0,
   pub readonly conveyor: Conveyor = :running,
   pub readonly interrupt: Interrupt = :enabled,
+  pub readonly lines_to_gather: LinesToGather,
+  pub readonly lines_at_enabling: Size = 0,  // The gathered lines are the ones after these.
 
   pub readonly lines: Size = 0,
   pub readonly holds: Size = 0,
@@ -99,21 +104,34 @@ pub fn Scanner.new(
   transfer_time: Nanos,
   capacity: Size,
   buffer_count: BufferCount,
+  lines_to_gather: LinesToGather,
 ) -> Scanner<F> {
   claim result.lines == 0 and result.written == 0 and result.is_at_line(capacity)
   claim result.has_labeled() and result.labels.capacity() == buffer_count
 
-  var scanner = Scanner { feed, transfer_time, labels: Labels(buffer_count) }
+  var scanner = Scanner { feed, transfer_time, labels: Labels(buffer_count), lines_to_gather }
   if scanner.start_line(capacity) is some(gap) { scanner.due = gap + transfer_time }
   scanner
 }
 
-pub fn Scanner.enable_interrupt(edit self) { @interrupt = :enabled }
+pub fn Scanner.enable_interrupt(edit self) {
+  @interrupt = :enabled
+  @lines_at_enabling = @lines
+}
 
 // This also clears an interrupt that has been raised.
 pub fn Scanner.mask_interrupt(edit self) { @interrupt = :masked }
 
 pub fn Scanner.has_more(self) -> Bool { @conveyor is :running | :held }
+
+// Whether a buffer that has just landed raises the interrupt. It does if the scanner can't go on,
+// since no more lines would be gathered, and those in the ring would be stranded.
+inline fn Scanner.should_interrupt(self, ring: Ring) -> Bool {
+  gathered = @lines - @lines_at_enabling
+  gathered >= @lines_to_gather
+    or @labels.has_recent_last(gathered)
+    or not (@has_more() and ring.can_fill())
+}
 
 // The label of a line that has landed whole. It's kept at least until the line has been lent.
 pub inline fn Scanner.label(self, line_number: Int) -> Label {
@@ -178,6 +196,7 @@ pub inline fn Scanner.fill_until(
     invariant has_filled(old ring, ring, old memory.landings, memory.landings)
 
     ring.fill((ids, edit statuses) => @write_run(now, edit rest, ids, edit statuses, edit memory))
+    if @interrupt is :enabled and @should_interrupt(ring) { @interrupt = :raised }
   }
 }
 
@@ -213,7 +232,7 @@ simd fn Scanner.write_run(
   spec was_in_step = (old self).has_more() and (old self).has_written(old memory)
   claim 0 < result <= statuses.size and @conveyor is not :held
   claim is_given_back(old statuses, statuses, result)
-  claim @interrupt == if old @interrupt is :enabled { :raised } else { old @interrupt }
+  claim @interrupt == old @interrupt
 
   claim if was_in_step { @has_written(memory) }
   claim @follows(old self)
@@ -291,9 +310,6 @@ simd fn Scanner.write_run(
   @due = due
   @holds += holds
   @held_time += held_time
-
-  // Any buffer interrupts, and not just a line's last, since a line may be longer than the ring.
-  if @interrupt is :enabled { @interrupt = :raised }
   count
 }
 

@@ -7,7 +7,7 @@ type Rig { scanner: Scanner<Recording>, ring: Ring, buffers: Buffers }
 
 fn Rig.new(lines: [(Int, Str)], posted: Int) -> Rig {
   var rig = Rig {
-    scanner: Scanner(recording(lines), 10, 16, 4),
+    scanner: Scanner(recording(lines), 10, 16, 4, lines_to_gather: 0),
     ring: Ring(4),
     buffers: Buffers(4, 4),
   }

@@ -31,6 +31,7 @@ pub type RingSize = ring.RingSize
 pub type BufferCount = buffers.BufferCount
 pub type BufferSize = buffers.BufferSize
 pub type Budget = Int where 1 <= it
+pub type LinesToGather = scanner.LinesToGather
 
 pub data Settings {
   ring_size: RingSize = 256,
@@ -225,7 +226,15 @@ pub spec fn Driver.lines_of(self, plank: Plank) -> [List<u8>] { plank.bundle.lin
 pub spec fn Driver.lent_buffers(self) -> Int { @machine.buffers.log.lent_buffers() }
 
 // Allocates all the memory that the driver will use. The virtual clock starts at 0.
-pub fn Driver.new(take feed: F, settings: Settings = Settings {}) -> Driver<F> uses Random {
+//
+// With `lines_to_gather` above 0, the interrupt waits for that many whole lines, unless a plank
+// ends or the scanner can't go on. It isn't in Settings, since a new field would break callers'
+// patterns that take one apart.
+pub fn Driver.new(
+  take feed: F,
+  settings: Settings = Settings {},
+  lines_to_gather: LinesToGather = 0,
+) -> Driver<F> uses Random {
   claim result.budget == settings.budget and result.machine.timing == settings.timing
   claim result.machine.ring.size() == settings.ring_size
   claim result.buffer_count() == settings.buffer_count
@@ -233,7 +242,7 @@ pub fn Driver.new(take feed: F, settings: Settings = Settings {}) -> Driver<F> u
   claim result.delivered() == 0 and result.lent_buffers() == 0
 
   pool = Buffers(settings.buffer_count, settings.buffer_size)
-  hardware = Machine(feed, Ring(settings.ring_size), pool, settings.timing)
+  hardware = Machine(feed, Ring(settings.ring_size), pool, settings.timing, lines_to_gather)
   Driver {
     id: Random.below(Int.max_value()),
     left_in_ring: hardware.buffers.in_ring,
@@ -343,7 +352,7 @@ pub spec fn Driver.plank_overflows(self) -> Bool {
     and @lent_buffers() + @machine.buffers_for_lines(@scanned()[@delivered()..]) > @buffer_count()
 }
 
-// Runs the clock on until the next buffer lands, or returns false if the feed has ended.
+// Runs the clock on until the interrupt is raised, or returns false if the feed has ended.
 inline fn Driver.sleep(edit self) -> Bool {
   proved require not @needs_poll()
 
@@ -356,7 +365,7 @@ inline fn Driver.sleep(edit self) -> Bool {
     }
   }
 
-  @machine.pass(@machine.scanner.due - @now())
+  while @machine.scanner.interrupt is :enabled { @machine.pass(@machine.scanner.due - @now()) }
   true
 }
 

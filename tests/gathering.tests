@@ -1,0 +1,104 @@
+// Gathering lines for each interrupt, as a user of the package sees it.
+
+import scanring { Driver, Feed, Planks, Recording, Settings, Traffic }
+import ./samples { recording }
+
+// When a wait returned true, and what the poll after it did.
+data Round { woke_at: Int, collected: Int, polled_until: Int }
+
+// A caller with no work of its own, which takes and releases every line as soon as it can.
+fn run_promptly<F: Feed>(edit driver: Driver<F>) -> List<Round> {
+  var rounds = List<Round>()
+  while driver.wait() {
+    woke_at = driver.now()
+    collected = driver.poll()
+    rounds.push(Round { woke_at, collected, polled_until: driver.now() })
+    while driver.next_line() is some(line) { driver.release(take line) }
+  }
+
+  rounds
+}
+
+fn seven_lines(marked: [Int] = []) -> Recording { recording(List.filled(7, (100_000, 10)), marked) }
+
+test "the interrupt comes with every third line, and with the feed's final one" {
+  var driver = Driver(seven_lines(), lines_to_gather: 3)
+  expect run_promptly(edit driver) == [
+    Round { woke_at: 300_300, collected: 3, polled_until: 303_240 },
+    Round { woke_at: 600_600, collected: 3, polled_until: 603_540 },
+    Round { woke_at: 700_700, collected: 1, polled_until: 703_320 },
+  ]
+  expect driver.stats().interrupts == 3
+}
+
+test "no lines are gathered by default" {
+  var driver = Driver(seven_lines()), gathering_none = Driver(seven_lines(), lines_to_gather: 0)
+  rounds = run_promptly(edit driver)
+  expect rounds[0].woke_at == 100_100 and driver.stats().interrupts == 7
+  expect run_promptly(edit gathering_none) == rounds and gathering_none.stats() == driver.stats()
+}
+
+test "lines that are being gathered count as scanned, but aren't work" {
+  var driver = Driver(seven_lines(), lines_to_gather: 3)
+  driver.spend(250_000)
+  expect driver.stats().scanned_lines == 2 and not driver.has_work() and driver.poll() == 0
+  if driver.next_line() is some(line) { driver.release(take line) }
+  expect driver.stats().delivered_lines == 0 and driver.now() == 250_000
+
+  driver.spend(100_000)
+  expect driver.has_work() and driver.wait() and driver.now() == 350_000
+  expect driver.poll() == 3
+}
+
+test "a plank's last line raises the interrupt, and the count then starts afresh" {
+  var driver = Driver(seven_lines(marked: [1]), lines_to_gather: 3)
+  var rounds = List<(Int, Int)>(), planks = List<(Int, Int, Int)>()
+  while driver.wait_for_plank() {
+    woke_at = driver.now()
+    rounds.push((woke_at, driver.poll()))
+    while driver.next_plank() is some(plank) {
+      planks.push((plank.number(), plank.line_count(), rounds.size))
+      driver.release_plank(take plank)
+    }
+  }
+
+  expect rounds == [(200_200, 2), (500_500, 3), (700_700, 2)]
+  expect planks == [(0, 2, 1), (1, 5, 3)] and driver.stats().interrupts == 3
+}
+
+test "it's whole lines that are counted, and not buffers" {
+  (lines_to_gather, woke_at) = each((0, 1_100), (1, 1_300), (2, 101_600))
+  feed = recording([(1_000, 1_200), (100_000, 1_200), (100_000, 1_200)])
+  var driver = Driver(feed, Settings {}, lines_to_gather)
+  expect driver.wait() and driver.now() == woke_at
+}
+
+test "empty lines count, and a poll collects all that has landed by then" {
+  feed = recording([0, 0, 1_000, 100_000, 100_000, 100_000].map(gap => (gap, 0)))
+  var driver = Driver(feed, lines_to_gather: 2)
+  rounds = run_promptly(edit driver)
+  expect rounds.map(round => round.woke_at) == [200, 201_500, 301_600]
+  expect rounds.map(round => round.collected) == [3, 2, 1]
+}
+
+test "gathering saves interrupts, and every line still arrives" {
+  (lines_per_plank, lines_to_gather, interrupts) =
+    each((1_000, 0, 10_000), (1_000, 20, 500), (100, 1_000_000, 10), (100, Int.max_value(), 10))
+  traffic = Traffic {
+    planks: 10,
+    lines_per_plank,
+    line_gap: 20_000,
+    shortest_line: 800,
+    longest_line: 800,
+  }
+
+  var driver = Driver(Planks(traffic), Settings {}, lines_to_gather)
+  _ = run_promptly(edit driver)
+  expect driver.stats().delivered_lines == 10 * lines_per_plank
+  expect driver.stats().interrupts == interrupts
+}
+
+test "a program that takes its settings apart still builds" {
+  Settings { ring_size, buffer_count, buffer_size, budget, timing } = Settings {}
+  expect Settings { ring_size, buffer_count, buffer_size, budget, timing } == Settings {}
+}
