@@ -1,7 +1,7 @@
 // Gathering lines for each interrupt, as a user of the package sees it.
 
-import scanring { Driver, Feed, Planks, Recording, Settings, Traffic }
-import ./samples { recording }
+import scanring { Driver, Feed, LineTooLong, Planks, Recording, Settings, Timing, Traffic }
+import ./samples { four_buffers, recording }
 
 // When a wait returned true, and what the poll after it did.
 data Round { woke_at: Int, collected: Int, polled_until: Int }
@@ -101,4 +101,59 @@ test "gathering saves interrupts, and every line still arrives" {
 test "a program that takes its settings apart still builds" {
   Settings { ring_size, buffer_count, buffer_size, budget, timing } = Settings {}
   expect Settings { ring_size, buffer_count, buffer_size, budget, timing } == Settings {}
+}
+
+test "a full ring raises the interrupt, before the conveyor has to be held" {
+  var driver = Driver(seven_lines(), Settings { ring_size: 3 }, lines_to_gather: 5)
+  expect run_promptly(edit driver).filter(round => round.collected > 0).map(round => round.woke_at)
+    == [300_300, 600_600, 700_700]
+  expect driver.stats().delivered_lines == 7 and driver.stats().holds == 0
+}
+
+test "a line that's longer than the ring arrives, however few are gathered" {
+  var driver = Driver(recording([(1_000, 5_000)]), Settings { ring_size: 3 }, lines_to_gather: 1)
+  expect run_promptly(edit driver)[0].woke_at == 1_300 and driver.stats().delivered_lines == 1
+}
+
+test "the lines before one that's too long aren't stranded" {
+  feed = recording([(1_000, 10), (1_000, 10), (1_000, 41)])
+  var driver = Driver(feed, four_buffers, lines_to_gather: 3)
+  expect driver.wait() and driver.now() == 2_200
+  expect run_promptly(edit driver) fails LineTooLong { line_number: 2, size: 41, capacity: 40 }
+  expect driver.stats().delivered_lines == 2
+}
+
+// The first poll comes between the second line's two buffers.
+test "a line counts even if an earlier turn collected its start" {
+  feed = recording([(0, 10), (0, 600), (0, 10), (0, 10), (0, 10)], marked: [0])
+  var driver = Driver(feed, Settings { timing: Timing { transfer: 10_000 } }, lines_to_gather: 2)
+  driver.spend(20_000)
+  expect driver.poll() == 2 and not driver.is_polling
+  if driver.next_line() is some(line) { driver.release(take line) }
+  expect driver.wait() and driver.now() == 40_000
+}
+
+// The first turn finds the ring empty at 2,340 ns, and reads it again at 2,720. Only the fourth
+// line could end the gathering otherwise.
+test "a plank's last line doesn't wait, whichever nanosecond it lands in" {
+  for gap in 2_000..3_000 {
+    feed = recording([(0, 10), (gap, 10), (1_000_000, 10), (1_000_000, 10)], marked: [0, 1])
+    var driver = Driver(feed, lines_to_gather: 100)
+    expect run_promptly(edit driver)
+        .filter(round => round.woke_at < 4_000)
+        .sum(round => round.collected)
+      == 2
+  }
+}
+
+// The caller holds three of the four buffers, and its release posts the first at 100,080 ns.
+test "running out of buffers in the middle of a release ends the gathering" {
+  lands_at = each(100_080, 100_081)
+  feed = recording([(0, 30), (lands_at - 400, 10), (1_000_000, 10)], marked: [0])
+  var driver = Driver(feed, four_buffers, lines_to_gather: 2)
+  driver.spend(300)
+  expect driver.poll() == 3 and not driver.is_polling
+  driver.spend(100_000 - driver.now())
+  driver.release(try driver.next_line())
+  expect driver.stats().scanned_lines == 2 and driver.has_work() == (lands_at == 100_080)
 }
