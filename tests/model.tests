@@ -33,6 +33,7 @@ type Step =
 
 type Caller {
   settings: Settings,
+  lines_to_gather: Int,
   driver: Driver<Recording>,
   expected: List<List<u8>>,  // The lines that have to arrive.
   infos: List<LineInfo>,     // What each has to tell.
@@ -43,7 +44,7 @@ type Caller {
   held_time: Int = 0,  // As of the end of the last turn.
 }
 
-fn Caller.new(world: World) -> Caller {
+fn Caller.new(world: World, lines_to_gather: Size) -> Caller {
   [transfer, descriptor, register, interrupt] = world.costs
   settings = Settings {
     ring_size: world.ring_size,
@@ -71,7 +72,8 @@ fn Caller.new(world: World) -> Caller {
   }
 
   infos = List.filled_by(expected.size, number => world.info(number))
-  Caller { settings, driver: Driver(feed, settings), expected, infos, too_long }
+  driver = Driver(feed, settings, lines_to_gather)
+  Caller { settings, lines_to_gather, driver, expected, infos, too_long }
 }
 
 fn World.info(self, number: Int) -> LineInfo {
@@ -233,10 +235,14 @@ fn Caller.check(self) {
 
   for plank in @planks { @check_plank(plank) }
 
-  // A line that has been scanned and not received is never left with a sleeping driver.
+  // A line that has been scanned and not received is never left with a sleeping driver, unless
+  // it's being gathered. Then there aren't enough, none ends a plank, and the scanner can go on.
   stats = @driver.stats()
   expect stats.delivered_lines == @received
-  expect @driver.has_work() or stats.scanned_lines == @received
+  if @driver.has_work() or stats.scanned_lines == @received { return }
+  gathered = @infos[@received..stats.scanned_lines]
+  expect gathered.size < @lines_to_gather and not gathered.any(line => line.is_last)
+  expect stats.scanned_lines < @expected.size and stats.held_time == @held_time
 }
 
 fn Caller.take_lines(edit self) {
@@ -280,8 +286,8 @@ fn Caller.finish(take self, by_planks: Bool) {
   caller.planks.drop_empty()
 }
 
-fn run(world: World, steps: [Step], ends_by_planks: Bool) {
-  var caller = Caller(world)
+fn run(world: World, lines_to_gather: Size, steps: [Step], ends_by_planks: Bool) {
+  var caller = Caller(world, lines_to_gather)
   for step in steps {
     match step {
       :poll => caller.poll()
@@ -300,11 +306,18 @@ fn run(world: World, steps: [Step], ends_by_planks: Bool) {
   caller.finish(ends_by_planks)
 }
 
+fn run_each_way(world: World, gathered: Few, steps: [Step]) {
+  for lines_to_gather in [0, Int(gathered)] {
+    for ends_by_planks in [false, true] { run(world, lines_to_gather, steps, ends_by_planks) }
+  }
+}
+
 test "every line arrives once, whole and in order, whatever the caller does" (
   world: World,
+  gathered: Few,
   steps: List<Step>,
 ) {
-  for ends_by_planks in [false, true] { run(world, steps, ends_by_planks) }
+  run_each_way(world, gathered, steps)
 }
 
 // Generated lists are short, and often stop at a line that's too long, so these runs are made long.
@@ -340,5 +353,5 @@ test "so it does over a long run" (seed: u32) {
     lines,
   }
 
-  for ends_by_planks in [false, true] { run(world, steps, ends_by_planks) }
+  run_each_way(world, gathered: 1 + rng.below(5), steps)
 }

@@ -14,6 +14,7 @@ type Waited = has_work | finished | out_of_buffers | too_long(LineTooLong) | pla
 
 type PlainDriver {
   settings: Settings,
+  lines_to_gather: Int,
   scans: List<Scan>,
   marked: List<Int>,  // The numbers of the lines that are marked.
   stats: Stats,
@@ -39,6 +40,7 @@ fn PlainDriver.new(
   take scans: List<Scan>,
   take marked: List<Int>,
   settings: Settings,
+  lines_to_gather: Int,
 ) -> PlainDriver {
   posted = min(settings.ring_size, settings.buffer_count)
   due = (scans.first()?.gap else 0) + settings.timing.transfer
@@ -53,7 +55,17 @@ fn PlainDriver.new(
   }
 
   spare = settings.buffer_count - posted
-  PlainDriver { settings, scans, marked, stats, unused: posted, spare, posted, due }
+  PlainDriver {
+    settings,
+    lines_to_gather,
+    scans,
+    marked,
+    stats,
+    unused: posted,
+    spare,
+    posted,
+    due,
+  }
 }
 
 // Why the scanner can't write another line, if it can't.
@@ -85,7 +97,6 @@ fn PlainDriver.write_buffer(edit self) {
   @filled.push_back(Piece { bytes: copy rest.first_items(@settings.buffer_size), ends_line })
   @posted -= 1
   @is_held = false
-  if @interrupt is :enabled { @interrupt = :raised }
   @due += @settings.timing.transfer
   @written += @settings.buffer_size
   if ends_line {
@@ -93,6 +104,16 @@ fn PlainDriver.write_buffer(edit self) {
     @stats.scanned_lines += 1
     @due += @scans.get(@stats.scanned_lines)?.gap else 0
   }
+
+  if @interrupt is not :enabled { return }
+  has_enough = @filled.count(piece => piece.ends_line) >= @lines_to_gather
+  ends_plank = ends_line and @ends_plank(@stats.scanned_lines - 1)
+  is_stuck = @posted == 0 or @ending() is some(:too_long(_))
+  if has_enough or ends_plank or is_stuck { @interrupt = :raised }
+}
+
+fn PlainDriver.ends_plank(self, number: Int) -> Bool {
+  @marked.has(number) or number == @scans.size - 1
 }
 
 fn PlainDriver.refill(edit self) {
@@ -113,7 +134,7 @@ fn PlainDriver.has_work(self) -> Bool { @needs_poll() or @lines.size > 0 }
 fn PlainDriver.ready_lines(self) -> Int {
   for n in 0..@lines.size {
     number = @stats.delivered_lines + n
-    if @marked.has(number) or number == @scans.size - 1 { return n + 1 }
+    if @ends_plank(number) { return n + 1 }
     if @ending() is some(:too_long(line)) and line.line_number == number + 1 { return n + 1 }
   }
 
@@ -128,7 +149,7 @@ fn PlainDriver.wait_for_plank(edit self, holds_any: Bool) -> Waited {
     return :plank_too_long(@marked.count(number => number < @stats.delivered_lines))
   }
 
-  @spend(@due - @now)
+  while not @needs_poll() { @spend(@due - @now) }
   :has_work
 }
 
@@ -136,7 +157,7 @@ fn PlainDriver.wait(edit self) -> Waited {
   if @has_work() { return :has_work }
   if @ending() is some(ending) { return ending }
   if @posted == 0 { return :out_of_buffers }
-  @spend(@due - @now)
+  while not @needs_poll() { @spend(@due - @now) }
   :has_work
 }
 
@@ -194,10 +215,13 @@ type Pair {
   plain_planks: List<List<PlainLine>> = [],
 }
 
-fn Pair.new(scans: [Scan], settings: Settings, marked: [Int] = []) -> Pair {
+fn Pair.new(scans: [Scan], settings: Settings, lines_to_gather: Size, marked: [Int] = []) -> Pair {
   var feed = Recording(copy scans)
   for number in marked { feed.mark_last(number) }
-  Pair { driver: Driver(feed, settings), plain: PlainDriver(copy scans, copy marked, settings) }
+  Pair {
+    driver: Driver(feed, settings, lines_to_gather),
+    plain: PlainDriver(copy scans, copy marked, settings, lines_to_gather),
+  }
 }
 
 fn Pair.compare(self) {
@@ -337,8 +361,14 @@ fn compare_generated(seed: u32, most_buffers: Int, largest_buffer: Int, lines: I
     if rng.below(plank_length) == 0 { marked.push(number) }
   }
 
-  var pair = Pair(scans, settings, marked)
-  for _ in 0..4 * lines {
+  for lines_to_gather in [0, 1 + up_to(edit rng, most_buffers)] {
+    compare_calls(Pair(scans, settings, lines_to_gather, marked), edit rng, most_buffers)
+  }
+}
+
+fn compare_calls(take start: Pair, edit rng: random.Rng, most_buffers: Int) {
+  var pair = take start
+  for _ in 0..4 * pair.plain.scans.size {
     match rng.below(8) {
       0 => pair.poll()
       1 => _ = pair.wait()
@@ -372,5 +402,23 @@ test "the drivers agree on bursts and floods at the default settings" {
   (line_gap, plank_gap) = each((500, 2_000_000), (0, 0), (2_000, 100_000))
   var planks = Planks(Traffic { planks: 2, line_gap, plank_gap }), scans = List<Scan>()
   while planks.advance() is some(gap) { scans.push(Scan { gap, bytes: copy planks.line() }) }
-  Pair(scans, Settings {}).finish(work: 20_000)
+  Pair(scans, Settings {}, lines_to_gather: each(0, 20, 1_000)).finish(work: 20_000)
+}
+
+// The generated callers seldom do this. The plank has six of the eight buffers, and the next lines
+// start to land at about the time that it's released.
+test "the drivers agree when lines are gathered during a release" (seed: u32) {
+  var rng = random.new(seed), scans = List.filled(6, Scan { gap: 0, bytes: [] })
+  scans.push(Scan { gap: 1_000, bytes: [] })
+  for _ in 0..12 { scans.push(Scan { gap: rng.below(15), bytes: [] }) }
+
+  timing = Timing { transfer: 0, descriptor: rng.below(11), register: 0, interrupt: 0 }
+  settings = Settings { buffer_count: 8, timing }
+  var pair = Pair(scans, settings, lines_to_gather: 1 + rng.below(9), marked: [5])
+  pair.spend(0)
+  pair.poll()
+  pair.keep_plank()
+  pair.spend(980 + rng.below(30) - pair.plain.now)
+  pair.release_plank(0)
+  pair.finish(work: 0)
 }
