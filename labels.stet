@@ -66,6 +66,18 @@ pub proof fn Labels.compare(self, earlier: Int, later: Int) {
   if earlier < later { @compare(earlier, later - 1) }
 }
 
+// A line's place is how many lines there have been since a plank last ended.
+proof fn Labels.counts_places(self, number: Int, label: Label) {
+  require 0 <= number <= @history.size, is_numbered(@history, number, label)
+  decreases number
+
+  spec first = number - label.place
+  claim 0 <= first <= number and not has_last(@history, first, number)
+  claim if first > 0 { @history[first - 1].is_last }
+
+  if number > 0 { @counts_places(number - 1, @history[number - 1]) }
+}
+
 pub spec fn Labels.capacity(self) -> Int { @slots.size }
 
 pub fn Labels.new(count: BufferCount) -> Labels {
@@ -90,7 +102,14 @@ pub inline fn Labels.add(edit self, is_last: Bool, gap: Nanos) {
 }
 
 // Whether a plank ends at one of the latest `count` lines.
-pub fn Labels.has_recent_last(self, count: Int) -> Bool { @next.place < count }
+pub fn Labels.has_recent_last(self, count: Int) -> Bool {
+  claim if count <= @history.size {
+    result == has_last(@history, @history.size - count, @history.size)
+  }
+
+  proof @counts_places(@history.size, @next)
+  @next.place < count
+}
 
 // The label of the line that came `age` lines before the next.
 pub inline fn Labels.recent(self, age: Int) -> Label {

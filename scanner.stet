@@ -3,7 +3,7 @@
 
 import ./buffers { BufferCount, BufferId }
 import ./feed { Feed, Nanos }
-import ./labels { Label, Labels }
+import ./labels { Label, Labels, has_last }
 import ./landing {
   Landing, is_split, left_over, lines_before, next_landing, split_more_lines, split_one_more,
   starts_line,
@@ -89,6 +89,7 @@ pub spec fn Scanner.is_at_line(self, capacity: Int) -> Bool {
 // Each line that has landed has a label, and the feed's final line ends its plank.
 pub spec fn Scanner.has_labeled(self) -> Bool {
   @labels.history.size == @lines
+    and @lines_at_enabling <= @lines
     and if @conveyor is :finished and @lines > 0 { @labels.history[@lines - 1].is_last }
 }
 
@@ -97,6 +98,21 @@ pub spec fn Scanner.follows(self, before: Scanner<F>) -> Bool {
   before.scanned.is_prefix_of(@scanned)
     and before.labels.history.is_prefix_of(@labels.history)
     and before.labels.capacity() == @labels.capacity()
+}
+
+// The lines from this one on are too few to raise the interrupt, none ends a plank, and the feed
+// has another that fits.
+pub spec fn Scanner.needs_more_lines(self, first: Int) -> Bool {
+  @lines_to_gather > 0
+    and @lines - first < @lines_to_gather
+    and not has_last(@labels.history, first, @lines)
+    and @has_more()
+}
+
+// What the interrupt has become, if it was `before` and buffers have since landed.
+spec fn Scanner.interrupt_after_landing(self, before: Interrupt, ring: Ring) -> Interrupt {
+  may_wait = @needs_more_lines(@lines_at_enabling) and ring.posted.size > 0
+  if before is :enabled and not may_wait { :raised } else { before }
 }
 
 pub fn Scanner.new(
@@ -108,6 +124,7 @@ pub fn Scanner.new(
 ) -> Scanner<F> {
   claim result.lines == 0 and result.written == 0 and result.is_at_line(capacity)
   claim result.has_labeled() and result.labels.capacity() == buffer_count
+  claim result.lines_to_gather == lines_to_gather
 
   var scanner = Scanner { feed, transfer_time, labels: Labels(buffer_count), lines_to_gather }
   if scanner.start_line(capacity) is some(gap) { scanner.due = gap + transfer_time }
@@ -164,10 +181,13 @@ pub inline fn Scanner.fill_until(
 ) {
   spec has_landed = old @due <= now and (old self).has_more() and (old ring).can_fill()
   claim has_landed == (ring.filled.size > old ring.filled.size)
-  claim @interrupt
-    == if has_landed and old @interrupt is :enabled { :raised } else { old @interrupt }
+  claim if old @interrupt is not :enabled { @interrupt == old @interrupt }
+  claim if has_landed and (old self).has_written(old memory) {
+    @interrupt == @interrupt_after_landing(old @interrupt, ring)
+  }
 
   claim if has_landed { @conveyor is not :held } else { identical(self, old self) }
+  claim if @due <= now and @has_more() { ring.posted.size == 0 }
 
   // It only fills what was posted.
   claim ring.filled.size >= old ring.filled.size and ring.room() == (old ring).room()
@@ -186,11 +206,14 @@ pub inline fn Scanner.fill_until(
     invariant if ring.filled.size > old ring.filled.size {
       has_landed
         and @conveyor is not :held
-        and @interrupt == if old @interrupt is :enabled { :raised } else { old @interrupt }
+        and if (old self).has_written(old memory) {
+          @interrupt == @interrupt_after_landing(old @interrupt, ring)
+        }
     } else {
       identical(self, old self) and identical(ring, old ring)
     }
 
+    invariant if old @interrupt is not :enabled { @interrupt == old @interrupt }
     invariant if (old self).has_written(old memory) { @has_written(memory) }
     invariant @follows(old self)
     invariant has_filled(old ring, ring, old memory.landings, memory.landings)

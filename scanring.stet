@@ -166,10 +166,17 @@ pub unique type Driver<F: Feed> {
   late_arrivals: Size = 0,
 }
   // Nothing is stranded. If the driver has stopped polling and no interrupt is on its way, then the
-  // ring has no filled buffer, and the next one to land will interrupt.
-  claim @is_polling
-    or @machine.scanner.interrupt is :raised
-    or (@machine.scanner.interrupt is :enabled and @machine.ring.filled.size == 0)
+  // ring has no filled buffer, or has too few lines, none that ends a plank, and more on the way.
+  claim @is_polling or @machine.scanner.interrupt is :raised | :enabled
+  claim if @is_gathering() { @machine.scanner.needs_more_lines(@completed()) }
+  // The count starts afresh each time that the driver goes back to interrupts.
+  claim if @machine.scanner.interrupt is :enabled {
+    @machine.scanner.lines_at_enabling == @completed()
+  }
+  // The interrupt is never early, unless the scanner has used all that the last turn left it.
+  claim if @machine.scanner.interrupt is :raised and @machine.ring.filled.size < @left_in_ring {
+    not @machine.scanner.needs_more_lines(@completed())
+  }
   // Running out of buffers is never taken for a lull. The driver waits for an interrupt only while
   // the scanner is free to run.
   claim @is_polling
@@ -184,6 +191,7 @@ pub unique type Driver<F: Feed> {
   // The limits stay what the settings made them.
   claim every method {
     @budget == old @budget
+      and @lines_to_gather() == (old self).lines_to_gather()
       and @machine.timing == old @machine.timing
       and @machine.ring.size() == (old @machine.ring).size()
       and @buffer_count() == (old self).buffer_count()
@@ -216,6 +224,18 @@ pub spec fn Driver.buffer_count(self) -> Int { @machine.buffers.spares.total() }
 
 pub spec fn Driver.buffer_size(self) -> Int { @machine.buffers.memory.buffer_size }
 
+pub spec fn Driver.lines_to_gather(self) -> Int { @machine.scanner.lines_to_gather }
+
+// Buffers have landed, and the interrupt waits for more.
+pub spec fn Driver.is_gathering(self) -> Bool {
+  @machine.scanner.interrupt is :enabled and @machine.ring.filled.size > 0
+}
+
+// Buffers have landed, and aren't being gathered.
+spec fn Driver.has_buffers_due(self) -> Bool {
+  @machine.ring.filled.size > 0 and not @is_gathering()
+}
+
 // How many buffers a line of this size takes.
 pub spec fn Driver.buffers_for(self, size: Int) -> Int { chain_length(size, @buffer_size()) }
 
@@ -239,6 +259,7 @@ pub fn Driver.new(
   claim result.machine.ring.size() == settings.ring_size
   claim result.buffer_count() == settings.buffer_count
   claim result.buffer_size() == settings.buffer_size
+  claim result.lines_to_gather() == lines_to_gather
   claim result.delivered() == 0 and result.lent_buffers() == 0
 
   pool = Buffers(settings.buffer_count, settings.buffer_size)
@@ -270,10 +291,15 @@ pub fn Driver.spend(edit self, time: Nanos) {
 // For a caller with nothing else to do. Runs the clock on until the driver has work, and returns
 // true. It returns false once the feed has ended and the caller has had all of its lines.
 pub fn Driver.wait(edit self) -> Bool fails OutOfBuffers | LineTooLong {
+  claim terminates
+
   // It never sleeps, gives up or says that all is done while something waits for the caller.
-  claim if old @machine.ring.filled.size > 0 or (old @machine.buffers).has_line() {
+  claim if (old self).has_buffers_due() or (old @machine.buffers).has_line() {
     succeeds and result and @now() == old @now()
   }
+
+  // Lines that are being gathered always get their interrupt.
+  claim if (old self).is_gathering() { succeeds and result }
 
   // It never wakes the caller for nothing, or says that all is done before the feed has ended.
   claim if succeeds {
@@ -302,14 +328,18 @@ pub fn Driver.wait(edit self) -> Bool fails OutOfBuffers | LineTooLong {
 
 // Like `wait`, but the complete lines of an unfinished plank aren't work, so the clock runs on.
 pub fn Driver.wait_for_plank(edit self) -> Bool fails OutOfBuffers | PlankTooLong | LineTooLong {
+  claim terminates
+
   // It never sleeps or gives up while a plank is ready, or a buffer waits in the ring.
-  claim if (old @machine).is_plank_ready() or old @machine.ring.filled.size > 0 {
+  claim if (old @machine).is_plank_ready() or (old self).has_buffers_due() {
     succeeds and result and @now() == old @now()
   }
 
+  claim if (old self).is_gathering() { succeeds and result }
+
   // It wakes the caller only for a plank or a `poll` that gets somewhere, so a loop can't spin.
   claim if succeeds and result { @machine.is_plank_ready() or @needs_poll() }
-  claim if succeeds and result and not identical(self, old self) { @machine.ring.filled.size > 0 }
+  claim if succeeds and result and not identical(self, old self) { @has_buffers_due() }
 
   // When it says that there's no more, every line has arrived, up to one that's really too long.
   claim if succeeds and not result {
@@ -365,14 +395,28 @@ inline fn Driver.sleep(edit self) -> Bool {
     }
   }
 
-  while @machine.scanner.interrupt is :enabled { @machine.pass(@machine.scanner.due - @now()) }
+  while @machine.scanner.interrupt is :enabled {
+    spec unfilled = @machine.ring.posted.size
+
+    decreases unfilled
+    invariant @machine.scanner.follows(old @machine.scanner)
+    invariant if @machine.scanner.interrupt is :enabled { @machine.scanner.has_more() }
+
+    @machine.pass(@machine.scanner.due - @now())
+  }
+
   true
 }
 
 // Whether `poll` or `next_line` has anything to do.
 pub fn Driver.has_work(self) -> Bool {
-  // A caller that's told to rest has had every line that has landed.
-  claim result or @delivered() == @landed()
+  // A caller that's told to rest has had every line that has landed, but for fewer than it asked to
+  // gather. A plank's last line is never among those.
+  claim result or @delivered() == @landed() or @landed() - @delivered() < @lines_to_gather()
+  claim result or not has_last(@labels(), @delivered(), @landed())
+
+  // Lines that are being gathered aren't work.
+  claim if @is_gathering() { result == (@delivered() < @completed()) }
 
   @needs_poll() or @machine.buffers.has_line()
 }
@@ -397,8 +441,9 @@ pub fn Driver.poll(edit self) -> Size {
   claim result <= @budget
   claim @now() - old @now() <= turn_limit(@budget, @buffer_count(), @machine.timing)
 
-  // A buffer that's in the ring is never ignored.
-  claim if old @machine.ring.filled.size > 0 { result > 0 }
+  // A buffer that's in the ring is never ignored, unless it's being gathered.
+  claim if (old self).has_buffers_due() { result > 0 }
+  claim if (old self).is_gathering() { result == 0 and identical(self, old self) }
 
   // And a caller that's told to poll isn't kept polling for nothing.
   claim if (old self).needs_poll() and result == 0 {
