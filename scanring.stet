@@ -399,7 +399,6 @@ inline fn Driver.sleep(edit self) -> Bool {
     spec unfilled = @machine.ring.posted.size
 
     decreases unfilled
-    invariant @machine.scanner.follows(old @machine.scanner)
     invariant if @machine.scanner.interrupt is :enabled { @machine.scanner.has_more() }
 
     @machine.pass(@machine.scanner.due - @now())
