@@ -1,10 +1,9 @@
 // Passes five million lines through the driver, and compares every byte with a second copy of the
 // feed, both joined and in pieces. The caller keeps each turn's lines until after the next turn,
-// and returns them newest first.
+// and returns them newest first. It then passes a million more at a slower speed, gathering them.
 
 import scanring { Driver, Feed, Line, Planks, Settings, Traffic }
 
-const traffic = Traffic { planks: 5_000, shortest_line: 0, longest_line: 2_000 }
 const settings = Settings {}
 
 fn is_next_line(driver: Driver<Planks>, line: Line, edit expected: Planks) -> Bool {
@@ -18,8 +17,8 @@ fn is_next_line(driver: Driver<Planks>, line: Line, edit expected: Planks) -> Bo
   rest.is_empty()
 }
 
-fn main() -> u8 {
-  var driver = Driver(Planks(traffic), settings), expected = Planks(traffic)
+fn all_arrive(traffic: Traffic, lines_to_gather: Size, interrupts_per_plank: Int) -> Bool {
+  var driver = Driver(Planks(traffic), settings, lines_to_gather), expected = Planks(traffic)
   var kept = List<Line>(), good_lines = 0, longest_turn = 0
   started = Clock.monotonic()
   while driver.wait() catch e { panic("the driver stopped: {e}") } {
@@ -42,11 +41,20 @@ fn main() -> u8 {
   stats = driver.stats()
   Console.print("{good_lines} good lines in {Clock.monotonic() - started}: {stats}")
 
-  // A plank takes one interrupt, and a second if the driver's first turn catches up with the
-  // scanner.
-  is_right = good_lines == 5_000_000
+  good_lines == traffic.planks * traffic.lines_per_plank
     and stats.delivered_lines == good_lines
-    and stats.interrupts <= 2 * traffic.planks
+    and stats.interrupts <= interrupts_per_plank * traffic.planks
     and longest_turn <= settings.longest_turn()
+}
+
+fn main() -> u8 {
+  bursts = Traffic { planks: 5_000, shortest_line: 0, longest_line: 2_000 }
+  slow = Traffic { ..bursts, planks: 500, line_gap: 50_000 }
+
+  // A burst takes one interrupt, and a second if the driver's first turn catches up with the
+  // scanner. A million lines can't be gathered, so the ring fills, which takes at least 64 lines.
+  is_right = all_arrive(bursts, lines_to_gather: 0, interrupts_per_plank: 2)
+    and all_arrive(slow, lines_to_gather: 20, interrupts_per_plank: 50)
+    and all_arrive(slow, lines_to_gather: 1_000_000, interrupts_per_plank: 16)
   if is_right { 0 } else { 1 }
 }

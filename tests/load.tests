@@ -26,6 +26,21 @@ test "under a light load, each line takes one interrupt and one turn" {
   expect stats.interrupts == 100 and stats.turns == 100 and stats.holds == 0
 }
 
+// These are README.md's figures.
+test "at an ordinary speed, gathering saves interrupts and time in polls" {
+  (lines_to_gather, interrupts, percent) = each((0, 100_000, 38), (5, 20_000, 11), (20, 4_800, 6))
+  var driver = Driver(Planks(Traffic { line_gap: 5_000 }), Settings {}, lines_to_gather), polled = 0
+  while driver.wait() {
+    start = driver.now()
+    _ = driver.poll()
+    polled += driver.now() - start
+    while driver.next_line() is some(line) { driver.release(take line) }
+  }
+
+  expect driver.stats().interrupts == interrupts and 100 * polled / driver.now() == percent
+  expect driver.stats().delivered_lines == 100_000 and driver.stats().holds == 0
+}
+
 test "five planks of a thousand lines take five interrupts" {
   stats = run(Traffic { planks: 5 }, Settings {}, work: 20_000)
   expect stats.interrupts == 5
