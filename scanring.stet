@@ -411,7 +411,9 @@ inline fn Driver.sleep(edit self) -> Bool {
 pub fn Driver.has_work(self) -> Bool {
   // A caller that's told to rest has had every line that has landed, but for fewer than it asked to
   // gather. A plank's last line is never among those.
-  claim result or @delivered() == @landed() or @landed() - @delivered() < @lines_to_gather()
+  claim result
+    or @delivered() == @landed()
+    or (@is_gathering() and @landed() - @delivered() < @lines_to_gather())
   claim result or not has_last(@labels(), @delivered(), @landed())
 
   // Lines that are being gathered aren't work.
