@@ -27,7 +27,7 @@ fn main() {
 
 | Call | What it does |
 |-|-|
-| `Driver(feed, settings)` | Allocates all the memory. `Settings` has the ring's size, the buffers' count and size, the budget, and what each access costs. |
+| `Driver(feed, settings)` | Allocates all the memory. `Settings` has the ring's size, the buffers' count and size, the budget, and what each access costs. A third argument, `lines_to_gather`, is described below. |
 | `poll()` | Gives the driver one turn, of at most `budget` buffers and `settings.longest_turn()` nanoseconds. |
 | `next_line()` | Lends you the oldest whole line, which has a `number()` and a `size()`, and tells its `plank_number()`, `place()`, `offset()` and `is_last()`. |
 | `pieces(line)` | The line's bytes where they lie, as one slice for each buffer. `copy_line` joins them in a buffer of yours. |
@@ -83,6 +83,29 @@ fn main() {
 
 If `wait_for_plank` can't go on for want of buffers, it fails with `OutOfBuffers` if you hold a line or a plank, and otherwise with `PlankTooLong`, which has the `plank_number`. Nothing is lost, so take and release lines singly until the rest fits. If a line that's too long stops the scanner, the untaken lines of its plank before it come as a plank that's cut short, and then either wait fails with `LineTooLong`.
 
+## Gathering lines for each interrupt
+A grader that keeps up with the scanner is interrupted for every line. To have that time back, tell the driver how many lines to gather, which can be any number from 0 up.
+
+```stet
+var driver = Driver(Planks(Traffic { line_gap: 5_000 }), Settings {}, lines_to_gather: 20)
+```
+
+At 0, the default, any buffer that lands raises the interrupt. Above 0, it's raised as soon as the ring has that many whole lines, or a plank's last line has landed whole. It's also raised if the scanner can't go on, because it has filled its last buffer or come to a line that's too long. Polling then goes just as it does at 0, and the count starts afresh once the driver is back on interrupts.
+
+Lines that are being gathered count as scanned, but aren't work. `poll` collects nothing and takes no time, and either wait runs the clock on to the interrupt.
+
+**What it saves, and what it costs.** These figures are for 100 planks with 5,000 ns between lines, the default settings, and a grader with no work of its own. The last column is the longest time from a line's landing whole to the end of the poll that completes it.
+
+| `lines_to_gather` | Interrupts | Clock spent in polls | Longest delay |
+|-:|-:|-:|-:|
+| 0 | 100,000 | 38% | 2,740 ns |
+| 5 | 20,000 | 11% | 26,060 ns |
+| 20 | 4,800 | 6% | 111,480 ns |
+
+Gathering n, a line waits for at most n - 1 more to land, which takes their gaps and the time to write their buffers. There's no timer, so if the conveyor pauses in the middle of a plank, the gathered lines wait out the pause. A plank's last line never waits for later ones, though the poll has to collect the lines before it first.
+
+Keep n lines well within the ring, and within the buffers that you don't hold. The default ring always has room for 85 of the default traffic's lines. With more, it may be a full ring that raises the interrupt, and the conveyor may be held until you poll.
+
 ## The demo
 `stet build demo/main.stet -o tmp/demo && tmp/demo` grades five million lines in about half a second, with 20 microseconds of planning after each turn. The last column is how much of the time the conveyor was held.
 
@@ -103,14 +126,16 @@ To read the code, start with `Driver.poll` in scanring.stet. machine.stet has th
 Beside the buffers' bytes, a driver takes 81 bytes for each buffer and 12 for each descriptor.
 
 ## What's proved
-These hold for all settings, timings and traffic, with either of the package's feeds, and in whatever order you make the calls. They're about calls that return, so they don't rule out a panic. The time limits are in virtual time, and each is for one call.
+These hold for all settings, timings and traffic, however many lines you gather, with either of the package's feeds, and in whatever order you make the calls. They're about calls that return, so they don't rule out a panic. The time limits are in virtual time, and each is for one call.
 - **Every line arrives once, whole and in order.** `next_line` and `next_plank` between them give the scanned lines in order, each with its number and size, and `next_line` keeps back none that `poll` has completed. `pieces`, `copy_line` and their forms for a plank give just the bytes that were scanned, and a copy leaves the rest of your buffer alone.
 - **A plank has just its own lines.** It starts at the first line that you haven't had, and its lines have its number and one place after another. It ends at the first that the scanner labeled as last, or else it says that it's cut short, and the next line really is too long. Its counts of lines and bytes are right. `next_plank` gives it just when `poll` has completed that much, and takes no time.
 - **`wait` tells the truth.** It returns false only once you've had every scanned line. It reports `LineTooLong` only for a line that can't fit in all the buffers, and only after you've had the lines before it. It reports `OutOfBuffers` only if the next line doesn't fit beside the lines that you hold.
 - **So does `wait_for_plank`,** with the same rules for false and `LineTooLong`. It returns true at once if a plank is ready. It lacks buffers only if the rest of the oldest plank doesn't fit beside what you hold, and then reports `OutOfBuffers` if you hold anything, and otherwise `PlankTooLong` with that plank's number.
 - **It doesn't wake you for nothing.** When it returns true, a plank is ready or there's something to poll for. After at most two polls that collect nothing, either there's nothing to poll for or the next collects a buffer.
 - **A line that you hold never changes,** alone or in a plank. Its buffers aren't given to the scanner until you release it. The scanner writes only to buffers that it has been given, and a write changes no byte outside its own buffer.
-- **Nothing is stranded.** Whenever the ring has a filled buffer, the driver is polling or an interrupt is raised. The next `poll` then collects at least one buffer, and `wait` returns true at once. If `has_work` is false, you've had every line that has landed.
+- **Nothing is stranded.** Whenever the ring has a filled buffer and lines aren't being gathered, the driver is polling or an interrupt is raised. The next `poll` then collects at least one buffer, and `wait` returns true at once. If `has_work` is false, you've had every line that has landed, but for those that are being gathered.
+- **Gathering stops when it should, and a plank's last line never waits.** Lines are being gathered only while the ring has fewer than you asked for, none of them is labeled as last, and the scanner has another line and a buffer for it. So at 0, none ever are. The interrupt doesn't come sooner than that, unless the scanner has used every buffer that the last turn left it.
+- **Lines that are being gathered aren't work.** They don't make `has_work` true, `poll` changes nothing, and either wait ends and returns true.
 - **A turn is bounded.** `poll` ends, collects at most `budget` buffers, and takes at most `longest_turn()`.
 - **So is a release,** of a line or a plank. It ends, and takes at most `longest_release()`. By default that's 20,480 ns, which is longer than a turn.
 - **No buffer is lost.** Each is spare, in the ring, waiting to be taken or held by you, and a release returns all of its line's or plank's.
@@ -135,5 +160,5 @@ Forgetting to release a line or a plank, releasing it twice, reading it afterwar
 - **That the lines labeled as last are the ones that the feed marked, and every offset** (tests/labels.tests, tests/model.tests). The proofs about planks start from the labels.
 - **That the scanner advances the feed just once for each line, and stops only at its end** or at a line that's too long (tests/feed.tests). The proofs start from the lines that it has had. What `Planks` and `Recording` give is only tested too, and nothing is proved here for a feed of your own.
 - **That a caller's whole loop gets to the last line,** with either wait. The proofs are about one call at a time.
-- **The exact times, and the counts in `stats()`.** Handling a run of descriptors is compared with the plain driver, which handles them one by one.
+- **The exact times, and the counts in `stats()`.** Handling a run of descriptors is compared with the plain driver, which handles them one by one. That covers a wait's stopping at the very moment of the interrupt, and the times and counts at 0 being what they were without gathering. tests/gathering.tests has worked cases.
 - **That heavy loads take few interrupts,** even if you fall behind (tests/load.tests), and that the polling goes on if the conveyor has been held at any time since the last turn (tests/model.tests).
