@@ -127,17 +127,20 @@ Beside the buffers' bytes, a driver takes 81 bytes for each buffer and 12 for ea
 
 ## What's proved
 These hold for all settings, timings and traffic, however many lines you gather, with either of the package's feeds, and in whatever order you make the calls. They're about calls that return, so they don't rule out a panic. The time limits are in virtual time, and each is for one call.
+
+Two things that the rules below lean on are only tested: that the scanner labels as last just the lines that your feed marked, along with its final one, and that a wait stops the clock at the interrupt, and no later.
 - **Every line arrives once, whole and in order.** `next_line` and `next_plank` between them give the scanned lines in order, each with its number and size, and `next_line` keeps back none that `poll` has completed. `pieces`, `copy_line` and their forms for a plank give just the bytes that were scanned, and a copy leaves the rest of your buffer alone.
-- **A plank has just its own lines.** It starts at the first line that you haven't had, and its lines have its number and one place after another. It ends at the first that the scanner labeled as last, or else it says that it's cut short, and the next line really is too long. Its counts of lines and bytes are right. `next_plank` gives it just when `poll` has completed that much, and takes no time.
+- **A plank has just its own lines.** It starts at the first line that you haven't had, and its lines have its number and one place after another. It ends at the first line that's labeled as last, or else it says that it's cut short, and the next line really is too long. Its counts of lines and bytes are right. `next_plank` gives it just when `poll` has completed that much, and takes no time.
 - **`wait` tells the truth.** It returns false only once you've had every scanned line. It reports `LineTooLong` only for a line that can't fit in all the buffers, and only after you've had the lines before it. It reports `OutOfBuffers` only if the next line doesn't fit beside the lines that you hold.
-- **So does `wait_for_plank`,** with the same rules for false and `LineTooLong`. It returns true at once if a plank is ready. It lacks buffers only if the rest of the oldest plank doesn't fit beside what you hold, and then reports `OutOfBuffers` if you hold anything, and otherwise `PlankTooLong` with that plank's number.
-- **It doesn't wake you for nothing.** When it returns true, a plank is ready or there's something to poll for. After at most two polls that collect nothing, either there's nothing to poll for or the next collects a buffer.
+- **`wait_for_plank` tells the truth too,** with the same rules for false and `LineTooLong`. It returns true at once if a plank is ready. It lacks buffers only if the rest of the oldest plank doesn't fit beside what you hold, and then reports `OutOfBuffers` if you hold anything, and otherwise `PlankTooLong` with that plank's number.
+- **A wait doesn't wake you for nothing.** When one returns true, there's something to poll for, or else a line is ready for `wait`, or a plank for `wait_for_plank`. After at most two polls in a row that collect nothing, either there's nothing to poll for or the next collects a buffer.
 - **A line that you hold never changes,** alone or in a plank. Its buffers aren't given to the scanner until you release it. The scanner writes only to buffers that it has been given, and a write changes no byte outside its own buffer.
 - **Nothing is stranded.** Whenever the ring has a filled buffer and lines aren't being gathered, the driver is polling or an interrupt is raised. The next `poll` then collects at least one buffer, and `wait` returns true at once. If `has_work` is false, you've had every line that has landed, but for those that are being gathered.
-- **Gathering stops when it should, and a plank's last line never waits.** Lines are being gathered only while the ring has fewer than you asked for, none of them is labeled as last, and the scanner has another line and a buffer for it. So at 0, none ever are. The interrupt doesn't come sooner than that, unless the scanner has used every buffer that the last turn left it.
+- **A plank's last line never waits for later lines to be gathered.** Gathering is over once the ring has a line that's labeled as last. It's also over once the ring has as many whole lines as you asked for, or the scanner has no buffer or no next line that fits. At 0, nothing is ever gathered.
+- **The interrupt isn't early.** It's raised only for one of those reasons, or when the scanner has filled every buffer that the ring had at the end of the last turn.
 - **Lines that are being gathered aren't work.** They don't make `has_work` true, `poll` changes nothing, and either wait ends and returns true.
 - **A turn is bounded.** `poll` ends, collects at most `budget` buffers, and takes at most `longest_turn()`.
-- **So is a release,** of a line or a plank. It ends, and takes at most `longest_release()`. By default that's 20,480 ns, which is longer than a turn.
+- **A release is bounded,** of a line or a plank. It ends, and takes at most `longest_release()`. By default that's 20,480 ns, which is longer than a turn.
 - **No buffer is lost.** Each is spare, in the ring, waiting to be taken or held by you, and a release returns all of its line's or plank's.
 - **A held conveyor moves again.** After any call, the driver has no spare buffer that the ring has room for. If the ring had room, a release leaves the scanner with a buffer, and a held scanner that has one fills it in the next `spend`, however short.
 - **The driver never sits waiting for an interrupt while the conveyor is held,** or while the scanner has no buffer.
