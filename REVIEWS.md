@@ -55,3 +55,21 @@ These are all in README.md or NOTES.md already, and each could hurt a user.
 - Four million lines took under a second with each of: a ring of 1 or a million, a budget of 1 or no limit, a million lines held, a grader that falls behind, and five amounts to gather. Two lines of 4.4 GB passed too.
 - README.md's two programs work from another project, and its table's interrupts and delays are right.
 - Three slips were put in a copy, to see what the proofs catch. A wrong size for a plank is caught, though `stet prove` prints "Not proved" for the steps of that loop in bundles.stet. A wait that sleeps a second past the interrupt isn't, and nor is a scanner that ignores the feed's marks. README.md lists both as only tested.
+
+## 2027-01-07, again, at b680af4
+No new bug was found. The one above is still there: its program still can't be released.
+
+### For the owner to decide
+None of these breaks a stated rule, and each could hurt a user.
+- **A feed can't report that it failed, so a plank that's broken off looks whole.** `advance` isn't allowed to fail, and the driver never gives the feed back. So a feed that can't read its input has to panic or end, and its final line then ends the plank. With a file for each line, planks of 5 and the eighth of ten files missing, a grader got a plank of 5 lines, one of 2 that wasn't cut short, and then false from the wait.
+- **A grader that takes only planks spins for good if it loops on `has_work` or `wait`.** NOTES.md says "Loop on `has_work` or a wait", but only `wait_for_plank` will do, since the others count an unfinished plank's lines as work. With one plank, 5,000 ns between lines and 3,000 buffers, a million rounds of `poll` and `next_plank` left the clock at 2,002,880 ns, with one line scanned. The ticket for planks asked for `wait` to be like this.
+- **Under a seeded `Random`, a driver can take another's line for its own.** README.md says that the check rests on random ids. Two drivers were each made under a provider with the same seed, as someone who wants runs to repeat might do, and each lent its first line. Asked for the other's line, one gave the bytes of its own, and both wrong releases went through without a panic.
+
+### What was tried
+- 100,000 generated runs, each repeated with one thing changed: all times multiplied by 1,000, lines and buffers 7 times as large, each `spend` cut in two, or a start 285 years into the clock. Times and all the counts agreed after every call, and the bytes were right. The final line always landed in the call that the gaps, the transfers and `held_time` add up to.
+- 500 of those runs gave the same results through `stet run`, under valgrind, and as a library for Python, JavaScript and WebAssembly.
+- The compiler refuses each way that was tried of dropping a line, such as through a List, a Deque, a Map, a Box, an optional or a failing `wait`. It also refuses reading a list of pieces after the release.
+- `stet release` passes for the package, for README.md's two programs, and for callers with a recording, five drivers in tasks, a `never allocates` claim, or a feed that wraps `Planks`, draws random gaps or reads files. `stet prove deps` passes in a program that imports it.
+- 4,320 mixes of ring, buffers, budget, traffic, work and gathering delivered every line, and each flood took one interrupt.
+- Four million recorded lines, in planks of 1 to 500,000, took under 6 seconds with up to a million planks held, released at random and read at random places.
+- The demo prints README.md's table exactly, and the benchmark's time and memory are as it says.
