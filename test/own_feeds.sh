@@ -75,4 +75,45 @@ fn main() {
 }
 END
 
+# No proof can call a method that uses a port, so this one ships only if a release asks for none of
+# the package's proofs. That's why a function with a `proved require` is `internal`, and not `pub`.
+ships '1 planks, 8 bytes' <<'END'
+import mill/scanring { Driver, Feed, Nanos }
+
+type Logged { rows: Map<Int, Text>, at: Int = -1 }
+
+Logged is Feed {
+  fn advance(edit self) -> Nanos? {
+    @at += 1
+    if @rows.has(@at) { Random.below(10) } else { none }
+  }
+
+  fn line(self) -> [u8] {
+    Log.line("reading row {@at}")
+    @rows[@at].bytes
+  }
+}
+
+fn main() {
+  var driver = Driver(Logged { rows: Map.of_pairs([(0, "oak"), (1, "birch")]) })
+  var planks = 0, bytes = 0, out = [u8(0); 5]
+  while driver.wait_for_plank() {
+    _ = driver.poll()
+    while driver.next_plank() is some(plank) {
+      planks += 1
+      for place in 0..plank.line_count() {
+        driver.copy_line_at(plank, place, edit out)
+        bytes += driver.line_at(plank, place).size
+      }
+
+      driver.release_plank(take plank)
+    }
+
+    driver.spend(1)
+  }
+
+  Console.print("{planks} planks, {bytes} bytes")
+}
+END
+
 exit $status
