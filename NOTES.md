@@ -15,6 +15,7 @@
 8. Waiting for a plank never sleeps while one is ready, and a loop of waiting, polling and taking planks never spins without end.
 9. A plank's last line never waits for later lines to be gathered.
 10. Gathering 0 lines, every virtual time and count is as it was before lines could be gathered.
+11. A program with a correct feed of its own can be released as it's written, with no claims or checks added to the feed.
 
 ## Other rules
 - An empty line is a line, and takes one buffer.

@@ -40,7 +40,9 @@ A program that forgets to release a line, releases it twice or reads it afterwar
 
 When the buffers run out, the scanner holds the conveyor, and the driver keeps polling, so falling behind doesn't bring more interrupts. If you have the buffers that the next line needs, `wait` fails with `OutOfBuffers`, so release a line and carry on. It fails with `LineTooLong` at a line of more than `buffer_count * buffer_size` bytes.
 
-The lines come from a feed. `Planks` makes up bursts from a seed, and `Recording` plays back a list of `Scan { gap, bytes }`. For another source, give your own type the methods `advance` and `line` of `Feed`, in feed.stet.
+The lines come from a feed. `Planks` makes up bursts from a seed, and `Recording` plays back a list of `Scan { gap, bytes }`. For another source, give your own type the methods `advance` and `line` of `Feed`, in feed.stet. The scanner calls `line` only for the line that `advance` last moved to, so it needs no check of its own, and your program can be released with no claims.
+
+If you do put a claim on a function that takes a driver, your release proves the package's claims again for your feed, which can take a minute or two. That needs a `line` that uses no port, so do any reading or logging in `advance`.
 
 ## Taking whole planks
 A feed can mark a line as its plank's last. `Planks` marks each plank's, a recording has `mark_last(line_number)`, and a feed of your own can add `is_marked_last`. A feed's final line ends its plank, marked or not. Planks are numbered from 0, and so are the places in each. A line's offset is the sum of the feed's gaps since its plank's first line, and holding the conveyor doesn't change it.
@@ -162,6 +164,7 @@ Forgetting to release a line or a plank, releasing it twice, reading it afterwar
 - **That proper use never panics,** and so that a line that you hold is never refused, and a plank's is always found. Generated callers keep and return lines and planks (tests/model.tests). test/millions.stet checks every byte of five million lines, and test/many_planks.stet of ten million in planks of up to a million.
 - **That the lines labeled as last are the ones that the feed marked, and every offset** (tests/labels.tests, tests/model.tests). The proofs about planks start from the labels.
 - **That the scanner advances the feed just once for each line, and stops only at its end** or at a line that's too long (tests/feed.tests). The proofs start from the lines that it has had. What `Planks` and `Recording` give is only tested too, and nothing is proved here for a feed of your own.
+- **That a program with a feed of its own can be released.** test/own_feeds.sh releases three. proved.stet also makes the proofs for a feed that may panic, loop and recurse, so that they don't come to need more of yours.
 - **That a caller's whole loop gets to the last line,** with either wait. The proofs are about one call at a time.
 - **The exact times, and the counts in `stats()`.** Handling a run of descriptors is compared with the plain driver, which handles them one by one. That covers a wait's stopping at the very moment of the interrupt, and the times and counts at 0 being what they were without gathering. tests/gathering.tests has worked cases.
 - **That heavy loads take few interrupts,** even if you fall behind (tests/load.tests), and that the polling goes on if the conveyor has been held at any time since the last turn (tests/model.tests).

@@ -83,7 +83,7 @@ pub fn Buffers.mark_posted(edit self, count: Size) {
 }
 
 // Adds buffers that have been collected to the queue.
-pub inline fn Buffers.enqueue(edit self, run: Run, landed: ProofOnly<List<Landing>>) {
+internal inline fn Buffers.enqueue(edit self, run: Run, landed: ProofOnly<List<Landing>>) {
   proved require @log.can_append(run, landed) and are_given(@log.landings + landed, @spares.given)
   claim @log.landings == old @log.landings + landed
 
@@ -120,7 +120,7 @@ proof fn Buffers.is_not_lent(self, ticket: Int) {
 }
 
 // Makes a lent line's buffers spare again.
-pub inline fn Buffers.take_back(edit self, chain: Chain) {
+internal inline fn Buffers.take_back(edit self, chain: Chain) {
   proved require chain.line_number >= 0
 
   (at, count) = @log.end_loan(chain)
@@ -145,7 +145,7 @@ pub spec fn Buffers.bytes_of(self, chain: Chain) -> [u8] {
   @memory.joined(@log.buffers, at, @log.bytes_left.get(at) else 0)
 }
 
-pub inline fn Buffers.pieces(self, chain: Chain) -> Pieces {
+internal inline fn Buffers.pieces(self, chain: Chain) -> Pieces {
   from self
   proved require chain.line_number >= 0
   claim @log.has_lent(chain) and result.unread() == @bytes_of(chain)

@@ -101,7 +101,7 @@ pub fn Bundles.lend<F: Feed>(edit self, edit machine: Machine<F>) -> Bundle? {
 }
 
 // The bundle's nth line. Its buffers are side by side in the log, wherever packing has moved them.
-pub inline fn Bundles.find(self, log: Log, bundle: Bundle, n: Int) -> (Chain, Label) {
+internal inline fn Bundles.find(self, log: Log, bundle: Bundle, n: Int) -> (Chain, Label) {
   proved require bundle.first.line_number >= 0 and n >= 0
 
   slot = @slots[log.buffers[log.find(bundle.first) + n]]
@@ -116,7 +116,7 @@ pub inline fn Bundles.find(self, log: Log, bundle: Bundle, n: Int) -> (Chain, La
 }
 
 // The first line goes back last, since the others are found from it.
-pub fn Bundles.take_back<F: Feed>(self, edit machine: Machine<F>, bundle: Bundle) {
+internal fn Bundles.take_back<F: Feed>(self, edit machine: Machine<F>, bundle: Bundle) {
   proved require bundle.first.line_number >= 0 and bundle.line_count > 0
   spec before = old machine
   spec scanned = before.scanner.scanned

@@ -37,7 +37,6 @@ pub Recording is Feed {
     gap
   }
 
-  // The proofs name this call, so it has an answer even before the first line.
   fn line(self) -> [u8] {
     if @played == 0 { [] } else { @scans[@played - 1].bytes }
   }

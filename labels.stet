@@ -112,7 +112,7 @@ pub fn Labels.has_recent_last(self, count: Int) -> Bool {
 }
 
 // The label of the line that came `age` lines before the next.
-pub inline fn Labels.recent(self, age: Int) -> Label {
+internal inline fn Labels.recent(self, age: Int) -> Label {
   proved require 0 < age <= @slots.size
   claim if age <= @history.size { result == @history[@history.size - age] }
 

@@ -179,7 +179,7 @@ pub spec fn Log.can_append(self, run: Run, landed: [Landing]) -> Bool {
     }
 }
 
-pub inline fn Log.append(edit self, run: Run, landed: ProofOnly<List<Landing>>) {
+internal inline fn Log.append(edit self, run: Run, landed: ProofOnly<List<Landing>>) {
   proved require @can_append(run, landed)
   claim @landings == old @landings + landed
   claim @queue().start == (old self).queue().start
@@ -196,7 +196,7 @@ pub inline fn Log.append(edit self, run: Run, landed: ProofOnly<List<Landing>>) 
 // Drops the lines that have come back, once they're over half of the log. So the log needs at most
 // two entries for each buffer, and fewer entries are moved than dropped. `needed` is how many
 // buffers are queued or lent. Lines that were side by side stay so, which a bundle relies on.
-pub fn Log.make_room(edit self, needed: Int) {
+internal fn Log.make_room(edit self, needed: Int) {
   proved require needed == @queue().size() + @lent_buffers()
   claim @queue() == (old self).queue()
   claim every chain: Chain { @has_lent(chain) == (old self).has_lent(chain) }
@@ -324,7 +324,7 @@ pub spec fn Log.is_after_lending(self, before: Log, chain: Chain) -> Bool {
 }
 
 // Where a lent line's chain is in the log.
-pub inline fn Log.find(self, chain: Chain) -> Int {
+internal inline fn Log.find(self, chain: Chain) -> Int {
   proved require chain.line_number >= 0
   claim @has_lent(chain) and result == @entry_of(chain)
   claim is_entered(@buffers, @bytes_left, result, @landings, @spans[chain.first])
@@ -335,7 +335,7 @@ pub inline fn Log.find(self, chain: Chain) -> Int {
 }
 
 // The chain of the lent line that starts in this buffer.
-pub inline fn Log.lent_chain(self, first: BufferId, line_number: Int) -> Chain {
+internal inline fn Log.lent_chain(self, first: BufferId, line_number: Int) -> Chain {
   proved require line_number >= 0
   claim @has_lent(result) and result.line_number == line_number
   claim result.size == @bytes_left[@entry_of(result)]
@@ -345,7 +345,7 @@ pub inline fn Log.lent_chain(self, first: BufferId, line_number: Int) -> Chain {
 }
 
 // Ends a line's loan, and returns where its chain is and how long.
-pub inline fn Log.end_loan(edit self, chain: Chain) -> (Int, Int) {
+internal inline fn Log.end_loan(edit self, chain: Chain) -> (Int, Int) {
   proved require chain.line_number >= 0
   spec span = (old @spans)[chain.first]
   claim (old self).has_lent(chain) and @spans == (old @spans).with_item_at(chain.first, Span {})

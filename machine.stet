@@ -131,7 +131,7 @@ pub proof fn Machine.keeps_labels(self) {
 }
 
 // The ring starts full, so the scanner needn't wait for the driver's first turn.
-pub fn Machine.new(
+internal fn Machine.new(
   take feed: F,
   take ring: Ring,
   take buffers: Buffers,
@@ -278,7 +278,7 @@ pub inline fn Machine.lend(edit self) -> Chain? {
   @buffers.lend()
 }
 
-pub inline fn Machine.take_back(edit self, chain: Chain) {
+internal inline fn Machine.take_back(edit self, chain: Chain) {
   proved require chain.line_number >= 0
   claim chain.line_number < @scanner.scanned.size and @buffers.has_spare()
   claim @buffers.log.lent_buffers()

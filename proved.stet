@@ -53,6 +53,9 @@ pub Words is Feed {
   fn is_marked_last(self) -> Bool { is_odd(@at) }
 }
 
-fn is_odd(n: Int) -> Bool { n > 0 and not is_odd(n - 1) }
+fn is_odd(n: Int) -> Bool {
+  // allow(may-not-terminate): it counts down to 0, and is never run.
+  n > 0 and not is_odd(n - 1)
+}
 
 pub fn round_of_words(edit driver: Driver<Words>, edit out: [u8]) { round(edit driver, edit out) }

@@ -73,13 +73,14 @@ spec fn Scanner.has_split(self, memory: Memory, written: Int) -> Bool {
     }
 }
 
-// The conveyor stops only when the feed has ended, or at a line that's really too long.
+// The conveyor stops only when the feed has ended, or at a line that's really too long. A
+// user's `line` may be right without being proved to return, so this only asks what it gives if so.
 pub spec fn Scanner.is_at_line(self, capacity: Int) -> Bool {
   match @conveyor {
     :finished => @scanned.size == @lines
     :running | :held => @scanned.size == @lines + 1
-      and @scanned[@lines] == @feed.line()
       and @scanned[@lines].size <= capacity
+      and if @feed.line() returns line { @scanned[@lines] == line }
     :jammed(line) => @scanned.size == @lines + 1
       and line.line_number == @lines
       and line.size == @scanned[@lines].size > capacity
@@ -151,7 +152,7 @@ inline fn Scanner.should_interrupt(self, ring: Ring) -> Bool {
 }
 
 // The label of a line that has landed whole. It's kept at least until the line has been lent.
-pub inline fn Scanner.label(self, line_number: Int) -> Label {
+internal inline fn Scanner.label(self, line_number: Int) -> Label {
   proved require @has_labeled() and 0 <= line_number < @lines <= line_number + @labels.capacity()
   claim result == @labels.history[line_number]
 
@@ -275,19 +276,22 @@ simd fn Scanner.write_run(
   loop {
     decreases statuses.size - count
     invariant @conveyor is :running and @follows(old self)
+    invariant if was_in_step { @has_split(memory, written) }
 
     // Each buffer so far has been written, and its descriptor says with what.
     invariant are_landed(old memory.landings, memory.landings, buffers, statuses, count)
 
     spec count_before = count
-    var rest = @feed.line()[written..], is_whole = false
+    line = @feed.line()
+    prove if was_in_step { line == @scanned[@lines] }
+    var rest = line[written..], is_whole = false
     while count < statuses.size and scanner_owns(statuses[count]) and due <= now {
       decreases statuses.size - count
 
       // Each descriptor so far was the scanner's, and none after them has changed.
       invariant is_given_back(old statuses, statuses, count) and (count > 0 or due <= now)
       invariant count >= count_before and not is_whole
-      invariant if was_in_step { @has_split(memory, @feed.line().size - rest.size) }
+      invariant if was_in_step { @has_split(memory, line.size - rest.size) }
 
       holds += Int(due <= posted_at)
       held_time += max(due, posted_at) - due
@@ -315,7 +319,7 @@ simd fn Scanner.write_run(
     }
 
     if not is_whole {
-      @written = @feed.line().size - rest.size
+      @written = line.size - rest.size
       break
     }
 
@@ -397,10 +401,10 @@ inline fn Scanner.start_line(edit self, capacity: Size) -> Nanos? {
     return none
   }
 
-  @scanned = proof_only(@scanned + [@feed.line()])
-  size = @feed.line().size
-  if size > capacity {
-    @conveyor = :jammed(LineTooLong { line_number: @lines, size, capacity })
+  line = @feed.line()
+  @scanned = proof_only(@scanned + [line])
+  if line.size > capacity {
+    @conveyor = :jammed(LineTooLong { line_number: @lines, size: line.size, capacity })
     return none
   }
 

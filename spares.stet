@@ -76,7 +76,7 @@ pub fn Spares.pop(edit self, count: Size) {
 }
 
 // Takes back the `count` buffers that start at `buffers[at]`, which were given out for `tickets`.
-pub inline fn Spares.push(
+internal inline fn Spares.push(
   edit self,
   buffers: [BufferId],
   at: Int,
