@@ -271,3 +271,57 @@ test "a feed of no lines has no plank to wait for" {
   var driver = Driver(Unmarked { lines_left: 0 })
   expect not driver.wait_for_plank() and driver.now() == 0
 }
+
+// It has planks of five lines, and can't go on after `readable` lines.
+type Failing { readable: Size, breaks_off: Bool = true, given: Size = 0 }
+
+Failing is Feed {
+  fn advance(edit self) -> Nanos? {
+    if @given == @readable { return none }
+    @given += 1
+    1_000
+  }
+
+  fn line(self) -> [u8] { "oak" }
+
+  fn is_marked_last(self) -> Bool { @given % 5 == 0 }
+
+  fn has_broken_off(self) -> Bool { @breaks_off }
+}
+
+test "a feed that breaks off cuts its plank short, and one that just ends doesn't" {
+  breaks_off = each(false, true)
+  var grader = Grader(Failing { readable: 7, breaks_off })
+  expect grader.fetch() == :plank(Told { number: 0, lines: 5, size: 15 })
+  expect grader.fetch() == :plank(Told { number: 1, lines: 2, size: 6, is_cut_short: breaks_off })
+  expect not grader.driver.line_at(grader.held[1], 0).is_last
+  expect grader.driver.line_at(grader.held[1], 1).is_last == not breaks_off
+  expect grader.fetch() is :finished
+  grader.finish()
+}
+
+test "a feed that breaks off between planks cuts none short" {
+  var grader = Grader(Failing { readable: 5 })
+  expect grader.fetch() == :plank(Told { number: 0, lines: 5, size: 15 })
+  expect grader.fetch() is :finished
+  grader.finish()
+}
+
+test "a feed that breaks off before its first line leaves nothing to wait for" {
+  var driver = Driver(Failing { readable: 0 })
+  expect not driver.wait() and not driver.wait_for_plank() and driver.now() == 0
+}
+
+test "a break ends the gathering, and the lines that weren't taken singly come cut short" {
+  var feed = recording([(100_000, 10), (100_000, 10)])
+  feed.break_off_after_scans()
+  var grader = Grader { driver: Driver(feed, lines_to_gather: 20), held: [] }
+  grader.driver.spend(150_000)
+  expect grader.wait_for_plank() and grader.driver.now() == 200_200
+  expect grader.driver.poll() == 2 and grader.driver.now() == 202_980
+
+  grader.skip_line()
+  expect grader.ask() == Told { number: 0, first_place: 1, lines: 1, size: 10, is_cut_short: true }
+  expect not grader.wait_for_plank() and grader.driver.stats().interrupts == 1
+  grader.finish()
+}
