@@ -18,6 +18,7 @@ data World {
   budget: Few,
   costs: [Brief; 4],
   lines: List<(Brief, LineSize, Bool)>,  // Each has a gap, a size and perhaps a mark.
+  breaks_off: Bool,                      // Whether the feed breaks off after those, or just ends.
 }
 
 // A release picks one of the lines or planks that the caller has.
@@ -71,6 +72,8 @@ fn Caller.new(world: World, lines_to_gather: Size) -> Caller {
     if is_marked { feed.mark_last(number) }
   }
 
+  if world.breaks_off { feed.break_off_after_scans() }
+
   infos = List.filled_by(expected.size, number => world.info(number))
   driver = Driver(feed, settings, lines_to_gather)
   Caller { settings, lines_to_gather, driver, expected, infos, too_long }
@@ -85,7 +88,7 @@ fn World.info(self, number: Int) -> LineInfo {
     plank_number: @lines[..number].count(line => line.2),
     place: number - first,
     offset: @lines[first + 1..number + 1].sum(line => line.0),
-    is_last: is_marked or number == @lines.size - 1,
+    is_last: is_marked or (number == @lines.size - 1 and not @breaks_off),
   }
 }
 
@@ -351,6 +354,7 @@ test "so it does over a long run" (seed: u32) {
     budget: 1 + rng.below(5),
     costs: [rng.below(31), rng.below(31), rng.below(31), rng.below(31)],
     lines,
+    breaks_off: rng.below(2) == 0,
   }
 
   run_each_way(world, gathered: 1 + rng.below(5), steps)

@@ -215,9 +215,17 @@ type Pair {
   plain_planks: List<List<PlainLine>> = [],
 }
 
-fn Pair.new(scans: [Scan], settings: Settings, lines_to_gather: Size, marked: [Int] = []) -> Pair {
+// The plain driver isn't told of a break, since every time and count is as if the feed had ended.
+fn Pair.new(
+  scans: [Scan],
+  settings: Settings,
+  lines_to_gather: Size,
+  marked: [Int] = [],
+  breaks_off: Bool = false,
+) -> Pair {
   var feed = Recording(copy scans)
   for number in marked { feed.mark_last(number) }
+  if breaks_off { feed.break_off_after_scans() }
   Pair {
     driver: Driver(feed, settings, lines_to_gather),
     plain: PlainDriver(copy scans, copy marked, settings, lines_to_gather),
@@ -362,7 +370,8 @@ fn compare_generated(seed: u32, most_buffers: Int, largest_buffer: Int, lines: I
   }
 
   for lines_to_gather in [0, 1 + up_to(edit rng, most_buffers)] {
-    compare_calls(Pair(scans, settings, lines_to_gather, marked), edit rng, most_buffers)
+    pair = Pair(scans, settings, lines_to_gather, marked, breaks_off: rng.below(2) == 0)
+    compare_calls(take pair, edit rng, most_buffers)
   }
 }
 
