@@ -16,6 +16,7 @@
 9. A plank's last line never waits for later lines to be gathered.
 10. Gathering 0 lines, every virtual time and count is as it was before lines could be gathered.
 11. A program with a correct feed of its own can be released as it's written, with no claims or checks added to the feed.
+12. A plank that my feed says it broke off in is never given as whole.
 
 ## Other rules
 - An empty line is a line, and takes one buffer.
@@ -31,6 +32,7 @@
 - A release refills the ring at once, and takes virtual time for each descriptor that it refills. Taking and reading a line or a plank take none.
 - A plank has at least one line. If I've taken all of its lines singly, the next plank that I get is the one after it.
 - A line that's too long doesn't end the plank before it, even as the feed's final line. Only a mark on the line before it does.
+- The scanner reads no further than a line that's too long, so it never learns of a break after one.
 - A wait fails for want of buffers as soon as the scanner has none, even if its next line isn't due yet.
 - While I hold anything, a wait that lacks buffers fails as out of buffers, even if the plank will turn out to be too long.
 - The clock holds about 292 years, and running it past that is a panic. So is a line that would be due after that, as soon as the line before it lands.

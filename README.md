@@ -45,7 +45,7 @@ The lines come from a feed. `Planks` makes up bursts from a seed, and `Recording
 If you do put a claim on a function that takes a driver, your release proves the package's claims again for your feed, which can take a minute or two. That needs a `line` that uses no port, so do any reading or logging in `advance`.
 
 ## Taking whole planks
-A feed can mark a line as its plank's last. `Planks` marks each plank's, a recording has `mark_last(line_number)`, and a feed of your own can add `is_marked_last`. A feed's final line ends its plank, marked or not. Planks are numbered from 0, and so are the places in each. A line's offset is the sum of the feed's gaps since its plank's first line, and holding the conveyor doesn't change it.
+A feed can mark a line as its plank's last. `Planks` marks each plank's, a recording has `mark_last(line_number)`, and a feed of your own can add `is_marked_last`. If a feed just ends, its final line ends its plank, marked or not. Planks are numbered from 0, and so are the places in each. A line's offset is the sum of the feed's gaps since its plank's first line, and holding the conveyor doesn't change it.
 
 This grader finds how far along each plank its widest line lies.
 
@@ -84,6 +84,11 @@ fn main() {
 | `wait_for_plank()` | Runs the clock on until a plank is ready or there's something to poll for, or returns false once you've had every line. |
 
 If `wait_for_plank` can't go on for want of buffers, it fails with `OutOfBuffers` if you hold a line or a plank, and otherwise with `PlankTooLong`, which has the `plank_number`. Nothing is lost, so take and release lines singly until the rest fits. If a line that's too long stops the scanner, the untaken lines of its plank before it come as a plank that's cut short, and then either wait fails with `LineTooLong`.
+
+## When a feed breaks off
+A feed that can't give its next line returns none from `advance`, and adds a method `has_broken_off` that's then true. The scanner asks once, straight after that none. A recording has `break_off_after_scans()`. A feed that wraps another has to pass the answer on.
+
+Every line before the break arrives, and is last only if it was marked. The untaken lines of an unfinished plank, if any, come as a plank that's cut short. Once you've had every line, either wait returns false. Every time and count is as if the feed had ended there.
 
 ## Gathering lines for each interrupt
 A grader that keeps up with the scanner is interrupted for every line. To have that time back, tell the driver how many lines to gather, which can be any number from 0 up.
@@ -130,9 +135,9 @@ Beside the buffers' bytes, a driver takes 81 bytes for each buffer and 12 for ea
 ## What's proved
 These hold for all settings, timings and traffic, however many lines you gather, with either of the package's feeds, and in whatever order you make the calls. They're about calls that return, so they don't rule out a panic. The time limits are in virtual time, and each is for one call.
 
-Two things that the rules below lean on are only tested: that the scanner labels as last just the lines that your feed marked, along with its final one, and that a wait stops the clock at the interrupt, and no later.
+Two things that the rules below lean on are only tested: that the scanner labels as last just the lines that your feed marked, along with the final one of a feed that ends without breaking off, and that a wait stops the clock at the interrupt, and no later.
 - **Every line arrives once, whole and in order.** `next_line` and `next_plank` between them give the scanned lines in order, each with its number and size, and `next_line` keeps back none that `poll` has completed. `pieces`, `copy_line` and their forms for a plank give just the bytes that were scanned, and a copy leaves the rest of your buffer alone.
-- **A plank has just its own lines.** It starts at the first line that you haven't had, and its lines have its number and one place after another. It ends at the first line that's labeled as last, or else it says that it's cut short, and the next line really is too long. Its counts of lines and bytes are right. `next_plank` gives it just when `poll` has completed that much, and takes no time.
+- **A plank has just its own lines.** It starts at the first line that you haven't had, and its lines have its number and one place after another. It ends at the first line that's labeled as last, or else it says that it's cut short, and either the next line really is too long or it has the last line before a break. Its counts of lines and bytes are right. `next_plank` gives it just when `poll` has completed that much, and takes no time.
 - **`wait` tells the truth.** It returns false only once you've had every scanned line. It reports `LineTooLong` only for a line that can't fit in all the buffers, and only after you've had the lines before it. It reports `OutOfBuffers` only if the next line doesn't fit beside the lines that you hold.
 - **`wait_for_plank` tells the truth too,** with the same rules for false and `LineTooLong`. It returns true at once if a plank is ready. It lacks buffers only if the rest of the oldest plank doesn't fit beside what you hold, and then reports `OutOfBuffers` if you hold anything, and otherwise `PlankTooLong` with that plank's number.
 - **A wait doesn't wake you for nothing.** When one returns true, there's something to poll for, or else a line is ready for `wait`, or a plank for `wait_for_plank`. After at most two polls in a row that collect nothing, either there's nothing to poll for or the next collects a buffer.
@@ -162,9 +167,9 @@ Forgetting to release a line or a plank, releasing it twice, reading it afterwar
 
 ## What's only tested
 - **That proper use never panics,** and so that a line that you hold is never refused, and a plank's is always found. Generated callers keep and return lines and planks (tests/model.tests). test/millions.stet checks every byte of five million lines, and test/many_planks.stet of ten million in planks of up to a million.
-- **That the lines labeled as last are the ones that the feed marked, and every offset** (tests/labels.tests, tests/model.tests). The proofs about planks start from the labels.
+- **That the lines labeled as last are the ones that the feed marked, and every offset** (tests/labels.tests, tests/model.tests). That includes a break's not making a line last, and so that a plank that's broken off is never given as whole. The proofs about planks start from the labels.
 - **That the scanner advances the feed just once for each line, and stops only at its end** or at a line that's too long (tests/feed.tests). The proofs start from the lines that it has had. What `Planks` and `Recording` give is only tested too, and nothing is proved here for a feed of your own.
 - **That a program with a feed of its own can be released.** test/own_feeds.sh releases three. proved.stet also makes the proofs for a feed that may panic, loop and recurse, so that they don't come to need more of yours.
 - **That a caller's whole loop gets to the last line,** with either wait. The proofs are about one call at a time.
-- **The exact times, and the counts in `stats()`.** Handling a run of descriptors is compared with the plain driver, which handles them one by one. That covers a wait's stopping at the very moment of the interrupt, and the times and counts at 0 being what they were without gathering. tests/gathering.tests has worked cases.
+- **The exact times, and the counts in `stats()`.** Handling a run of descriptors is compared with the plain driver, which handles them one by one. That covers a wait's stopping at the very moment of the interrupt, the times and counts at 0 being what they were without gathering, and a break's changing none of them. tests/gathering.tests has worked cases.
 - **That heavy loads take few interrupts,** even if you fall behind (tests/load.tests), and that the polling goes on if the conveyor has been held at any time since the last turn (tests/model.tests).

@@ -59,7 +59,7 @@ pub fn Bundles.lend<F: Feed>(edit self, edit machine: Machine<F>) -> Bundle? {
   }
 
   claim if result is some(bundle) and bundle.is_cut_short {
-    machine.scanner.conveyor is :jammed(line) and line.line_number == bundle.end()
+    machine.scanner.has_stopped_short() and machine.scanner.lines == bundle.end()
   }
 
   if not machine.has_plank() { return none }

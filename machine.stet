@@ -241,11 +241,11 @@ pub simd fn Machine.collect(edit self, limit: Int) -> Size {
   count
 }
 
-// A queued line is its plank's last, or the last before one that's too long.
+// A queued line is its plank's last, or the last before a break or a line that's too long.
 pub spec fn Machine.is_plank_ready(self) -> Bool {
   log = @buffers.log
   has_last(@scanner.labels.history, log.lent_lines, log.whole_lines)
-    or (@scanner.conveyor is :jammed(line) and log.lent_lines < log.whole_lines == line.line_number)
+    or (@scanner.has_stopped_short() and log.lent_lines < log.whole_lines == @scanner.lines)
 }
 
 // Only the two ends of the queue are read, so asking costs no more for a long plank.
@@ -263,7 +263,7 @@ pub fn Machine.has_plank(self) -> Bool {
   newest = @scanner.label(@buffers.log.whole_lines - 1)
   newest.is_last
     or newest.plank_number > oldest.plank_number
-    or (@scanner.conveyor is :jammed(_) and @buffers.log.whole_lines == @scanner.lines)
+    or (@scanner.has_stopped_short() and @buffers.log.whole_lines == @scanner.lines)
 }
 
 pub inline fn Machine.lend(edit self) -> Chain? {

@@ -27,7 +27,7 @@ LineTooLong is Shown {
   }
 }
 
-pub type Conveyor = running | held | finished | jammed(LineTooLong)
+pub type Conveyor = running | held | finished | broken_off | jammed(LineTooLong)
 
 // When the scanner got each buffer that it has yet to fill. By default, that was long ago.
 pub data Posting { first_at: Int = -1, interval: Nanos = 0 }
@@ -73,11 +73,11 @@ spec fn Scanner.has_split(self, memory: Memory, written: Int) -> Bool {
     }
 }
 
-// The conveyor stops only when the feed has ended, or at a line that's really too long. A
+// The conveyor stops only when the feed has no more, or at a line that's really too long. A
 // user's `line` may be right without being proved to return, so this only asks what it gives if so.
 pub spec fn Scanner.is_at_line(self, capacity: Int) -> Bool {
   match @conveyor {
-    :finished => @scanned.size == @lines
+    :finished | :broken_off => @scanned.size == @lines
     :running | :held => @scanned.size == @lines + 1
       and @scanned[@lines].size <= capacity
       and if @feed.line() returns line { @scanned[@lines] == line }
@@ -87,7 +87,7 @@ pub spec fn Scanner.is_at_line(self, capacity: Int) -> Bool {
   }
 }
 
-// Each line that has landed has a label, and the feed's final line ends its plank.
+// Each line that has landed has a label, and a feed that just ends has ended its plank.
 pub spec fn Scanner.has_labeled(self) -> Bool {
   @labels.history.size == @lines
     and @lines_at_enabling <= @lines
@@ -141,6 +141,9 @@ pub fn Scanner.enable_interrupt(edit self) {
 pub fn Scanner.mask_interrupt(edit self) { @interrupt = :masked }
 
 pub fn Scanner.has_more(self) -> Bool { @conveyor is :running | :held }
+
+// Whether it has stopped for good without the feed's ending, and so perhaps in mid-plank.
+pub fn Scanner.has_stopped_short(self) -> Bool { @conveyor is :broken_off | :jammed(_) }
 
 // Whether a buffer that has just landed raises the interrupt. It does if the scanner can't go on,
 // since no more lines would be gathered, and those in the ring would be stranded.
@@ -397,7 +400,7 @@ inline fn Scanner.end_line(edit self, capacity: Size) -> Nanos? {
 // Returns the gap before the next line, or none if the conveyor stops.
 inline fn Scanner.start_line(edit self, capacity: Size) -> Nanos? {
   gap = @feed.advance() else {
-    @conveyor = :finished
+    @conveyor = if @feed.has_broken_off() { :broken_off } else { :finished }
     return none
   }
 

@@ -115,7 +115,7 @@ pub fn Plank.line_count(self) -> Int { @bundle.line_count }
 // How many bytes its lines have in all.
 pub fn Plank.size(self) -> Int { @bundle.size }
 
-// Whether a line that's too long stopped the scanner before the plank's last.
+// Whether the feed broke off, or a line that's too long stopped the scanner, before its last line.
 pub fn Plank.is_cut_short(self) -> Bool { @bundle.is_cut_short }
 
 // The number of its line at this place.
@@ -289,7 +289,7 @@ pub fn Driver.spend(edit self, time: Nanos) {
 }
 
 // For a caller with nothing else to do. Runs the clock on until the driver has work, and returns
-// true. It returns false once the feed has ended and the caller has had all of its lines.
+// true. It returns false once the feed has ended or broken off, and the caller has had every line.
 pub fn Driver.wait(edit self) -> Bool fails OutOfBuffers | LineTooLong {
   claim terminates
 
@@ -301,9 +301,9 @@ pub fn Driver.wait(edit self) -> Bool fails OutOfBuffers | LineTooLong {
   // Lines that are being gathered always get their interrupt.
   claim if (old self).is_gathering() { succeeds and result }
 
-  // It never wakes the caller for nothing, or says that all is done before the feed has ended.
+  // It never wakes the caller for nothing, or says that all is done while the feed has more.
   claim if succeeds {
-    if result { @has_work() } else { @machine.scanner.conveyor is :finished }
+    if result { @has_work() } else { @machine.scanner.conveyor is :finished | :broken_off }
   }
 
   // When it says that there's no more, every line has arrived, up to one that's really too long.
@@ -343,7 +343,7 @@ pub fn Driver.wait_for_plank(edit self) -> Bool fails OutOfBuffers | PlankTooLon
 
   // When it says that there's no more, every line has arrived, up to one that's really too long.
   claim if succeeds and not result {
-    @machine.scanner.conveyor is :finished and @delivered() == @scanned().size
+    @machine.scanner.conveyor is :finished | :broken_off and @delivered() == @scanned().size
   }
 
   claim if fails LineTooLong(line) {
@@ -382,12 +382,12 @@ pub spec fn Driver.plank_overflows(self) -> Bool {
     and @lent_buffers() + @machine.buffers_for_lines(@scanned()[@delivered()..]) > @buffer_count()
 }
 
-// Runs the clock on until the interrupt is raised, or returns false if the feed has ended.
+// Runs the clock on until the interrupt is raised, or returns false if the feed has no more.
 inline fn Driver.sleep(edit self) -> Bool {
   proved require not @needs_poll()
 
   match @machine.scanner.conveyor {
-    :finished => return false
+    :finished | :broken_off => return false
     :jammed(line) => fail line
     :running | :held => if not @machine.ring.can_fill() {
       proof if not @machine.buffers.has_line() { @machine.lacks_only_lent_buffers() }
@@ -573,7 +573,11 @@ pub fn Driver.next_plank(edit self) -> Plank? {
   }
 
   claim if result is some(plank) and plank.is_cut_short() {
-    @scanned()[@delivered()].size > @buffer_count() * @buffer_size()
+    if @machine.scanner.conveyor is :broken_off {
+      @delivered() == @scanned().size
+    } else {
+      @scanned()[@delivered()].size > @buffer_count() * @buffer_size()
+    }
   }
 
   claim @lent_buffers()
