@@ -90,6 +90,8 @@ A feed that can't give its next line returns none from `advance`, and adds a met
 
 Every line before the break arrives, and is last only if it was marked. The untaken lines of an unfinished plank, if any, come as a plank that's cut short. Once you've had every line, either wait returns false. Every time and count is as if the feed had ended there.
 
+So to tell a break from a normal finish, ask `driver.has_feed_broken_off()` after your loop. It's true from the moment that the line before the break lands, or from the start if there's none.
+
 ## Gathering lines for each interrupt
 A grader that keeps up with the scanner is interrupted for every line. To have that time back, tell the driver how many lines to gather, which can be any number from 0 up.
 
@@ -146,6 +148,7 @@ Two things that the rules below lean on are only tested: that the scanner labels
 - **A plank's last line never waits for later lines to be gathered.** Gathering is over once the ring has a line that's labeled as last. It's also over once the ring has as many whole lines as you asked for, or the scanner has no buffer or no next line that fits. At 0, nothing is ever gathered.
 - **The interrupt isn't early.** It's raised only for one of those reasons, or when the scanner has filled every buffer that the ring had at the end of the last turn.
 - **Lines that are being gathered aren't work.** They don't make `has_work` true, `poll` changes nothing, and either wait ends and returns true.
+- **A break strands nothing.** Once `has_feed_broken_off` is true, every line that the feed gave has landed, and none is being gathered.
 - **A turn is bounded.** `poll` ends, collects at most `budget` buffers, and takes at most `longest_turn()`.
 - **A release is bounded,** of a line or a plank. It ends, and takes at most `longest_release()`. By default that's 20,480 ns, which is longer than a turn.
 - **No buffer is lost.** Each is spare, in the ring, waiting to be taken or held by you, and a release returns all of its line's or plank's.
@@ -170,6 +173,7 @@ Forgetting to release a line or a plank, releasing it twice, reading it afterwar
 - **That the lines labeled as last are the ones that the feed marked, and every offset** (tests/labels.tests, tests/model.tests). That includes a break's not making a line last, and so that a plank that's broken off is never given as whole. The proofs about planks start from the labels.
 - **That the scanner advances the feed just once for each line, and stops only at its end** or at a line that's too long (tests/feed.tests). The proofs start from the lines that it has had. What `Planks` and `Recording` give is only tested too, and nothing is proved here for a feed of your own.
 - **That a program with a feed of its own can be released.** test/own_feeds.sh releases three. proved.stet also makes the proofs for a feed that may panic, loop and recurse, so that they don't come to need more of yours.
+- **That `has_feed_broken_off` turns true just when it should** (tests/model.tests).
 - **That a caller's whole loop gets to the last line,** with either wait. The proofs are about one call at a time.
 - **The exact times, and the counts in `stats()`.** Handling a run of descriptors is compared with the plain driver, which handles them one by one. That covers a wait's stopping at the very moment of the interrupt, the times and counts at 0 being what they were without gathering, and a break's changing none of them. tests/gathering.tests has worked cases.
 - **That heavy loads take few interrupts,** even if you fall behind (tests/load.tests), and that the polling goes on if the conveyor has been held at any time since the last turn (tests/model.tests).

@@ -24,6 +24,7 @@ fn round<F: Feed>(edit driver: Driver<F>, edit out: [u8]) {
   }
 
   driver.spend(1)
+  _ = driver.has_feed_broken_off()
   _ = driver.stats()
 }
 

@@ -573,7 +573,7 @@ pub fn Driver.next_plank(edit self) -> Plank? {
   }
 
   claim if result is some(plank) and plank.is_cut_short() {
-    if @machine.scanner.conveyor is :broken_off {
+    if @has_feed_broken_off() {
       @delivered() == @scanned().size
     } else {
       @scanned()[@delivered()].size > @buffer_count() * @buffer_size()
@@ -648,6 +648,14 @@ pub fn Driver.release_plank(edit self, take plank: Plank) {
   @check_lender(lender)
   @bundles.take_back(edit @machine, bundle)
   @machine.refill()
+}
+
+// It's true from the moment that the line before the break lands, so there may be lines to take.
+pub fn Driver.has_feed_broken_off(self) -> Bool {
+  // No line is still on its way, and none is left to wait for an interrupt that won't come.
+  claim if result { @landed() == @scanned().size and not @is_gathering() }
+
+  @machine.scanner.conveyor is :broken_off
 }
 
 pub fn Driver.stats(self) -> Stats {

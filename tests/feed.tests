@@ -22,6 +22,11 @@ StrictFeed is Feed {
     if @given == 0 or @has_ended { panic("the feed isn't at a line") }
     @bytes
   }
+
+  fn has_broken_off(self) -> Bool {
+    if not @has_ended { panic("the feed hasn't stopped") }
+    false
+  }
 }
 
 test "a feed is advanced once for each line, and read only while it's at one" {

@@ -39,6 +39,7 @@ type Caller {
   expected: List<List<u8>>,  // The lines that have to arrive.
   infos: List<LineInfo>,     // What each has to tell.
   too_long: Int?,            // The size of the line after those, if there is one.
+  breaks_after: Int?,        // How many lines the feed gives before it breaks off, if it does.
   kept: List<Line> = [],
   planks: List<Plank> = [],
   received: Size = 0,
@@ -76,7 +77,8 @@ fn Caller.new(world: World, lines_to_gather: Size) -> Caller {
 
   infos = List.filled_by(expected.size, number => world.info(number))
   driver = Driver(feed, settings, lines_to_gather)
-  Caller { settings, lines_to_gather, driver, expected, infos, too_long }
+  breaks_after: Int? = if world.breaks_off { world.lines.size } else { none }
+  Caller { settings, lines_to_gather, driver, expected, infos, too_long, breaks_after }
 }
 
 fn World.info(self, number: Int) -> LineInfo {
@@ -238,9 +240,11 @@ fn Caller.check(self) {
 
   for plank in @planks { @check_plank(plank) }
 
+  stats = @driver.stats()
+  expect @driver.has_feed_broken_off() == (@breaks_after == stats.scanned_lines)
+
   // A line that has been scanned and not received is never left with a sleeping driver, unless
   // it's being gathered. Then there aren't enough, none ends a plank, and the scanner can go on.
-  stats = @driver.stats()
   expect stats.delivered_lines == @received
   if @driver.has_work() or stats.scanned_lines == @received { return }
   gathered = @infos[@received..stats.scanned_lines]

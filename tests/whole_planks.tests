@@ -296,19 +296,20 @@ test "a feed that breaks off cuts its plank short, and one that just ends doesn'
   expect grader.fetch() == :plank(Told { number: 1, lines: 2, size: 6, is_cut_short: breaks_off })
   expect not grader.driver.line_at(grader.held[1], 0).is_last
   expect grader.driver.line_at(grader.held[1], 1).is_last == not breaks_off
-  expect grader.fetch() is :finished
+  expect grader.fetch() is :finished and grader.driver.has_feed_broken_off() == breaks_off
   grader.finish()
 }
 
 test "a feed that breaks off between planks cuts none short" {
   var grader = Grader(Failing { readable: 5 })
   expect grader.fetch() == :plank(Told { number: 0, lines: 5, size: 15 })
-  expect grader.fetch() is :finished
+  expect grader.fetch() is :finished and grader.driver.has_feed_broken_off()
   grader.finish()
 }
 
 test "a feed that breaks off before its first line leaves nothing to wait for" {
   var driver = Driver(Failing { readable: 0 })
+  expect driver.has_feed_broken_off()
   expect not driver.wait() and not driver.wait_for_plank() and driver.now() == 0
 }
 
@@ -317,7 +318,9 @@ test "a break ends the gathering, and the lines that weren't taken singly come c
   feed.break_off_after_scans()
   var grader = Grader { driver: Driver(feed, lines_to_gather: 20), held: [] }
   grader.driver.spend(150_000)
+  expect not grader.driver.has_feed_broken_off()
   expect grader.wait_for_plank() and grader.driver.now() == 200_200
+  expect grader.driver.has_feed_broken_off()
   expect grader.driver.poll() == 2 and grader.driver.now() == 202_980
 
   grader.skip_line()
