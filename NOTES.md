@@ -12,7 +12,7 @@
 5. When buffers run out, the conveyor is held, and it moves again once I return them.
 6. Receiving a line or a plank allocates nothing, and a heavy load takes few interrupts.
 7. A plank that I'm given has just its own lines, in order, with none missing but those that I took singly, unless it says that it was cut short.
-8. Waiting for a plank never sleeps while one is ready, and a loop of waiting, polling and taking planks never spins without end.
+8. Waiting for a plank never sleeps while one is ready, and a loop of waiting for a plank, polling and taking planks never spins without end.
 9. A plank's last line never waits for later lines to be gathered.
 10. Gathering 0 lines, every virtual time and count is as it was before lines could be gathered.
 11. A program with a correct feed of its own can be released as it's written, with no claims or checks added to the feed.
@@ -22,7 +22,8 @@
 - An empty line is a line, and takes one buffer.
 - Gathering 0, any buffer that lands can raise the interrupt, and not just a line's last. A line may be longer than the ring, however many I gather.
 - A turn that uses its whole budget leaves the driver polling, even if that emptied the ring. So does one that collects every buffer that the last turn left in the ring, or finds that it left none.
-- A ring that may have run out of buffers isn't empty, so a `while driver.is_polling` loop doesn't end while the ring has none. Loop on `has_work` or a wait.
+- A grader of lines loops on `wait`, and a grader of planks on `wait_for_plank`. One that takes only planks can spin on `has_work` or `wait`, since an unfinished plank's lines are work to those.
+- A ring that may have run out of buffers isn't empty, so any grader can spin on `is_polling` while the ring has none.
 - A line is gathered when its last buffer lands, even if an earlier turn collected its start.
 - A buffer that lands just as interrupts are being re-enabled keeps the driver polling, and isn't gathered.
 - Running out of buffers ends the gathering even if it's only for a moment, in the middle of a release.

@@ -34,7 +34,7 @@ fn main() {
 | `release(take line)` | Returns the line's buffers. You can keep lines, and release them in any order. It takes at most `settings.longest_release()` nanoseconds. |
 | `spend(nanos)` | Accounts for your own work. |
 | `wait()` | Runs the clock on until the driver has work, or returns false once you've had every line. |
-| `now()`, `has_work()`, `stats()` | The clock, whether there's anything to do, and counts of lines, interrupts, turns and holds. |
+| `now()`, `has_work()`, `stats()` | The clock, whether there's a line to take or something to poll for, and counts of lines, interrupts, turns and holds. |
 
 A program that forgets to release a line, releases it twice or reads it afterward doesn't compile. Giving it to another driver is a panic. To tell its own lines, each driver draws a random id, which affects nothing else, and a driver can't be copied.
 
@@ -84,6 +84,19 @@ fn main() {
 | `wait_for_plank()` | Runs the clock on until a plank is ready or there's something to poll for, or returns false once you've had every line. |
 
 If `wait_for_plank` can't go on for want of buffers, it fails with `OutOfBuffers` if you hold a line or a plank, and otherwise with `PlankTooLong`, which has the `plank_number`. Nothing is lost, so take and release lines singly until the rest fits. If a line that's too long stops the scanner, the untaken lines of its plank before it come as a plank that's cut short, and then either wait fails with `LineTooLong`.
+
+## Which loop to write
+| Your grader takes | Loop on | And in each round |
+|-|-|-|
+| Lines | `while driver.wait()` | Poll, and take every line. |
+| Planks | `while driver.wait_for_plank()` | Poll, and take every plank. |
+
+If it takes some of each, use either row, and take at least what that row says. These other loops can spin for good:
+- **A loop on `has_work()` or `wait()`, if you take only planks.** Both count the lines of an unfinished plank as work, so they stay true, and the clock never runs on to the rest of it.
+- **A loop on `is_polling`, whatever you take.** The driver keeps polling while the ring has no buffers, and only a release gives it more.
+- **A loop that catches a wait's failure and just waits again.** After `OutOfBuffers`, release something first. After `PlankTooLong`, take and release a line. After `LineTooLong`, stop.
+
+`has_work()` and `is_polling` never run the clock on, so they can also be false while the feed has more. Only a wait tells you that you've had every line.
 
 ## When a feed breaks off
 A feed that can't give its next line returns none from `advance`, and adds a method `has_broken_off` that's then true. The scanner asks once, straight after that none. A recording has `break_off_after_scans()`. A feed that wraps another has to pass the answer on.
@@ -174,6 +187,6 @@ Forgetting to release a line or a plank, releasing it twice, reading it afterwar
 - **That the scanner advances the feed just once for each line, and stops only at its end** or at a line that's too long (tests/feed.tests). The proofs start from the lines that it has had. What `Planks` and `Recording` give is only tested too, and nothing is proved here for a feed of your own.
 - **That a program with a feed of its own can be released.** test/own_feeds.sh releases three. proved.stet also makes the proofs for a feed that may panic, loop and recurse, so that they don't come to need more of yours.
 - **That `has_feed_broken_off` turns true just when it should** (tests/model.tests).
-- **That a caller's whole loop gets to the last line,** with either wait. The proofs are about one call at a time.
+- **That a caller's whole loop gets to the last line,** with either of the loops above (tests/loops.tests, tests/model.tests). The proofs are about one call at a time.
 - **The exact times, and the counts in `stats()`.** Handling a run of descriptors is compared with the plain driver, which handles them one by one. That covers a wait's stopping at the very moment of the interrupt, the times and counts at 0 being what they were without gathering, and a break's changing none of them. tests/gathering.tests has worked cases.
 - **That heavy loads take few interrupts,** even if you fall behind (tests/load.tests), and that the polling goes on if the conveyor has been held at any time since the last turn (tests/model.tests).

@@ -407,7 +407,8 @@ inline fn Driver.sleep(edit self) -> Bool {
   true
 }
 
-// Whether `poll` or `next_line` has anything to do.
+// Whether `poll` or `next_line` has anything to do. A caller that takes only planks would spin on
+// this or on `wait`, and loops on `wait_for_plank`.
 pub fn Driver.has_work(self) -> Bool {
   // A caller that's told to rest has had every line that has landed, but for fewer than it asked to
   // gather. A plank's last line is never among those.
