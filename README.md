@@ -36,7 +36,7 @@ fn main() {
 | `wait()` | Runs the clock on until the driver has work, or returns false once you've had every line. |
 | `now()`, `has_work()`, `stats()` | The clock, whether there's a line to take or something to poll for, and counts of lines, interrupts, turns and holds. |
 
-A program that forgets to release a line, releases it twice or reads it afterward doesn't compile. Giving it to another driver is a panic. To tell its own lines, each driver draws a random id, which affects nothing else, and a driver can't be copied.
+A program that forgets to release a line, releases it twice or reads it afterward doesn't compile. Giving it to another driver is a panic. To tell its own lines, each driver draws a random id, which affects nothing else, and a driver can't be copied. **So don't make drivers under a seeded or fixed `Random`.** Two that draw the same id can't be told apart, and one may take the other's line or plank for its own, with no panic. Runs repeat exactly without a seed.
 
 When the buffers run out, the scanner holds the conveyor, and the driver keeps polling, so falling behind doesn't bring more interrupts. If you have the buffers that the next line needs, `wait` fails with `OutOfBuffers`, so release a line and carry on. It fails with `LineTooLong` at a line of more than `buffer_count * buffer_size` bytes.
 
@@ -176,7 +176,7 @@ The claims that a caller relies on are in scanring.stet. To follow their proofs,
 Forgetting to release a line or a plank, releasing it twice, reading it afterward, keeping a piece while the driver runs, and copying a line, a plank or a driver. test/misuse.sh checks that each is still refused.
 
 ## What's checked at run time
-- A line or a plank is checked each time that you read or release it, and one that this driver hasn't lent is a panic. That rests on the drivers' random ids, and two drivers draw the same one about once in 2^63 times.
+- A line or a plank is checked each time that you read or release it, and one that this driver hasn't lent is a panic. That rests on the drivers' random ids, and two drivers draw the same one about once in 2^63 times, unless you make them under a seeded or fixed `Random`.
 - A place that a plank doesn't have is a panic. The line that's found for a place is checked to be the right one, on every call.
 - `copy_line` and `copy_line_at` panic if your buffer is shorter than the line.
 - Indexes and arithmetic that the compiler hasn't proved safe are checked, such as the clock's overflow.

@@ -247,6 +247,9 @@ pub spec fn Driver.lent_buffers(self) -> Int { @machine.buffers.log.lent_buffers
 
 // Allocates all the memory that the driver will use. The virtual clock starts at 0.
 //
+// Don't call this under a seeded `Random`, or two drivers may take each other's lines for their
+// own. Runs repeat without one.
+//
 // With `lines_to_gather` above 0, the interrupt waits for that many whole lines, unless a plank
 // ends or the scanner can't go on. It isn't in Settings, since a new field would break callers'
 // patterns that take one apart.

@@ -185,6 +185,30 @@ test "waiting ends when the next buffer lands, and at once if there's work" {
   expect driver.take_texts() == ["oak"] and not driver.wait()
 }
 
+// Gives every driver this id.
+type FixedRandom { id: Size }
+
+FixedRandom is Random {
+  fn below(self, n: Int) -> Int {
+    if n > @id { @id } else { 0 }
+  }
+
+  fn bytes(self, n: Int) -> List<u8> { List.filled(n, u8(0)) }
+}
+
+fn run_with_id(id: Size) -> (List<Text>, Nanos, Stats) {
+  lines = [(0, "oak"), (0, "a long plank of Douglas fir"), (5_000, "elm")]
+  with Random = FixedRandom { id } {
+    var driver = Driver(recording(lines), small), texts = List<Text>()
+    driver.drain(edit texts)
+    (texts, driver.now(), driver.stats())
+  }
+}
+
+test "a run is the same whatever id its driver draws, so it repeats without a seed" (id: Size) {
+  expect run_with_id(id) == run_with_id(0)
+}
+
 test "an empty feed is finished from the start" {
   var driver = Driver(recording([]))
   expect not driver.wait() and driver.poll() == 0 and driver.now() == 0
