@@ -1,8 +1,7 @@
 # Notes
 
 ## Open questions
-- **What if the ring can't gather that many lines?** The ticket raises the interrupt only at the count or at a plank's last line. If the scanner runs out of buffers first, or stops at a line that's too long, neither would ever come, against rules 3 and 5. Here those raise it too, as soon as the scanner fills the last buffer that it has, or lands the line before the one that's too long.
-- **Should the number of lines to gather be a field of `Settings`?** A program that takes a `Settings` apart with a pattern would then stop building, and today's programs have to build unchanged. Here it's given to `Driver`, after the settings.
+None.
 
 ## Rules that must always hold
 1. Every line arrives once, whole and in order, however I mix planks and single lines.
@@ -24,6 +23,7 @@
 - A turn that uses its whole budget leaves the driver polling, even if that emptied the ring. So does one that collects every buffer that the last turn left in the ring, or finds that it left none.
 - A grader of lines loops on `wait`, and a grader of planks on `wait_for_plank`. One that takes only planks can spin on `has_work` or `wait`, since an unfinished plank's lines are work to those.
 - A ring that may have run out of buffers isn't empty, so any grader can spin on `is_polling` while the ring has none.
+- The number of lines to gather isn't a field of `Settings`, so a pattern that takes one apart still builds.
 - A line is gathered when its last buffer lands, even if an earlier turn collected its start.
 - A buffer that lands just as interrupts are being re-enabled keeps the driver polling, and isn't gathered.
 - Running out of buffers ends the gathering even if it's only for a moment, in the middle of a release.
