@@ -286,7 +286,10 @@ simd fn Scanner.write_run(
 
     spec count_before = count
     line = @feed.line()
+
+    // This call has returned, so `is_at_line` says what it gave, whatever the feed's code is.
     prove if was_in_step { line == @scanned[@lines] }
+
     var rest = line[written..], is_whole = false
     while count < statuses.size and scanner_owns(statuses[count]) and due <= now {
       decreases statuses.size - count
