@@ -1,7 +1,7 @@
 # Notes
 
 ## Open questions
-None.
+- **Does rule 11 have to cover a feed whose `line` uses a port, in a program that also has a claim about its driver?** Such a claim has the package's proofs made again, and they can't call that `line`. Copying every line would get round it, but not as fast as today. Here either one alone can be released, and README.md says to use ports in `advance` if you want both.
 
 ## Rules that must always hold
 1. Every line arrives once, whole and in order, however I mix planks and single lines.
