@@ -1,8 +1,8 @@
 // Taking planks whole, as a user of the package sees it.
 
 import scanring {
-  Driver, Feed, LineInfo, LineTooLong, Nanos, OutOfBuffers, Plank, PlankTooLong, Planks, Settings,
-  Traffic,
+  Driver, Feed, LineInfo, LineTooLong, Nanos, OutOfBuffers, Plank, PlankTooLong, Planks, Recording,
+  Settings, Traffic,
 }
 import ./samples { five_lines, four_buffers, line_bytes, recording }
 
@@ -326,5 +326,73 @@ test "a break ends the gathering, and the lines that weren't taken singly come c
   grader.skip_line()
   expect grader.ask() == Told { number: 0, first_place: 1, lines: 1, size: 10, is_cut_short: true }
   expect not grader.wait_for_plank() and grader.driver.stats().interrupts == 1
+  grader.finish()
+}
+
+// Lines of these sizes, 1,000 ns apart, and then a break.
+fn broken_off(sizes: [Int]) -> Recording {
+  var feed = recording(sizes.map(size => (1_000, size)))
+  feed.break_off_after_scans()
+  feed
+}
+
+test "a break after a line that's too long is never reached" {
+  var grader = Grader(broken_off([10, 10, 41]), four_buffers)
+  expect grader.fetch() == :plank(Told { number: 0, lines: 2, size: 20, is_cut_short: true })
+  grader.release_newest()
+
+  expect grader.fetch() == :line_too_long(2) and grader.driver.now() == 3_880
+  expect ("{grader.driver.wait_for_plank()}" catch e { "{e}" })
+    == "line 2 has 41 bytes, but buffer_count and buffer_size only give 40"
+  expect not grader.driver.has_feed_broken_off()
+  grader.finish()
+}
+
+test "a break in a plank that's too long is reached once the rest of the plank fits" {
+  var grader = Grader(broken_off([10, 10, 10, 10, 10]), four_buffers)
+  expect grader.fetch() == :plank_too_long(0) and grader.driver.now() == 6_560
+  expect ("{grader.driver.wait_for_plank()}" catch e { "{e}" })
+    == "plank 0 needs more than buffer_count buffers, so take some of its lines singly"
+  expect not grader.driver.has_feed_broken_off()
+
+  grader.skip_line()
+  expect grader.fetch()
+    == :plank(Told { number: 0, first_place: 1, lines: 4, size: 40, is_cut_short: true })
+  grader.release_newest()
+
+  expect grader.fetch() is :finished and grader.driver.now() == 7_660
+  expect grader.driver.has_feed_broken_off()
+  grader.finish()
+}
+
+// Two feeds that wrap another. Only the first passes on whether it broke off.
+type Relay { inner: Recording }
+type LinesOnly { inner: Recording }
+
+Relay is Feed {
+  fn advance(edit self) -> Nanos? { @inner.advance() }
+
+  fn line(self) -> [u8] { @inner.line() }
+
+  fn has_broken_off(self) -> Bool { @inner.has_broken_off() }
+}
+
+LinesOnly is Feed {
+  fn advance(edit self) -> Nanos? { @inner.advance() }
+
+  fn line(self) -> [u8] { @inner.line() }
+}
+
+test "a feed that wraps another can pass its break on" {
+  var grader = Grader(Relay { inner: broken_off([10, 10]) })
+  expect grader.fetch() == :plank(Told { number: 0, lines: 2, size: 20, is_cut_short: true })
+  expect grader.driver.has_feed_broken_off()
+  grader.finish()
+}
+
+test "a break that isn't passed on looks like an end" {
+  var grader = Grader(LinesOnly { inner: broken_off([10, 10]) })
+  expect grader.fetch() == :plank(Told { number: 0, lines: 2, size: 20 })
+  expect not grader.driver.has_feed_broken_off()
   grader.finish()
 }
