@@ -12,16 +12,16 @@ import ./feed as feeds
 import ./labels { has_last }
 import ./landing { chain_length }
 import ./machine { Machine }
-import ./planks
 import ./ring { Ring }
 import ./scanner
+import ./traffic
 
 pub type Nanos = feeds.Nanos
 pub trait Feed = feeds.Feed
 pub type Scan = feeds.Scan
 pub type Recording = feeds.Recording
-pub type Planks = planks.Planks
-pub type Traffic = planks.Traffic
+pub type Planks = traffic.Planks
+pub type Traffic = traffic.Traffic
 pub type Timing = machine.Timing
 pub type Pieces = buffers.Pieces
 pub type LineTooLong = scanner.LineTooLong
