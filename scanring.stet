@@ -6,6 +6,8 @@
 
 pub module
 
+part driver/lines, driver/planks
+
 import ./buffers { Buffers, Chain }
 import ./bundles { Bundle, Bundles }
 import ./feed as feeds
@@ -77,60 +79,6 @@ pub data Stats {
   late_arrivals: Size,    // Times that a buffer landed just as the interrupt was being re-enabled.
   holds: Size,            // Times that the conveyor was held for want of a buffer.
   held_time: Nanos,
-}
-
-// A whole scan line, still in the buffers that the scanner wrote it to. It can't be copied or
-// dropped, so it goes back by `release` exactly once. Giving it to another driver is a panic.
-pub unique type Line { lender: Int, chain: Chain, label: Label } must finish
-  claim @chain.line_number >= 0
-
-// Lines are numbered from 0.
-pub fn Line.number(self) -> Int { @chain.line_number }
-
-pub fn Line.size(self) -> Int { @chain.size }
-
-// Planks are numbered from 0, and so are the places in each.
-pub fn Line.plank_number(self) -> Int { @label.plank_number }
-
-pub fn Line.place(self) -> Int { @label.place }
-
-// The sum of the feed's gaps since the plank's first line. Holding the conveyor doesn't add to it.
-pub fn Line.offset(self) -> Nanos { @label.offset }
-
-// Whether it's the last line of its plank.
-pub fn Line.is_last(self) -> Bool { @label.is_last }
-
-// The lines of one plank, but for any that were taken singly, still in their buffers. It has a
-// line's rules, and goes back by `release_plank`.
-pub unique type Plank { lender: Int, bundle: Bundle } must finish
-  claim @bundle.first.line_number >= 0 and @bundle.line_count > 0
-
-pub fn Plank.number(self) -> Int { @bundle.label.plank_number }
-
-// The place of its first line, which is 0 unless some were taken singly.
-pub fn Plank.first_place(self) -> Int { @bundle.label.place }
-
-pub fn Plank.line_count(self) -> Int { @bundle.line_count }
-
-// How many bytes its lines have in all.
-pub fn Plank.size(self) -> Int { @bundle.size }
-
-// Whether the feed broke off, or a line that's too long stopped the scanner, before its last line.
-pub fn Plank.is_cut_short(self) -> Bool { @bundle.is_cut_short }
-
-// The number of its line at this place.
-pub spec fn Plank.line_number(self, place: Int) -> Int {
-  @bundle.first.line_number + place - @bundle.label.place
-}
-
-// All that a `Line` tells, for one that's part of a plank.
-pub data LineInfo {
-  number: Int,
-  size: Int,
-  plank_number: Int,
-  place: Int,
-  offset: Nanos,
-  is_last: Bool,
 }
 
 // Waiting would never end, since the next line needs buffers that the caller has. Release a line,
@@ -485,173 +433,6 @@ fn Driver.return_to_interrupts(edit self) {
   } else {
     @is_polling = false
   }
-}
-
-// Returns the oldest line that `poll` has completed. Only `poll` adds more, so a loop over this
-// ends.
-pub fn Driver.next_line(edit self) -> Line? {
-  // No line is skipped or repeated, and none that's complete is kept back.
-  spec number = (old self).delivered()
-  claim (result is not none) == (number < (old self).completed())
-  claim @delivered() == number + Int(result is not none)
-  claim if result is some(line) {
-    line.number() == number
-      and line.size() == @scanned()[number].size
-      and line.label == @labels()[number]
-  }
-
-  claim @lent_buffers()
-    == (old self).lent_buffers() + if result is some(line) { @buffers_for(line.size()) } else { 0 }
-
-  proof @machine.keeps_labels()
-  chain = try @machine.lend()
-  Line { lender: @id, chain, label: @machine.scanner.label(chain.line_number) }
-}
-
-inline fn Driver.check_lender(self, lender: Int) {
-  if lender != @id { panic("that line or plank is another driver's") }
-}
-
-// The line's bytes, as one slice for each of its buffers. Nothing is copied.
-pub fn Driver.pieces(self, line: Line) -> Pieces {
-  from self
-
-  // It's what was scanned, however long the caller has kept it.
-  claim result.unread() == @scanned()[line.number()]
-
-  @check_lender(line.lender)
-  proof if @machine.buffers.log.has_lent(line.chain) { @machine.holds_line(line.chain) }
-  @machine.buffers.pieces(line.chain)
-}
-
-// Copies the line to the start of `out`, for a caller that needs it in one piece.
-pub fn Driver.copy_line(self, line: Line, edit out: [u8]) {
-  require line.size() <= out.size
-  spec bytes = @scanned()[line.number()]
-  claim out[..bytes.size] == bytes and out[bytes.size..] == (old out)[bytes.size..]
-
-  join(@pieces(line), edit out)
-}
-
-inline fn join(pieces: Pieces, edit out: [u8]) {
-  spec bytes = pieces.unread()
-  var copied = 0
-  for piece in copy pieces {
-    invariant 0 <= copied <= out.size and out[..copied] + _rest.unread() == bytes
-
-    out[copied..copied + piece.size].copy_from(piece)
-    copied += piece.size
-  }
-}
-
-// Returns a line's buffers, and refills the ring. Lines can be released in any order.
-pub fn Driver.release(edit self, take line: Line) {
-  claim terminates
-  claim @now() - old @now() <= release_limit(@machine.ring.size(), @machine.timing)
-
-  // All of its buffers come back, and a scanner that had run out has one again.
-  claim @lent_buffers() == (old self).lent_buffers() - @buffers_for(@scanned()[line.number()].size)
-  claim if (old @machine.ring).room() > 0 { @machine.ring.posted.size > 0 }
-
-  Line { lender, chain, label: _ } = take line
-  @check_lender(lender)
-  @machine.take_back(chain)
-  @machine.refill()
-}
-
-// Returns the oldest plank, once `poll` has completed all of its lines.
-pub fn Driver.next_plank(edit self) -> Plank? {
-  claim terminates
-  claim @now() == old @now()
-
-  // No line is skipped or repeated, and no plank that's ready is kept back.
-  spec start = (old self).delivered()
-  claim (result is not none) == (old @machine).is_plank_ready()
-  claim @delivered() == start + if result is some(plank) { plank.line_count() } else { 0 }
-
-  // A plank has just its own lines, and all of them that are left.
-  claim if result is some(plank) {
-    plank.line_number(plank.first_place()) == start
-      and plank.bundle.is_one_plank(@labels())
-      and plank.size() == @scanned()[start..@delivered()].sum(line => line.size)
-  }
-
-  claim if result is some(plank) and plank.is_cut_short() {
-    if @has_feed_broken_off() {
-      @delivered() == @scanned().size
-    } else {
-      @scanned()[@delivered()].size > @buffer_count() * @buffer_size()
-    }
-  }
-
-  claim @lent_buffers()
-    == (old self).lent_buffers() + @machine.buffers_for_lines(@scanned()[start..@delivered()])
-
-  proof @machine.keeps_labels()
-  Plank { lender: @id, bundle: try @bundles.lend(edit @machine) }
-}
-
-inline fn Driver.find(self, plank: Plank, place: Int) -> (Chain, Label) {
-  @check_lender(plank.lender)
-  if place < plank.first_place() or place - plank.first_place() >= plank.line_count() {
-    panic("the plank has no line at that place")
-  }
-
-  @bundles.find(@machine.buffers.log, plank.bundle, place - plank.first_place())
-}
-
-// Tells of the plank's line at this place. Here and below, a place that it doesn't have is a panic.
-pub fn Driver.line_at(self, plank: Plank, place: Int) -> LineInfo {
-  spec end = plank.first_place() + plank.line_count()
-  claim plank.first_place() <= place < end
-  claim result.number == plank.line_number(place) and result.size == @scanned()[result.number].size
-  claim result.plank_number == plank.number() and result.place == place
-  claim result.is_last == (place == end - 1 and not plank.is_cut_short())
-
-  (chain, label) = @find(plank, place)
-  proof @machine.holds_line(chain)
-  LineInfo {
-    number: chain.line_number,
-    size: chain.size,
-    plank_number: label.plank_number,
-    place: label.place,
-    offset: label.offset,
-    is_last: label.is_last,
-  }
-}
-
-// Like `pieces`, for the plank's line at this place.
-pub fn Driver.pieces_at(self, plank: Plank, place: Int) -> Pieces {
-  from self
-
-  claim 0 <= place - plank.first_place() < plank.line_count()
-  claim result.unread() == @scanned()[plank.line_number(place)]
-
-  (chain, _) = @find(plank, place)
-  proof @machine.holds_line(chain)
-  @machine.buffers.pieces(chain)
-}
-
-// Like `copy_line`, for the plank's line at this place.
-pub fn Driver.copy_line_at(self, plank: Plank, place: Int, edit out: [u8]) {
-  require @line_at(plank, place).size <= out.size
-  spec bytes = @scanned()[plank.line_number(place)]
-  claim out[..bytes.size] == bytes and out[bytes.size..] == (old out)[bytes.size..]
-
-  join(@pieces_at(plank, place), edit out)
-}
-
-// Returns all of a plank's buffers, and then refills the ring just once.
-pub fn Driver.release_plank(edit self, take plank: Plank) {
-  claim terminates
-  claim @now() - old @now() <= release_limit(@machine.ring.size(), @machine.timing)
-  claim @lent_buffers() == (old self).lent_buffers() - @machine.buffers_for_lines(@lines_of(plank))
-  claim if (old @machine.ring).room() > 0 { @machine.ring.posted.size > 0 }
-
-  Plank { lender, bundle } = take plank
-  @check_lender(lender)
-  @bundles.take_back(edit @machine, bundle)
-  @machine.refill()
 }
 
 // It's true from the moment that the line before the break lands, so there may be lines to take.
