@@ -170,7 +170,7 @@ Two things that the rules below lean on are only tested: that the scanner labels
 - **The ring gives back each descriptor once and in order,** and neither side changes a descriptor that the other owns.
 - **Nothing allocates once the driver is made.**
 
-The claims that a caller relies on are in scanring.stet. To follow their proofs, start with landing.stet.
+The claims that a caller relies on are in scanring.stet and driver/. To follow their proofs, start with landing.stet.
 
 ## What the compiler refuses
 Forgetting to release a line or a plank, releasing it twice, reading it afterward, keeping a piece while the driver runs, and copying a line, a plank or a driver. test/misuse.sh checks that each is still refused.

@@ -21,11 +21,6 @@ pub fn Plank.size(self) -> Int { @bundle.size }
 // Whether the feed broke off, or a line that's too long stopped the scanner, before its last line.
 pub fn Plank.is_cut_short(self) -> Bool { @bundle.is_cut_short }
 
-// The number of its line at this place.
-pub spec fn Plank.line_number(self, place: Int) -> Int {
-  @bundle.first.line_number + place - @bundle.label.place
-}
-
 // All that a `Line` tells, for one that's part of a plank.
 pub data LineInfo {
   number: Int,
