@@ -7,7 +7,6 @@
 import ./buffers { BufferCount, BufferId, Chain }
 import ./feed { Feed }
 import ./labels { Label }
-import ./log { Log }
 import ./machine { Machine }
 
 // `first` and `label` are those of the first line, and `size` counts the bytes of them all.
@@ -85,7 +84,7 @@ pub fn Bundles.lend<F: Feed>(edit self, edit machine: Machine<F>) -> Bundle? {
     }
 
     proof machine.scanner.labels.compare(start, chain.line_number)
-    label = machine.scanner.label(chain.line_number)
+    label = machine.label(chain.line_number)
     owner = machine.buffers.log.buffers[at + line_count]
     @slots[owner] = Slot { first: chain.first, offset: label.offset }
     line_count += 1
@@ -97,13 +96,19 @@ pub fn Bundles.lend<F: Feed>(edit self, edit machine: Machine<F>) -> Bundle? {
     }
   }
 
-  Bundle { first, label: machine.scanner.label(first.line_number), line_count, size, is_cut_short }
+  Bundle { first, label: machine.label(first.line_number), line_count, size, is_cut_short }
 }
 
 // The bundle's nth line. Its buffers are side by side in the log, wherever packing has moved them.
-internal inline fn Bundles.find(self, log: Log, bundle: Bundle, n: Int) -> (Chain, Label) {
+internal inline fn Bundles.find<F: Feed>(
+  self,
+  machine: Machine<F>,
+  bundle: Bundle,
+  n: Int,
+) -> (Chain, Label) {
   proved require bundle.first.line_number >= 0 and n >= 0
 
+  log = machine.buffers.log
   slot = @slots[log.buffers[log.find(bundle.first) + n]]
   label = Label {
     plank_number: bundle.label.plank_number,
@@ -135,7 +140,7 @@ internal fn Bundles.take_back<F: Feed>(self, edit machine: Machine<F>, bundle: B
             - before.buffers_for_lines(scanned[bundle.first.line_number + n..bundle.end()])
     }
 
-    (chain, _) = @find(machine.buffers.log, bundle, n)
+    (chain, _) = @find(machine, bundle, n)
     machine.take_back(chain)
   }
 }

@@ -4,15 +4,15 @@
 // line can land between any two things that the driver does, just as it could on real hardware.
 // A run of accesses is worked out in one step, with just the result that it would have one by one.
 
-import ./buffers { Buffers, Chain, are_given }
+import ./buffers { Buffers, Chain, Pieces, are_given }
 import ./feed { Feed, Nanos }
-import ./labels { has_last }
+import ./labels { Label, has_last }
 import ./landing {
   Landing, chain_ends, chain_fits, chain_length, is_latest, lines_between, split_at,
   split_is_chained, tickets_between, total_length,
 }
 import ./ring { Filled, Ring }
-import ./scanner { LinesToGather, Posting, Scanner, describes }
+import ./scanner { Conveyor, Interrupt, LinesToGather, Posting, Scanner, describes }
 
 // What each thing costs, in nanoseconds of virtual time.
 pub data Timing {
@@ -151,10 +151,29 @@ internal fn Machine.new(
   }
 }
 
+// The driver can ask these without taking any time.
+pub inline fn Machine.conveyor(self) -> Conveyor { @scanner.conveyor }
+
+pub inline fn Machine.interrupt(self) -> Interrupt { @scanner.interrupt }
+
+// How many buffers the ring has, filled or not.
+pub inline fn Machine.in_ring(self) -> Size { @buffers.in_ring }
+
+// Whether the scanner has a buffer to write to.
+pub inline fn Machine.can_fill(self) -> Bool { @ring.can_fill() }
+
+// Whether a whole line is waiting to be lent.
+pub inline fn Machine.has_line(self) -> Bool { @buffers.has_line() }
+
+pub inline fn Machine.has_lent_any(self) -> Bool { @buffers.has_lent_any() }
+
 pub fn Machine.pass(edit self, time: Nanos) {
   @now += time
   @scanner.run_until(@now, edit @ring, edit @buffers.memory)
 }
+
+// Runs the clock on until the scanner's next buffer is due.
+pub inline fn Machine.pass_until_due(edit self) { @pass(@scanner.due - @now) }
 
 // Runs the interrupt handler, which only masks the interrupt, and says whether one was raised.
 pub fn Machine.handle_interrupt(edit self) -> Bool {
@@ -259,8 +278,8 @@ pub fn Machine.has_plank(self) -> Bool {
     @scanner.labels.compare(@buffers.log.lent_lines, @buffers.log.whole_lines - 1)
   }
 
-  oldest = @scanner.label(@buffers.log.lent_lines)
-  newest = @scanner.label(@buffers.log.whole_lines - 1)
+  oldest = @oldest_label()
+  newest = @label(@buffers.log.whole_lines - 1)
   newest.is_last
     or newest.plank_number > oldest.plank_number
     or (@scanner.has_stopped_short() and @buffers.log.whole_lines == @scanner.lines)
@@ -276,6 +295,32 @@ pub inline fn Machine.lend(edit self) -> Chain? {
   }
 
   @buffers.lend()
+}
+
+// The label of a line that has landed whole, and is queued or has only just been lent.
+internal inline fn Machine.label(self, line_number: Int) -> Label {
+  proved require 0 <= line_number < @scanner.lines <= line_number + @scanner.labels.capacity()
+  claim result == @scanner.labels.history[line_number]
+
+  @scanner.label(line_number)
+}
+
+// The label of the oldest line that hasn't been lent.
+internal inline fn Machine.oldest_label(self) -> Label {
+  proved require @buffers.log.lent_lines < @scanner.lines
+  claim result == @scanner.labels.history[@buffers.log.lent_lines]
+
+  proof @keeps_labels()
+  @label(@buffers.log.lent_lines)
+}
+
+internal inline fn Machine.pieces(self, chain: Chain) -> Pieces {
+  from self
+  proved require chain.line_number >= 0
+  claim result.unread() == @scanner.scanned[chain.line_number]
+
+  proof if @buffers.log.has_lent(chain) { @holds_line(chain) }
+  @buffers.pieces(chain)
 }
 
 internal inline fn Machine.take_back(edit self, chain: Chain) {

@@ -46,33 +46,29 @@ pub unique type Driver<F: Feed> {
 }
   // Nothing is stranded. If the driver has stopped polling and no interrupt is on its way, then the
   // ring has no filled buffer, or has too few lines, none that ends a plank, and more on the way.
-  claim @is_polling or @machine.scanner.interrupt is :raised | :enabled
+  claim @is_polling or @machine.interrupt() is :raised | :enabled
   claim if @is_gathering() { @machine.scanner.needs_more_lines(@completed()) }
   // The count starts afresh each time that the driver goes back to interrupts.
-  claim if @machine.scanner.interrupt is :enabled {
-    @machine.scanner.lines_at_enabling == @completed()
-  }
+  claim if @machine.interrupt() is :enabled { @machine.scanner.lines_at_enabling == @completed() }
   // The interrupt is never early, unless the scanner has used all that the last turn left it.
-  claim if @machine.scanner.interrupt is :raised and @machine.ring.filled.size < @left_in_ring {
+  claim if @machine.interrupt() is :raised and @filled_buffers() < @left_in_ring {
     not @machine.scanner.needs_more_lines(@completed())
   }
   // Running out of buffers is never taken for a lull. The driver waits for an interrupt only while
   // the scanner is free to run.
-  claim @is_polling
-    or @machine.scanner.interrupt is :raised
-    or (@machine.ring.posted.size > 0 and @machine.scanner.conveyor is not :held)
+  claim @is_polling or @machine.interrupt() is :raised or (@posted_buffers() > 0 and not @is_held())
   // An interrupt is never raised for nothing, or while the driver is polling.
-  claim if @machine.scanner.interrupt is :raised { @machine.ring.filled.size > 0 }
-  claim if @is_polling { @machine.scanner.interrupt is :masked }
-  claim @left_in_ring <= @machine.buffers.in_ring
+  claim if @machine.interrupt() is :raised { @filled_buffers() > 0 }
+  claim if @is_polling { @machine.interrupt() is :masked }
+  claim @left_in_ring <= @machine.in_ring()
   // The conveyor is never held while the driver has a buffer that it could post.
-  claim not (@machine.ring.room() > 0 and @machine.buffers.has_spare())
+  claim not (@ring_room() > 0 and @has_spare_buffer())
   // The limits stay what the settings made them.
   claim every method {
     @budget == old @budget
       and @lines_to_gather() == (old self).lines_to_gather()
       and @machine.timing == old @machine.timing
-      and @machine.ring.size() == (old @machine.ring).size()
+      and @ring_size() == (old self).ring_size()
       and @buffer_count() == (old self).buffer_count()
       and @buffer_size() == (old self).buffer_size()
   }
@@ -99,7 +95,7 @@ pub fn Driver.new(
   lines_to_gather: LinesToGather = 0,
 ) -> Driver<F> uses Random {
   claim result.budget == settings.budget and result.machine.timing == settings.timing
-  claim result.machine.ring.size() == settings.ring_size
+  claim result.ring_size() == settings.ring_size
   claim result.buffer_count() == settings.buffer_count
   claim result.buffer_size() == settings.buffer_size
   claim result.lines_to_gather() == lines_to_gather
@@ -109,7 +105,7 @@ pub fn Driver.new(
   hardware = Machine(feed, Ring(settings.ring_size), pool, settings.timing, lines_to_gather)
   Driver {
     id: Random.below(Int.max_value()),
-    left_in_ring: hardware.buffers.in_ring,
+    left_in_ring: hardware.in_ring(),
     machine: hardware,
     bundles: Bundles(settings.buffer_count),
     budget: settings.budget,
@@ -121,7 +117,7 @@ pub fn Driver.new(
 pub fn Driver.poll(edit self) -> Size {
   // Other work gets its turn, whatever the scanner does.
   claim terminates
-  claim @machine.ring.collected.value == old @machine.ring.collected.value + result
+  claim @collected_buffers() == (old self).collected_buffers() + result
   claim result <= @budget
   claim @now() - old @now() <= turn_limit(@budget, @buffer_count(), @machine.timing)
 
@@ -146,7 +142,7 @@ pub fn Driver.poll(edit self) -> Size {
   // If the scanner has used every buffer that the last turn left it, it may have run out, and would
   // interrupt as soon as it got another. It's only a lull if one of them is still unused.
   is_lull = collected < @budget and collected < @left_in_ring
-  @left_in_ring = @machine.buffers.in_ring
+  @left_in_ring = @machine.in_ring()
   if is_lull { @return_to_interrupts() }
   collected
 }
@@ -154,7 +150,7 @@ pub fn Driver.poll(edit self) -> Size {
 // A buffer that lands after the ring was found empty, but before the interrupt is enabled, raises
 // nothing. So the ring has to be read once more, and only after the enabling.
 fn Driver.return_to_interrupts(edit self) {
-  proved require @is_polling and @machine.buffers.in_ring > 0
+  proved require @is_polling and @machine.in_ring() > 0
   claim @now() - old @now() <= @machine.timing.descriptor + 2 * @machine.timing.register
 
   @machine.enable_interrupt()
@@ -172,11 +168,11 @@ pub fn Driver.now(self) -> Nanos { @machine.now }
 pub fn Driver.spend(edit self, time: Nanos) {
   // A held conveyor moves again as soon as the scanner has a buffer, and stays held only without
   // one.
-  claim if old @machine.scanner.conveyor is :held and old @machine.ring.posted.size > 0 {
-    @machine.ring.filled.size > old @machine.ring.filled.size
+  claim if (old self).is_held() and (old self).posted_buffers() > 0 {
+    @filled_buffers() > (old self).filled_buffers()
   }
 
-  claim if @machine.scanner.conveyor is :held { @machine.ring.posted.size == 0 }
+  claim if @is_held() { @posted_buffers() == 0 }
 
   @machine.pass(time)
 }

@@ -41,7 +41,7 @@ pub fn Driver.next_line(edit self) -> Line? {
 
   proof @machine.keeps_labels()
   chain = try @machine.lend()
-  Line { lender: @id, chain, label: @machine.scanner.label(chain.line_number) }
+  Line { lender: @id, chain, label: @machine.label(chain.line_number) }
 }
 
 // The line's bytes, as one slice for each of its buffers. Nothing is copied.
@@ -52,8 +52,7 @@ pub fn Driver.pieces(self, line: Line) -> Pieces {
   claim result.unread() == @scanned()[line.number()]
 
   @check_lender(line.lender)
-  proof if @machine.buffers.log.has_lent(line.chain) { @machine.holds_line(line.chain) }
-  @machine.buffers.pieces(line.chain)
+  @machine.pieces(line.chain)
 }
 
 // Copies the line to the start of `out`, for a caller that needs it in one piece.
@@ -68,11 +67,11 @@ pub fn Driver.copy_line(self, line: Line, edit out: [u8]) {
 // Returns a line's buffers, and refills the ring. Lines can be released in any order.
 pub fn Driver.release(edit self, take line: Line) {
   claim terminates
-  claim @now() - old @now() <= release_limit(@machine.ring.size(), @machine.timing)
+  claim @now() - old @now() <= release_limit(@ring_size(), @machine.timing)
 
   // All of its buffers come back, and a scanner that had run out has one again.
   claim @lent_buffers() == (old self).lent_buffers() - @buffers_for(@scanned()[line.number()].size)
-  claim if (old @machine.ring).room() > 0 { @machine.ring.posted.size > 0 }
+  claim if (old self).ring_room() > 0 { @posted_buffers() > 0 }
 
   Line { lender, chain, label: _ } = take line
   @check_lender(lender)

@@ -91,8 +91,7 @@ pub fn Driver.pieces_at(self, plank: Plank, place: Int) -> Pieces {
   claim result.unread() == @scanned()[plank.line_number(place)]
 
   (chain, _) = @find(plank, place)
-  proof @machine.holds_line(chain)
-  @machine.buffers.pieces(chain)
+  @machine.pieces(chain)
 }
 
 // Like `copy_line`, for the plank's line at this place.
@@ -107,9 +106,9 @@ pub fn Driver.copy_line_at(self, plank: Plank, place: Int, edit out: [u8]) {
 // Returns all of a plank's buffers, and then refills the ring just once.
 pub fn Driver.release_plank(edit self, take plank: Plank) {
   claim terminates
-  claim @now() - old @now() <= release_limit(@machine.ring.size(), @machine.timing)
+  claim @now() - old @now() <= release_limit(@ring_size(), @machine.timing)
   claim @lent_buffers() == (old self).lent_buffers() - @machine.buffers_for_lines(@lines_of(plank))
-  claim if (old @machine.ring).room() > 0 { @machine.ring.posted.size > 0 }
+  claim if (old self).ring_room() > 0 { @posted_buffers() > 0 }
 
   Plank { lender, bundle } = take plank
   @check_lender(lender)
@@ -123,5 +122,5 @@ inline fn Driver.find(self, plank: Plank, place: Int) -> (Chain, Label) {
     panic("the plank has no line at that place")
   }
 
-  @bundles.find(@machine.buffers.log, plank.bundle, place - plank.first_place())
+  @bundles.find(@machine, plank.bundle, place - plank.first_place())
 }

@@ -1,5 +1,5 @@
 // The words that the driver's claims are written in. A caller's claims can use those that are
-// `pub`. Nothing here is built.
+// `pub`. They look inside the machine so that the claims needn't. Nothing here is built.
 
 part of scanring
 
@@ -23,15 +23,31 @@ pub spec fn Driver.buffer_size(self) -> Int { @machine.buffers.memory.buffer_siz
 
 pub spec fn Driver.lines_to_gather(self) -> Int { @machine.scanner.lines_to_gather }
 
+spec fn Driver.ring_size(self) -> Int { @machine.ring.size() }
+
+// Each descriptor has a buffer that the scanner has yet to fill, one that it has filled, or room.
+spec fn Driver.posted_buffers(self) -> Int { @machine.ring.posted.size }
+
+spec fn Driver.filled_buffers(self) -> Int { @machine.ring.filled.size }
+
+spec fn Driver.ring_room(self) -> Int { @machine.ring.room() }
+
+// How many buffers have ever been collected.
+spec fn Driver.collected_buffers(self) -> Int { @machine.ring.collected.value }
+
+spec fn Driver.has_spare_buffer(self) -> Bool { @machine.buffers.has_spare() }
+
+spec fn Driver.is_held(self) -> Bool { @machine.conveyor() is :held }
+
+spec fn Driver.has_more_to_scan(self) -> Bool { @machine.scanner.has_more() }
+
 // Buffers have landed, and the interrupt waits for more.
 pub spec fn Driver.is_gathering(self) -> Bool {
-  @machine.scanner.interrupt is :enabled and @machine.ring.filled.size > 0
+  @machine.interrupt() is :enabled and @filled_buffers() > 0
 }
 
 // Buffers have landed, and aren't being gathered.
-spec fn Driver.has_buffers_due(self) -> Bool {
-  @machine.ring.filled.size > 0 and not @is_gathering()
-}
+spec fn Driver.has_buffers_due(self) -> Bool { @filled_buffers() > 0 and not @is_gathering() }
 
 // How many buffers a line of this size takes.
 pub spec fn Driver.buffers_for(self, size: Int) -> Int { chain_length(size, @buffer_size()) }
@@ -57,7 +73,7 @@ pub spec fn Driver.plank_overflows(self) -> Bool {
 
 // The most calls of `poll` that can collect nothing before there's nothing to poll for.
 spec fn Driver.idle_polls_left(self) -> Int {
-  if @machine.ring.filled.size > 0 or not @needs_poll() { return 0 }
+  if @filled_buffers() > 0 or not @needs_poll() { return 0 }
   if @left_in_ring > 0 { 1 } else { 2 }
 }
 

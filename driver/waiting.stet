@@ -36,12 +36,12 @@ pub fn Driver.has_work(self) -> Bool {
   // Lines that are being gathered aren't work.
   claim if @is_gathering() { result == (@delivered() < @completed()) }
 
-  @needs_poll() or @machine.buffers.has_line()
+  @needs_poll() or @machine.has_line()
 }
 
 // If the ring has no buffers, there's nothing to poll for until a line is released.
 inline fn Driver.needs_poll(self) -> Bool {
-  (@is_polling and @machine.buffers.in_ring > 0) or @machine.scanner.interrupt is :raised
+  (@is_polling and @machine.in_ring() > 0) or @machine.interrupt() is :raised
 }
 
 // For a caller with nothing else to do. Runs the clock on until the driver has work, and returns
@@ -50,7 +50,7 @@ pub fn Driver.wait(edit self) -> Bool fails OutOfBuffers | LineTooLong {
   claim terminates
 
   // It never sleeps, gives up or says that all is done while something waits for the caller.
-  claim if (old self).has_buffers_due() or (old @machine.buffers).has_line() {
+  claim if (old self).has_buffers_due() or (old @machine).has_line() {
     succeeds and result and @now() == old @now()
   }
 
@@ -59,7 +59,7 @@ pub fn Driver.wait(edit self) -> Bool fails OutOfBuffers | LineTooLong {
 
   // It never wakes the caller for nothing, or says that all is done while the feed has more.
   claim if succeeds {
-    if result { @has_work() } else { @machine.scanner.conveyor is :finished | :broken_off }
+    if result { @has_work() } else { @machine.conveyor() is :finished | :broken_off }
   }
 
   // When it says that there's no more, every line has arrived, up to one that's really too long.
@@ -69,9 +69,7 @@ pub fn Driver.wait(edit self) -> Bool fails OutOfBuffers | LineTooLong {
       and line.size == @scanned()[@delivered()].size > @buffer_count() * @buffer_size()
   }
 
-  claim if fails OutOfBuffers {
-    @machine.ring.posted.size == 0 and not @machine.buffers.has_spare()
-  }
+  claim if fails OutOfBuffers { @posted_buffers() == 0 and not @has_spare_buffer() }
 
   // It blames the caller only if the next line really doesn't fit beside the ones that it has.
   claim if fails OutOfBuffers {
@@ -99,7 +97,7 @@ pub fn Driver.wait_for_plank(edit self) -> Bool fails OutOfBuffers | PlankTooLon
 
   // When it says that there's no more, every line has arrived, up to one that's really too long.
   claim if succeeds and not result {
-    @machine.scanner.conveyor is :finished | :broken_off and @delivered() == @scanned().size
+    @machine.conveyor() is :finished | :broken_off and @delivered() == @scanned().size
   }
 
   claim if fails LineTooLong(line) {
@@ -121,12 +119,11 @@ pub fn Driver.wait_for_plank(edit self) -> Bool fails OutOfBuffers | PlankTooLon
   @sleep() catch OutOfBuffers(failure) {
     proof {
       @machine.lacks_buffers_for_rest()
-      if not @machine.buffers.has_line() { @machine.lacks_only_lent_buffers() }
+      if not @machine.has_line() { @machine.lacks_only_lent_buffers() }
     }
 
-    if @machine.buffers.has_lent_any() { fail failure }
-    oldest = @machine.scanner.label(@machine.buffers.log.lent_lines)
-    fail PlankTooLong { plank_number: oldest.plank_number }
+    if @machine.has_lent_any() { fail failure }
+    fail PlankTooLong { plank_number: @machine.oldest_label().plank_number }
   }
 }
 
@@ -134,22 +131,22 @@ pub fn Driver.wait_for_plank(edit self) -> Bool fails OutOfBuffers | PlankTooLon
 inline fn Driver.sleep(edit self) -> Bool {
   proved require not @needs_poll()
 
-  match @machine.scanner.conveyor {
+  match @machine.conveyor() {
     :finished | :broken_off => return false
     :jammed(line) => fail line
-    :running | :held => if not @machine.ring.can_fill() {
-      proof if not @machine.buffers.has_line() { @machine.lacks_only_lent_buffers() }
+    :running | :held => if not @machine.can_fill() {
+      proof if not @machine.has_line() { @machine.lacks_only_lent_buffers() }
       fail OutOfBuffers {}
     }
   }
 
-  while @machine.scanner.interrupt is :enabled {
-    spec unfilled = @machine.ring.posted.size
+  while @machine.interrupt() is :enabled {
+    spec unfilled = @posted_buffers()
 
     decreases unfilled
-    invariant if @machine.scanner.interrupt is :enabled { @machine.scanner.has_more() }
+    invariant if @machine.interrupt() is :enabled { @has_more_to_scan() }
 
-    @machine.pass(@machine.scanner.due - @now())
+    @machine.pass_until_due()
   }
 
   true
@@ -161,5 +158,5 @@ pub fn Driver.has_feed_broken_off(self) -> Bool {
   // No line is still on its way, and none is left to wait for an interrupt that won't come.
   claim if result { @landed() == @scanned().size and not @is_gathering() }
 
-  @machine.scanner.conveyor is :broken_off
+  @machine.conveyor() is :broken_off
 }
