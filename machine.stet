@@ -335,17 +335,11 @@ internal inline fn Machine.take_back(edit self, chain: Chain) {
 
 fn Machine.can_refill(self) -> Bool { @ring.room() > 0 and @buffers.has_spare() }
 
-// The interrupt is raised just if the gathering is over, or the scanner has run out of buffers,
-// which it can't have before it has filled `in_ring` of them.
-spec fn Machine.gathers_rightly(self, in_ring: Int) -> Bool {
-  needs_more = @scanner.needs_more_lines(@scanner.lines_at_enabling)
-  match @scanner.interrupt {
-    :enabled => @ring.posted.size > 0
-      and @scanner.conveyor is not :held
-      and (@ring.filled.size == 0 or needs_more)
-    :raised => @ring.filled.size > 0 and (@ring.filled.size >= in_ring or not needs_more)
-    :masked => false
-  }
+// The interrupt is enabled or raised, whichever interrupt.stet's rule calls for.
+spec fn Machine.is_interrupt_on_time(self, in_ring: Int) -> Bool {
+  @scanner.interrupt is not :masked
+    and not @scanner.is_interrupt_late(@ring)
+    and not @scanner.is_interrupt_early(@ring, in_ring)
 }
 
 // Gives the scanner as many spare buffers as the ring has room for.
@@ -360,20 +354,20 @@ pub inline fn Machine.refill(edit self) {
       and if @scanner.has_more() { (old @scanner).has_more() }
   }
 
-  claim if (old self).gathers_rightly(old @buffers.in_ring) {
-    @gathers_rightly(old @buffers.in_ring)
+  claim if (old self).is_interrupt_on_time(old @buffers.in_ring) {
+    @is_interrupt_on_time(old @buffers.in_ring)
   }
 
   // A scanner that's gathering lines interrupts if it runs out between two writes, which posting a
   // run of them wouldn't show.
-  while @scanner.lines_to_gather > 0 and @scanner.interrupt is :enabled and @can_refill() {
+  while @scanner.may_gather() and @can_refill() {
     decreases @ring.room()
     invariant @now == old @now + ((old @ring).room() - @ring.room()) * @timing.descriptor
     invariant @scanner.follows(old @scanner) and @buffers.in_ring >= old @buffers.in_ring
     invariant identical(self, old self)
       or (old @scanner.interrupt is :enabled and @ring.posted.size > 0)
-    invariant if (old self).gathers_rightly(old @buffers.in_ring) {
-      @gathers_rightly(old @buffers.in_ring)
+    invariant if (old self).is_interrupt_on_time(old @buffers.in_ring) {
+      @is_interrupt_on_time(old @buffers.in_ring)
     }
 
     @post(1, interval: @timing.descriptor)

@@ -1,6 +1,8 @@
 // The simulated scanner. It writes each line of its feed into the ring's buffers, as virtual time
 // passes, and holds the conveyor whenever it has no buffer to write to.
 
+part interrupt
+
 import ./buffers { BufferCount, BufferId }
 import ./feed { Feed, Nanos }
 import ./labels { Label, Labels, has_last }
@@ -10,13 +12,6 @@ import ./landing {
 }
 import ./memory { Memory }
 import ./ring { Filled, Ring, scanner_owns }
-
-// The interrupt is edge-triggered: a buffer raises it only if it's enabled as that buffer lands.
-// Enabling it later raises nothing for buffers that are already in the ring.
-pub type Interrupt = enabled | raised | masked
-
-// How many whole lines raise the interrupt. At 0, any buffer does, and not just a line's last.
-pub type LinesToGather = Int where 0 <= it
 
 // A line that all the buffers together can't hold, so that it could never arrive whole.
 pub data LineTooLong { line_number: Int, size: Int, capacity: Int }
@@ -101,21 +96,6 @@ pub spec fn Scanner.follows(self, before: Scanner<F>) -> Bool {
     and before.labels.capacity() == @labels.capacity()
 }
 
-// The lines from this one on are too few to raise the interrupt, none ends a plank, and the feed
-// has another that fits.
-pub spec fn Scanner.needs_more_lines(self, first: Int) -> Bool {
-  @lines_to_gather > 0
-    and @lines - first < @lines_to_gather
-    and not has_last(@labels.history, first, @lines)
-    and @has_more()
-}
-
-// What the interrupt has become, if it was `before` and buffers have since landed.
-spec fn Scanner.interrupt_after_landing(self, before: Interrupt, ring: Ring) -> Interrupt {
-  may_wait = @needs_more_lines(@lines_at_enabling) and ring.posted.size > 0
-  if before is :enabled and not may_wait { :raised } else { before }
-}
-
 pub fn Scanner.new(
   take feed: F,
   transfer_time: Nanos,
@@ -132,27 +112,10 @@ pub fn Scanner.new(
   scanner
 }
 
-pub fn Scanner.enable_interrupt(edit self) {
-  @interrupt = :enabled
-  @lines_at_enabling = @lines
-}
-
-// This also clears an interrupt that has been raised.
-pub fn Scanner.mask_interrupt(edit self) { @interrupt = :masked }
-
 pub fn Scanner.has_more(self) -> Bool { @conveyor is :running | :held }
 
 // Whether it has stopped for good without the feed's ending, and so perhaps in mid-plank.
 pub fn Scanner.has_stopped_short(self) -> Bool { @conveyor is :broken_off | :jammed(_) }
-
-// Whether a buffer that has just landed raises the interrupt. It does if the scanner can't go on,
-// since no more lines would be gathered, and those in the ring would be stranded.
-inline fn Scanner.should_interrupt(self, ring: Ring) -> Bool {
-  gathered = @lines - @lines_at_enabling
-  gathered >= @lines_to_gather
-    or @labels.has_recent_last(gathered)
-    or not (@has_more() and ring.can_fill())
-}
 
 // The label of a line that has landed whole. It's kept at least until the line has been lent.
 internal inline fn Scanner.label(self, line_number: Int) -> Label {
@@ -223,7 +186,7 @@ pub inline fn Scanner.fill_until(
     invariant has_filled(old ring, ring, old memory.landings, memory.landings)
 
     ring.fill((ids, edit statuses) => @write_run(now, edit rest, ids, edit statuses, edit memory))
-    if @interrupt is :enabled and @should_interrupt(ring) { @interrupt = :raised }
+    @raise_interrupt_if_due(ring)
   }
 }
 

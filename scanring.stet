@@ -44,22 +44,14 @@ pub unique type Driver<F: Feed> {
   turns: Size = 0,
   late_arrivals: Size = 0,
 }
-  // Nothing is stranded. If the driver has stopped polling and no interrupt is on its way, then the
-  // ring has no filled buffer, or has too few lines, none that ends a plank, and more on the way.
-  claim @is_polling or @machine.interrupt() is :raised | :enabled
-  claim if @is_gathering() { @machine.scanner.needs_more_lines(@completed()) }
-  // The count starts afresh each time that the driver goes back to interrupts.
-  claim if @machine.interrupt() is :enabled { @machine.scanner.lines_at_enabling == @completed() }
-  // The interrupt is never early, unless the scanner has used all that the last turn left it.
-  claim if @machine.interrupt() is :raised and @filled_buffers() < @left_in_ring {
-    not @machine.scanner.needs_more_lines(@completed())
-  }
-  // Running out of buffers is never taken for a lull. The driver waits for an interrupt only while
-  // the scanner is free to run.
-  claim @is_polling or @machine.interrupt() is :raised or (@posted_buffers() > 0 and not @is_held())
-  // An interrupt is never raised for nothing, or while the driver is polling.
-  claim if @machine.interrupt() is :raised { @filled_buffers() > 0 }
-  claim if @is_polling { @machine.interrupt() is :masked }
+  // The driver either polls or listens for the interrupt, whose rule is in interrupt.stet.
+  claim @is_polling == (@machine.interrupt() is :masked)
+  // Nothing is stranded, and running out of buffers is never taken for a lull.
+  claim not @is_interrupt_late()
+  // Nor is the caller interrupted before its lines have been gathered.
+  claim not @is_interrupt_early()
+  // The count of those starts afresh each time that the driver goes back to interrupts.
+  claim if not @is_polling { @first_gathered() == @completed() }
   claim @left_in_ring <= @machine.in_ring()
   // The conveyor is never held while the driver has a buffer that it could post.
   claim not (@ring_room() > 0 and @has_spare_buffer())

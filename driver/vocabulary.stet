@@ -49,6 +49,16 @@ pub spec fn Driver.is_gathering(self) -> Bool {
 // Buffers have landed, and aren't being gathered.
 spec fn Driver.has_buffers_due(self) -> Bool { @filled_buffers() > 0 and not @is_gathering() }
 
+// The number of the first line that counts toward the interrupt.
+spec fn Driver.first_gathered(self) -> Int { @machine.scanner.lines_at_enabling }
+
+spec fn Driver.is_interrupt_late(self) -> Bool { @machine.scanner.is_interrupt_late(@machine.ring) }
+
+// The scanner has had at least the buffers that the last turn left it.
+spec fn Driver.is_interrupt_early(self) -> Bool {
+  @machine.scanner.is_interrupt_early(@machine.ring, @left_in_ring)
+}
+
 // How many buffers a line of this size takes.
 pub spec fn Driver.buffers_for(self, size: Int) -> Int { chain_length(size, @buffer_size()) }
 
