@@ -28,7 +28,8 @@ pub fn Scanner.enable_interrupt(edit self) {
 // This also clears an interrupt that has been raised.
 pub fn Scanner.mask_interrupt(edit self) { @interrupt = :masked }
 
-// Whether the interrupt may be put off for more lines, if a buffer lands now.
+// Whether lines that land now may be gathered. If so, running out of buffers even for a moment ends
+// the gathering, which `Machine.refill_while_gathering` has to allow for.
 pub inline fn Scanner.may_gather(self) -> Bool { @lines_to_gather > 0 and @interrupt is :enabled }
 
 // Call this when buffers have just landed. A scanner that can't go on has to interrupt, since no

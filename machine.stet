@@ -342,7 +342,7 @@ spec fn Machine.is_interrupt_on_time(self, in_ring: Int) -> Bool {
     and not @scanner.is_interrupt_early(@ring, in_ring)
 }
 
-// Gives the scanner as many spare buffers as the ring has room for.
+// Gives the scanner as many spare buffers as the ring has room for, usually as one run.
 pub inline fn Machine.refill(edit self) {
   claim not @can_refill() and @ring.size() == (old @ring).size()
   claim @now - old @now <= (old @ring).size() * @timing.descriptor
@@ -358,8 +358,20 @@ pub inline fn Machine.refill(edit self) {
     @is_interrupt_on_time(old @buffers.in_ring)
   }
 
-  // A scanner that's gathering lines interrupts if it runs out between two writes, which posting a
-  // run of them wouldn't show.
+  @refill_while_gathering()
+  if @can_refill() {
+    @post(min(@ring.room(), @buffers.spares.count), interval: @timing.descriptor)
+  }
+
+  // Each descriptor that was posted took one write, which keeps the proof of the time limit quick.
+  spec posted = (old @ring).room() - @ring.room()
+  prove @now == old @now + posted * @timing.descriptor
+  proof mul_monotonic(posted, @ring.size(), @timing.descriptor)
+}
+
+// A scanner that's gathering lines interrupts if it runs out between two writes, which posting a
+// run of them wouldn't show. So this posts one buffer at a time, for as long as that can happen.
+inline fn Machine.refill_while_gathering(edit self) {
   while @scanner.may_gather() and @can_refill() {
     decreases @ring.room()
     invariant @now == old @now + ((old @ring).room() - @ring.room()) * @timing.descriptor
@@ -371,10 +383,6 @@ pub inline fn Machine.refill(edit self) {
     }
 
     @post(1, interval: @timing.descriptor)
-  }
-
-  if @can_refill() {
-    @post(min(@ring.room(), @buffers.spares.count), interval: @timing.descriptor)
   }
 }
 
