@@ -154,6 +154,8 @@ internal fn Machine.new(
 // The driver can ask these without taking any time.
 pub inline fn Machine.conveyor(self) -> Conveyor { @scanner.conveyor }
 
+pub inline fn Machine.is_out_of_lines(self) -> Bool { @scanner.is_out_of_lines() }
+
 pub inline fn Machine.interrupt(self) -> Interrupt { @scanner.interrupt }
 
 // How many buffers the ring has, filled or not.
@@ -169,7 +171,7 @@ pub inline fn Machine.has_lent_any(self) -> Bool { @buffers.has_lent_any() }
 
 pub fn Machine.pass(edit self, time: Nanos) {
   @now += time
-  @scanner.run_until(@now, edit @ring, edit @buffers.memory)
+  @scanner.fill_then_hold_until(@now, edit @ring, edit @buffers.memory)
 }
 
 // Runs the clock on until the scanner's next buffer is due.
@@ -396,7 +398,7 @@ fn Machine.post(edit self, count: Size, interval: Nanos) {
   // The scanner first uses the buffers that it already has, and hasn't yet seen the last new one.
   @scanner.fill_until(@now, edit @ring, edit @buffers.memory)
   if count > 1 { post_spares(edit @ring, edit @buffers, count - 1) }
-  @scanner.run_until(@now, edit @ring, edit @buffers.memory, posting)
+  @scanner.fill_then_hold_until(@now, edit @ring, edit @buffers.memory, posting)
   post_spares(edit @ring, edit @buffers, 1)
 }
 

@@ -22,6 +22,8 @@ LineTooLong is Shown {
   }
 }
 
+// It's held while it waits for a buffer. It stops for good when the feed ends or breaks off, or at
+// a line that's too long.
 pub type Conveyor = running | held | finished | broken_off | jammed(LineTooLong)
 
 // When the scanner got each buffer that it has yet to fill. By default, that was long ago.
@@ -71,15 +73,14 @@ spec fn Scanner.has_split(self, memory: Memory, written: Int) -> Bool {
 // The conveyor stops only when the feed has no more, or at a line that's really too long. A
 // user's `line` may be right without being proved to return, so this only asks what it gives if so.
 pub spec fn Scanner.is_at_line(self, capacity: Int) -> Bool {
-  match @conveyor {
-    :finished | :broken_off => @scanned.size == @lines
-    :running | :held => @scanned.size == @lines + 1
-      and @scanned[@lines].size <= capacity
-      and if @feed.line() returns line { @scanned[@lines] == line }
-    :jammed(line) => @scanned.size == @lines + 1
-      and line.line_number == @lines
-      and line.size == @scanned[@lines].size > capacity
-  }
+  if @is_out_of_lines() { return @scanned.size == @lines }
+  @scanned.size == @lines + 1
+    and if @conveyor is :jammed(line) {
+      line.line_number == @lines and line.size == @scanned[@lines].size > capacity
+    } else {
+      @scanned[@lines].size <= capacity
+        and if @feed.line() returns line { @scanned[@lines] == line }
+    }
 }
 
 // Each line that has landed has a label, and a feed that just ends has ended its plank.
@@ -112,9 +113,14 @@ pub fn Scanner.new(
   scanner
 }
 
+// Whether it has another line to write. If not, it has stopped for good, and at least one of the
+// next two is true. A break makes both true.
 pub fn Scanner.has_more(self) -> Bool { @conveyor is :running | :held }
 
-// Whether it has stopped for good without the feed's ending, and so perhaps in mid-plank.
+// Whether the feed has given its final line, and that has landed.
+pub fn Scanner.is_out_of_lines(self) -> Bool { @conveyor is :finished | :broken_off }
+
+// Whether it has stopped without the feed's ending, and so perhaps in mid-plank.
 pub fn Scanner.has_stopped_short(self) -> Bool { @conveyor is :broken_off | :jammed(_) }
 
 // The label of a line that has landed whole. It's kept at least until the line has been lent.
@@ -125,9 +131,10 @@ internal inline fn Scanner.label(self, line_number: Int) -> Label {
   @labels.recent(@lines - line_number)
 }
 
-// Does all that the scanner would have done by `now`. Call this before posting a buffer, or else
-// say in `posting` when each was posted.
-pub inline fn Scanner.run_until(
+// Does all that the scanner would have done by `now`, which includes holding the conveyor if its
+// buffers run out. Call this before posting a buffer, or else say in `posting` when each was
+// posted.
+pub inline fn Scanner.fill_then_hold_until(
   edit self,
   now: Nanos,
   edit ring: Ring,
@@ -349,11 +356,14 @@ fn Scanner.hold_until(edit self, now: Nanos) {
   @due = now
 }
 
-// Labels the line that has just landed, and starts the next. That has to come first, since only
-// the end of the feed shows that a line was its final one.
+// Labels the line that has just landed, starts the next, and returns the gap before that one.
 inline fn Scanner.end_line(edit self, capacity: Size) -> Nanos? {
-  is_marked = @feed.is_marked_last()
+  is_marked = @feed.is_marked_last()  // The feed can't be asked once it has moved on.
   @lines += 1
+
+  // Starting the next line comes before labeling this one, since only that shows whether the feed
+  // has ended, which makes this line last. Each way out adds the label for itself, because joining
+  // them first costs the hot loop about a dozen instructions for every line.
   gap = @start_line(capacity) else {
     @labels.add(is_last: is_marked or @conveyor is :finished, gap: 0)
     return none

@@ -23,7 +23,7 @@ fn Rig.post(edit self) {
 
 // Returns the length of each buffer that has landed since the last call, and if it ends a line.
 fn Rig.landed_by(edit self, now: Int) -> List<(Int, Bool)> {
-  @scanner.run_until(now, edit @ring, edit @buffers.memory)
+  @scanner.fill_then_hold_until(now, edit @ring, edit @buffers.memory)
   var landed = List<(Int, Bool)>()
   while @ring.can_collect() {
     bytes_left = @ring.filled_run(1).bytes_left[0]
@@ -62,7 +62,7 @@ test "with no buffer the conveyor is held, and later lines are put off by as lon
 
 test "a buffer doesn't land before the time that it was posted" {
   var rig = Rig([(0, "ash"), (0, "elm"), (500, "fir")], posted: 3)
-  rig.scanner.run_until(300, edit rig.ring, edit rig.buffers.memory, Posting {
+  rig.scanner.fill_then_hold_until(300, edit rig.ring, edit rig.buffers.memory, Posting {
     first_at: 100,
     interval: 100,
   })

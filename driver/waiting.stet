@@ -59,7 +59,7 @@ pub fn Driver.wait(edit self) -> Bool fails OutOfBuffers | LineTooLong {
 
   // It never wakes the caller for nothing, or says that all is done while the feed has more.
   claim if succeeds {
-    if result { @has_work() } else { @machine.conveyor() is :finished | :broken_off }
+    if result { @has_work() } else { @machine.is_out_of_lines() }
   }
 
   // When it says that there's no more, every line has arrived, up to one that's really too long.
@@ -97,7 +97,7 @@ pub fn Driver.wait_for_plank(edit self) -> Bool fails OutOfBuffers | PlankTooLon
 
   // When it says that there's no more, every line has arrived, up to one that's really too long.
   claim if succeeds and not result {
-    @machine.conveyor() is :finished | :broken_off and @delivered() == @scanned().size
+    @machine.is_out_of_lines() and @delivered() == @scanned().size
   }
 
   claim if fails LineTooLong(line) {
@@ -131,13 +131,11 @@ pub fn Driver.wait_for_plank(edit self) -> Bool fails OutOfBuffers | PlankTooLon
 inline fn Driver.sleep(edit self) -> Bool {
   proved require not @needs_poll()
 
-  match @machine.conveyor() {
-    :finished | :broken_off => return false
-    :jammed(line) => fail line
-    :running | :held => if not @machine.can_fill() {
-      proof if not @machine.has_line() { @machine.lacks_only_lent_buffers() }
-      fail OutOfBuffers {}
-    }
+  if @machine.conveyor() is :jammed(line) { fail line }
+  if @machine.is_out_of_lines() { return false }
+  if not @machine.can_fill() {
+    proof if not @machine.has_line() { @machine.lacks_only_lent_buffers() }
+    fail OutOfBuffers {}
   }
 
   while @machine.interrupt() is :enabled {
