@@ -1,7 +1,7 @@
 // The simulated scanner. It writes each line of its feed into the ring's buffers, as virtual time
 // passes, and holds the conveyor whenever it has no buffer to write to.
 
-part interrupt
+part holds, interrupt
 
 import ./buffers { BufferCount, BufferId }
 import ./feed { Feed, Nanos }
@@ -25,9 +25,6 @@ LineTooLong is Shown {
 // It's held while it waits for a buffer. It stops for good when the feed ends or breaks off, or at
 // a line that's too long.
 pub type Conveyor = running | held | finished | broken_off | jammed(LineTooLong)
-
-// When the scanner got each buffer that it has yet to fill. By default, that was long ago.
-pub data Posting { first_at: Int = -1, interval: Nanos = 0 }
 
 pub type Scanner<F: Feed> {
   feed: F,
@@ -216,6 +213,9 @@ pub spec fn describes(filled: Filled, landing: Landing) -> Bool {
 }
 
 // The hot loop, which fills as many of these descriptors as land by `now`, and returns how many.
+//
+// The outer loop goes round for each line, and the inner one for each of its buffers. They keep
+// their place in locals, and their helpers are inlined, so that those can stay in registers.
 // After an edit, see that `stet build -v` still gives it a version for AVX-512.
 simd fn Scanner.write_run(
   edit self,
@@ -239,13 +239,7 @@ simd fn Scanner.write_run(
   claim before Memory.write_full(_, id, _) { is_posted(id, buffers, old statuses) }
   claim before Memory.write_last(_, id, _) { is_posted(id, buffers, old statuses) }
 
-  var count: Size = 0, written = @written, due: Int = @due, posted_at = posting.first_at
-  var holds = 0, held_time = 0
-
-  // The loop counts a hold as it ends, but one that's under way has been counted already.
-  if @conveyor is :held and due <= posted_at { holds = -1 }
-  @conveyor = :running
-
+  var count: Size = 0, written = @written, pace = @start_run(posting)
   loop {
     decreases statuses.size - count
     invariant @conveyor is :running and @follows(old self)
@@ -261,19 +255,15 @@ simd fn Scanner.write_run(
     prove if was_in_step { line == @scanned[@lines] }
 
     var rest = line[written..], is_whole = false
-    while count < statuses.size and scanner_owns(statuses[count]) and due <= now {
+    while count < statuses.size and scanner_owns(statuses[count]) and pace.due <= now {
       decreases statuses.size - count
 
       // Each descriptor so far was the scanner's, and none after them has changed.
-      invariant is_given_back(old statuses, statuses, count) and (count > 0 or due <= now)
+      invariant is_given_back(old statuses, statuses, count) and (count > 0 or pace.due <= now)
       invariant count >= count_before and not is_whole
       invariant if was_in_step { @has_split(memory, line.size - rest.size) }
 
-      holds += Int(due <= posted_at)
-      held_time += max(due, posted_at) - due
-      due = max(due, posted_at)
-      posted_at += posting.interval
-
+      pace.wait_for_buffer(posting.interval)
       buffer = buffers[count]
       statuses[count] = rest.size
       count += 1
@@ -291,7 +281,7 @@ simd fn Scanner.write_run(
 
       memory.write_full(buffer, rest)
       rest = rest[memory.buffer_size..]
-      due += @transfer_time
+      pace.due += @transfer_time
     }
 
     if not is_whole {
@@ -306,13 +296,10 @@ simd fn Scanner.write_run(
       split_more_lines(memory.landings, memory.buffer_size, scanned_before, @scanned)
     }
 
-    due += (gap else break) + @transfer_time
+    pace.due += (gap else break) + @transfer_time
   }
 
-  posting.first_at = posted_at
-  @due = due
-  @holds += holds
-  @held_time += held_time
+  @end_run(pace, edit posting)
   count
 }
 
@@ -346,14 +333,6 @@ spec fn are_landed(
 
 spec fn is_posted(id: BufferId, buffers: [BufferId], statuses: [Int]) -> Bool {
   any at, status in statuses { scanner_owns(status) and buffers.get(at) == id }
-}
-
-// The conveyor stands still, so every later line is put off by just as long.
-fn Scanner.hold_until(edit self, now: Nanos) {
-  if @conveyor is :running { @holds += 1 }
-  @conveyor = :held
-  @held_time += now - @due
-  @due = now
 }
 
 // Labels the line that has just landed, starts the next, and returns the gap before that one.
