@@ -61,7 +61,7 @@ pub spec fn Buffers.is_new(self) -> Bool {
     and @log.buffer_size == @memory.buffer_size
     and @in_ring == 0
     and @log.lent_buffers() == 0
-    and @memory.capacity() == @spares.total() * @memory.buffer_size
+    and @memory.byte_capacity() == @spares.total() * @memory.buffer_size
 }
 
 pub fn Buffers.has_spare(self) -> Bool { @spares.count > 0 }

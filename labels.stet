@@ -78,10 +78,10 @@ proof fn Labels.counts_places(self, number: Int, label: Label) {
   if number > 0 { @counts_places(number - 1, @history[number - 1]) }
 }
 
-pub spec fn Labels.capacity(self) -> Int { @slots.size }
+pub spec fn Labels.slot_count(self) -> Int { @slots.size }
 
 pub fn Labels.new(count: BufferCount) -> Labels {
-  claim result.capacity() == count and result.history.size == 0
+  claim result.slot_count() == count and result.history.size == 0
 
   Labels { slots: List.filled(count, blank) }
 }

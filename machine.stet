@@ -30,8 +30,8 @@ pub type Machine<F: Feed> {
   pub readonly buffers: Buffers,
 }
   claim @buffers.log.buffer_size == @buffers.memory.buffer_size
-  claim @buffers.memory.capacity() == @buffers.spares.total() * @buffers.memory.buffer_size
-  claim @scanner.labels.capacity() == @buffers.spares.total()
+  claim @buffers.memory.byte_capacity() == @buffers.spares.total() * @buffers.memory.buffer_size
+  claim @scanner.labels.slot_count() == @buffers.spares.total()
   // A buffer that's being held back is ready to land.
   claim if @scanner.conveyor is :held { @scanner.due <= @now }
   // The memory, the ring and the log all follow what the scanner has written.
@@ -48,12 +48,12 @@ spec fn are_told(landings: [Landing], collected: [Landing], filled: [Filled]) ->
     and every n, descriptor in filled { describes(descriptor, landings[collected.size + n]) }
 }
 
-// How many buffers a line that has been scanned takes.
-pub spec fn Machine.buffers_for_line(self, number: Int) -> Int {
+// How many buffers the scanned line with this number takes.
+pub spec fn Machine.buffers_for_line_number(self, number: Int) -> Int {
   chain_length(@scanner.scanned.get(number)?.size else 0, @buffers.memory.buffer_size)
 }
 
-// And how many these lines take together.
+// How many buffers these lines take together.
 pub spec fn Machine.buffers_for_lines(self, lines: [List<u8>]) -> Int {
   total_length(lines, @buffers.memory.buffer_size)
 }
@@ -65,7 +65,7 @@ pub proof fn Machine.holds_line(self, chain: Chain) {
   claim @buffers.bytes_of(chain) == @scanner.scanned[chain.line_number]
   claim @buffers.log.bytes_left[@buffers.log.entry_of(chain)]
     == @scanner.scanned[chain.line_number].size
-  claim @buffers.log.spans[chain.first].size() == @buffers_for_line(chain.line_number)
+  claim @buffers.log.spans[chain.first].size() == @buffers_for_line_number(chain.line_number)
 
   log = @buffers.log
   memory = @buffers.memory
@@ -89,14 +89,14 @@ pub proof fn Machine.lacks_only_lent_buffers(self) {
 
   spec log = @buffers.log
   claim log.lent_lines < @scanner.scanned.size and log.lent_buffers() > 0
-  claim log.lent_buffers() + @buffers_for_line(log.lent_lines) > @buffers.spares.total()
+  claim log.lent_buffers() + @buffers_for_line_number(log.lent_lines) > @buffers.spares.total()
 
   if log.queue().size() > 0 {
     split_at(@buffers.memory.landings, log.buffer_size, @scanner.scanned, log.queue().start)
     chain_ends(log.landings, log.buffer_size, log.queue().start)
   }
 
-  needed = @buffers_for_line(log.lent_lines)
+  needed = @buffers_for_line_number(log.lent_lines)
   prove needed > log.queue().size()
   chain_fits(@scanner.scanned[log.lent_lines].size, log.buffer_size)
   if needed > @buffers.spares.total() {
@@ -122,7 +122,7 @@ pub proof fn Machine.lacks_buffers_for_rest(self) {
 pub proof fn Machine.keeps_labels(self) {
   spec log = @buffers.log
   claim log.lent_lines <= log.whole_lines <= @scanner.lines
-  claim @scanner.lines <= log.lent_lines + @scanner.labels.capacity()
+  claim @scanner.lines <= log.lent_lines + @scanner.labels.slot_count()
 
   landings = @buffers.memory.landings
   split_is_chained(landings, log.buffer_size, @scanner.scanned, landings)
@@ -142,10 +142,10 @@ internal fn Machine.new(
 
   count = min(ring.room(), buffers.spares.count)
   post_spares(edit ring, edit buffers, count)
-  capacity = buffers.memory.capacity()
+  byte_capacity = buffers.memory.byte_capacity()
   Machine {
     timing,
-    scanner: Scanner(feed, timing.transfer, capacity, buffers.spares.total(), lines_to_gather),
+    scanner: Scanner(feed, timing.transfer, byte_capacity, buffers.spares.total(), lines_to_gather),
     ring,
     buffers,
   }
@@ -301,7 +301,7 @@ pub inline fn Machine.lend(edit self) -> Chain? {
 
 // The label of a line that has landed whole, and is queued or has only just been lent.
 internal inline fn Machine.label(self, line_number: Int) -> Label {
-  proved require 0 <= line_number < @scanner.lines <= line_number + @scanner.labels.capacity()
+  proved require 0 <= line_number < @scanner.lines <= line_number + @scanner.labels.slot_count()
   claim result == @scanner.labels.history[line_number]
 
   @scanner.label(line_number)
@@ -329,7 +329,7 @@ internal inline fn Machine.take_back(edit self, chain: Chain) {
   proved require chain.line_number >= 0
   claim chain.line_number < @scanner.scanned.size and @buffers.has_spare()
   claim @buffers.log.lent_buffers()
-    == (old @buffers.log).lent_buffers() - @buffers_for_line(chain.line_number)
+    == (old @buffers.log).lent_buffers() - @buffers_for_line_number(chain.line_number)
 
   proof if @buffers.log.has_lent(chain) { @holds_line(chain) }
   @buffers.take_back(chain)

@@ -34,14 +34,14 @@ spec fn is_written(before: [u8], after: [u8], start: Int, piece: [u8]) -> Bool {
 }
 
 pub fn Memory.new(count: BufferCount, buffer_size: BufferSize) -> Memory {
-  claim result.buffer_size == buffer_size and result.capacity() == count * buffer_size
+  claim result.buffer_size == buffer_size and result.byte_capacity() == count * buffer_size
   claim result.landings.size == 0
 
   Memory { buffer_size, bytes: List.filled(count * buffer_size, u8(0)) }
 }
 
 // The size of the longest line that can be held whole.
-pub fn Memory.capacity(self) -> Size { @bytes.size }
+pub fn Memory.byte_capacity(self) -> Size { @bytes.size }
 
 pub inline fn Memory.piece(self, id: BufferId, length: Int) -> [u8] {
   claim result == @held_in(id, length)

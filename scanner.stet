@@ -55,7 +55,7 @@ spec fn Scanner.has_split(self, memory: Memory, written: Int) -> Bool {
   is_between_lines = starts_line(landings, memory.buffer_size, landings.size)
   is_split(landings, memory.buffer_size, @scanned)
     and @lines == lines_before(landings, memory.buffer_size, landings.size)
-    and @is_at_line(memory.capacity())
+    and @is_at_line(memory.byte_capacity())
     and @has_labeled()
     and if not @has_more() {
       is_between_lines
@@ -69,13 +69,13 @@ spec fn Scanner.has_split(self, memory: Memory, written: Int) -> Bool {
 
 // The conveyor stops only when the feed has no more, or at a line that's really too long. A
 // user's `line` may be right without being proved to return, so this only asks what it gives if so.
-pub spec fn Scanner.is_at_line(self, capacity: Int) -> Bool {
+pub spec fn Scanner.is_at_line(self, byte_capacity: Int) -> Bool {
   if @is_out_of_lines() { return @scanned.size == @lines }
   @scanned.size == @lines + 1
     and if @conveyor is :jammed(line) {
-      line.line_number == @lines and line.size == @scanned[@lines].size > capacity
+      line.line_number == @lines and line.size == @scanned[@lines].size > byte_capacity
     } else {
-      @scanned[@lines].size <= capacity
+      @scanned[@lines].size <= byte_capacity
         and if @feed.line() returns line { @scanned[@lines] == line }
     }
 }
@@ -91,22 +91,22 @@ pub spec fn Scanner.has_labeled(self) -> Bool {
 pub spec fn Scanner.follows(self, before: Scanner<F>) -> Bool {
   before.scanned.is_prefix_of(@scanned)
     and before.labels.history.is_prefix_of(@labels.history)
-    and before.labels.capacity() == @labels.capacity()
+    and before.labels.slot_count() == @labels.slot_count()
 }
 
 pub fn Scanner.new(
   take feed: F,
   transfer_time: Nanos,
-  capacity: Size,
+  byte_capacity: Size,
   buffer_count: BufferCount,
   lines_to_gather: LinesToGather,
 ) -> Scanner<F> {
-  claim result.lines == 0 and result.written == 0 and result.is_at_line(capacity)
-  claim result.has_labeled() and result.labels.capacity() == buffer_count
+  claim result.lines == 0 and result.written == 0 and result.is_at_line(byte_capacity)
+  claim result.has_labeled() and result.labels.slot_count() == buffer_count
   claim result.lines_to_gather == lines_to_gather
 
   var scanner = Scanner { feed, transfer_time, labels: Labels(buffer_count), lines_to_gather }
-  if scanner.start_line(capacity) is some(gap) { scanner.due = gap + transfer_time }
+  if scanner.start_line(byte_capacity) is some(gap) { scanner.due = gap + transfer_time }
   scanner
 }
 
@@ -122,7 +122,7 @@ pub fn Scanner.has_stopped_short(self) -> Bool { @conveyor is :broken_off | :jam
 
 // The label of a line that has landed whole. It's kept at least until the line has been lent.
 internal inline fn Scanner.label(self, line_number: Int) -> Label {
-  proved require @has_labeled() and 0 <= line_number < @lines <= line_number + @labels.capacity()
+  proved require @has_labeled() and 0 <= line_number < @lines <= line_number + @labels.slot_count()
   claim result == @labels.history[line_number]
 
   @labels.recent(@lines - line_number)
@@ -291,7 +291,7 @@ simd fn Scanner.write_run(
 
     written = 0
     spec scanned_before = @scanned
-    gap = @end_line(memory.capacity())
+    gap = @end_line(memory.byte_capacity())
     proof if was_in_step {
       split_more_lines(memory.landings, memory.buffer_size, scanned_before, @scanned)
     }
@@ -336,14 +336,14 @@ spec fn is_posted(id: BufferId, buffers: [BufferId], statuses: [Int]) -> Bool {
 }
 
 // Labels the line that has just landed, starts the next, and returns the gap before that one.
-inline fn Scanner.end_line(edit self, capacity: Size) -> Nanos? {
+inline fn Scanner.end_line(edit self, byte_capacity: Size) -> Nanos? {
   is_marked = @feed.is_marked_last()  // The feed can't be asked once it has moved on.
   @lines += 1
 
   // Starting the next line comes before labeling this one, since only that shows whether the feed
   // has ended, which makes this line last. Each way out adds the label for itself, because joining
   // them first costs the hot loop about a dozen instructions for every line.
-  gap = @start_line(capacity) else {
+  gap = @start_line(byte_capacity) else {
     @labels.add(is_last: is_marked or @conveyor is :finished, gap: 0)
     return none
   }
@@ -353,7 +353,7 @@ inline fn Scanner.end_line(edit self, capacity: Size) -> Nanos? {
 }
 
 // Returns the gap before the next line, or none if the conveyor stops.
-inline fn Scanner.start_line(edit self, capacity: Size) -> Nanos? {
+inline fn Scanner.start_line(edit self, byte_capacity: Size) -> Nanos? {
   gap = @feed.advance() else {
     @conveyor = if @feed.has_broken_off() { :broken_off } else { :finished }
     return none
@@ -361,8 +361,9 @@ inline fn Scanner.start_line(edit self, capacity: Size) -> Nanos? {
 
   line = @feed.line()
   @scanned = proof_only(@scanned + [line])
-  if line.size > capacity {
-    @conveyor = :jammed(LineTooLong { line_number: @lines, size: line.size, capacity })
+  if line.size > byte_capacity {
+    @conveyor =
+      :jammed(LineTooLong { line_number: @lines, size: line.size, capacity: byte_capacity })
     return none
   }
 
