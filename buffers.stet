@@ -22,7 +22,7 @@ pub const short_chain = 4
 pub data Chain { first: BufferId, line_number: Int, size: Int }
 
 // Filled buffers, in order. `bytes_left` counts from the start of each to the end of its line.
-pub data Run { buffers: [BufferId], bytes_left: [Int] }
+pub data Run { ids: [BufferId], bytes_left: [Int] }
 
 pub type Buffers {
   pub memory: Memory,
@@ -89,7 +89,7 @@ internal inline fn Buffers.enqueue(edit self, run: Run, landed: ProofOnly<List<L
 
   @log.make_room(needed: @spares.total() - @spares.count - @in_ring)
   @log.append(run, landed)
-  @in_ring -= run.buffers.size
+  @in_ring -= run.ids.size
 }
 
 // Lends the oldest whole line to the caller.
@@ -124,7 +124,7 @@ internal inline fn Buffers.take_back(edit self, chain: Chain) {
   proved require chain.line_number >= 0
 
   (at, count) = @log.end_loan(chain)
-  @spares.push(@log.buffers, at, count, proof_only((old @log.spans)[chain.first]))
+  @spares.push(@log.ids, at, count, proof_only((old @log.spans)[chain.first]))
 }
 
 // The bytes of a lent line, one buffer at a time.
@@ -132,17 +132,13 @@ pub type Pieces { buffers: read Buffers, at: Int, bytes_left: Int, is_done: Bool
 
 // The bytes of the pieces that are still to come.
 pub spec fn Pieces.unread(self) -> [u8] {
-  if @is_done {
-    []
-  } else {
-    @buffers.memory.joined(@buffers.log.buffers, @at, @bytes_left)
-  }
+  if @is_done { [] } else { @buffers.memory.joined(@buffers.log.ids, @at, @bytes_left) }
 }
 
 // What a lent line's buffers hold now.
 pub spec fn Buffers.bytes_of(self, chain: Chain) -> [u8] {
   at = @log.entry_of(chain)
-  @memory.joined(@log.buffers, at, @log.bytes_left.get(at) else 0)
+  @memory.joined(@log.ids, at, @log.bytes_left.get(at) else 0)
 }
 
 internal inline fn Buffers.pieces(self, chain: Chain) -> Pieces {
@@ -160,7 +156,7 @@ pub Pieces is Iterator {
     claim (old self).unread() == if result is some(piece) { piece + @unread() } else { [] }
 
     if @is_done { return none }
-    buffer = @buffers.log.buffers[@at]
+    buffer = @buffers.log.ids[@at]
     length = min(@bytes_left, @buffers.memory.buffer_size)
     @at += 1
     @bytes_left -= length

@@ -5,7 +5,7 @@ fn Buffers.receive(edit self, piece: Str, more: Size = 0) {
   id = @spares.top(1)[0]
   @mark_posted(1)
   @memory.write_last(id, piece)
-  @enqueue(Run { buffers: [id], bytes_left: [piece.size + more] }, proof_only([]))
+  @enqueue(Run { ids: [id], bytes_left: [piece.size + more] }, proof_only([]))
 }
 
 fn Buffers.texts(self, chain: Chain) -> List<Text> {
@@ -91,10 +91,10 @@ test "each buffer is in just one place, whatever order lines come back in" (step
       }
 
       var ids = copy buffers.spares.top(buffers.spares.count)
-      ids.extend(buffers.log.buffers[buffers.log.front..buffers.log.back])
+      ids.extend(buffers.log.ids[buffers.log.front..buffers.log.back])
       for chain in lent {
         at = buffers.log.find(chain)
-        ids.extend(buffers.log.buffers[at..at + chain.size])
+        ids.extend(buffers.log.ids[at..at + chain.size])
       }
 
       expect ids.sorted() == List.filled_by(16, id => u32(id))

@@ -85,7 +85,7 @@ pub fn Bundles.lend<F: Feed>(edit self, edit machine: Machine<F>) -> Bundle? {
 
     proof machine.scanner.labels.compare(start, chain.line_number)
     label = machine.label(chain.line_number)
-    owner = machine.buffers.log.buffers[at + line_count]
+    owner = machine.buffers.log.ids[at + line_count]
     @slots[owner] = Slot { first: chain.first, offset: label.offset }
     line_count += 1
     size += chain.size
@@ -109,7 +109,7 @@ internal inline fn Bundles.find<F: Feed>(
   proved require bundle.first.line_number >= 0 and n >= 0
 
   log = machine.buffers.log
-  slot = @slots[log.buffers[log.find(bundle.first) + n]]
+  slot = @slots[log.ids[log.find(bundle.first) + n]]
   label = Label {
     plank_number: bundle.label.plank_number,
     place: bundle.label.place + n,

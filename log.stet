@@ -21,7 +21,7 @@ pub type Log {
 
   // The entries before `front` have been lent, and may have come back. From there to `back` is a
   // queue of whole lines, followed by as much of the next line as has arrived.
-  pub readonly buffers: List<BufferId>,
+  pub readonly ids: List<BufferId>,
   pub readonly bytes_left: List<Int>,
   pub readonly front: Int = 0,
   pub readonly back: Size = 0,
@@ -43,8 +43,8 @@ pub type Log {
   claim starts_line(@landings, @buffer_size, @queue().start)
   claim @lent_lines == lines_before(@landings, @buffer_size, @queue().start)
   // The queue and each lent line have their entries, wherever packing has moved them.
-  claim is_entered(@buffers, @bytes_left, @front, @landings, @queue())
-  claim are_entered(@buffers, @bytes_left, @loans, @landings, @spans)
+  claim is_entered(@ids, @bytes_left, @front, @landings, @queue())
+  claim are_entered(@ids, @bytes_left, @loans, @landings, @spans)
   claim are_lines(@loans, @spans, @landings, @buffer_size, @queue().start)
   claim are_apart(@loans, @spans, @front)
 
@@ -66,7 +66,7 @@ pub spec fn Log.entry_of(self, chain: Chain) -> Int { @loans.get(chain.first)?.a
 
 // The entries from `at` on are those of these tickets.
 pub spec fn is_entered(
-  buffers: [BufferId],
+  ids: [BufferId],
   bytes_left: [Int],
   at: Int,
   landings: [Landing],
@@ -74,15 +74,15 @@ pub spec fn is_entered(
 ) -> Bool {
   0 <= tickets.start <= tickets.end <= landings.size
     and 0 <= at
-    and at + tickets.size() <= min(buffers.size, bytes_left.size)
+    and at + tickets.size() <= min(ids.size, bytes_left.size)
     and every entry in at..at + tickets.size() {
-      buffers[entry] == landings[tickets.start + entry - at].buffer
+      ids[entry] == landings[tickets.start + entry - at].buffer
         and bytes_left[entry] == landings[tickets.start + entry - at].rest.size
     }
 }
 
 spec fn are_entered(
-  buffers: [BufferId],
+  ids: [BufferId],
   bytes_left: [Int],
   loans: [Loan],
   landings: [Landing],
@@ -90,9 +90,7 @@ spec fn are_entered(
 ) -> Bool {
   opaque
   spans.size == loans.size and every id, loan in loans {
-    if loan.line_number != not_lent {
-      is_entered(buffers, bytes_left, loan.at, landings, spans[id])
-    }
+    if loan.line_number != not_lent { is_entered(ids, bytes_left, loan.at, landings, spans[id]) }
   }
 }
 
@@ -139,7 +137,7 @@ pub proof fn Log.open_loan(self, chain: Chain) {
 
   spec span = @spans[chain.first]
   claim is_line(@landings, @buffer_size, span, chain.line_number) and span.end <= @queue().start
-  claim is_entered(@buffers, @bytes_left, @entry_of(chain), @landings, span)
+  claim is_entered(@ids, @bytes_left, @entry_of(chain), @landings, span)
   claim every id, other in @spans {
     id == chain.first or other.end <= span.start or span.end <= other.start
   }
@@ -159,7 +157,7 @@ pub fn Log.new(count: BufferCount, buffer_size: BufferSize) -> Log {
   Log {
     buffer_size,
     reciprocal: u64.max_value() / u64(buffer_size),
-    buffers: List.filled(2 * count + short_chain, u32(0)),
+    ids: List.filled(2 * count + short_chain, u32(0)),
     bytes_left: List.filled(2 * count, 0),
     loans: List.filled(count, Loan { line_number: not_lent, at: 0 }),
     spans: proof_only(range_list(0, count).map(_ => Span {})),
@@ -172,10 +170,10 @@ pub fn Log.has_line(self) -> Bool { @lent_lines < @whole_lines }
 // The run tells of these landings, and they're the next.
 pub spec fn Log.can_append(self, run: Run, landed: [Landing]) -> Bool {
   is_chained(@landings + landed, @buffer_size)
-    and run.buffers.size == landed.size
+    and run.ids.size == landed.size
     and run.bytes_left.size == landed.size
     and every n in 0..landed.size {
-      run.buffers[n] == landed[n].buffer and run.bytes_left[n] == landed[n].rest.size
+      run.ids[n] == landed[n].buffer and run.bytes_left[n] == landed[n].rest.size
     }
 }
 
@@ -184,8 +182,8 @@ internal inline fn Log.append(edit self, run: Run, landed: ProofOnly<List<Landin
   claim @landings == old @landings + landed
   claim @queue().start == (old self).queue().start
 
-  end = @back + run.buffers.size
-  @buffers[@back..end].copy_from(run.buffers)
+  end = @back + run.ids.size
+  @ids[@back..end].copy_from(run.ids)
   @bytes_left[@back..end].copy_from(run.bytes_left)
   @back = end
   @whole_lines += run.bytes_left.count(bytes_left => bytes_left <= @buffer_size)
@@ -222,12 +220,12 @@ internal fn Log.make_room(edit self, needed: Int) {
       }
     }
 
-    invariant is_entered(@buffers, @bytes_left, @front, @landings, queue)
-    invariant are_entered(@buffers, @bytes_left, @loans, @landings, @spans)
+    invariant is_entered(@ids, @bytes_left, @front, @landings, queue)
+    invariant are_entered(@ids, @bytes_left, @loans, @landings, @spans)
     invariant are_apart(@loans, @spans, @front)
 
-    spec first = @buffers[at]
-    edit loan = @loans[@buffers[at]]
+    spec first = @ids[at]
+    edit loan = @loans[@ids[at]]
     if loan.line_number == not_lent or loan.at != at {
       at += 1
       continue
@@ -238,7 +236,7 @@ internal fn Log.make_room(edit self, needed: Int) {
     proof reciprocal_is_exact(@bytes_left[at], @buffer_size, @reciprocal)
     prove count == @spans[first].size()
     spec unmoved = unmoved.with_item_at(first, Span {})
-    @buffers.copy_items(at, kept, count)
+    @ids.copy_items(at, kept, count)
     @bytes_left.copy_items(at, kept, count)
     kept += count
     at += count
@@ -247,7 +245,7 @@ internal fn Log.make_room(edit self, needed: Int) {
   prove every span in unmoved { span.size() >= 0 }
   prove every span in unmoved { span.size() == 0 }
   if queued > 0 {
-    @buffers.copy_items(@front, kept, queued)
+    @ids.copy_items(@front, kept, queued)
     @bytes_left.copy_items(@front, kept, queued)
   }
 
@@ -292,7 +290,7 @@ pub inline fn Log.lend(edit self) -> Chain? {
   if not @has_line() { return none }
 
   at = @front
-  chain = Chain { first: @buffers[at], line_number: @lent_lines, size: @bytes_left[at] }
+  chain = Chain { first: @ids[at], line_number: @lent_lines, size: @bytes_left[at] }
   spec start = @queue().start
   proof {
     prove start < @landings.size and chain.size == @landings[start].rest.size
@@ -327,7 +325,7 @@ pub spec fn Log.is_after_lending(self, before: Log, chain: Chain) -> Bool {
 internal inline fn Log.find(self, chain: Chain) -> Int {
   proved require chain.line_number >= 0
   claim @has_lent(chain) and result == @entry_of(chain)
-  claim is_entered(@buffers, @bytes_left, result, @landings, @spans[chain.first])
+  claim is_entered(@ids, @bytes_left, result, @landings, @spans[chain.first])
 
   loan = @loans[chain.first]
   if loan.line_number != chain.line_number { panic("this driver hasn't lent that line") }
@@ -349,7 +347,7 @@ internal inline fn Log.end_loan(edit self, chain: Chain) -> (Int, Int) {
   proved require chain.line_number >= 0
   spec span = (old @spans)[chain.first]
   claim (old self).has_lent(chain) and @spans == (old @spans).with_item_at(chain.first, Span {})
-  claim is_entered(@buffers, @bytes_left, result.0, @landings, span) and result.1 == span.size()
+  claim is_entered(@ids, @bytes_left, result.0, @landings, span) and result.1 == span.size()
 
   at = @find(chain)
   proof {

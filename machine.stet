@@ -78,7 +78,7 @@ pub proof fn Machine.holds_line(self, chain: Chain) {
     @buffers.spares.not_given_again(ticket)
   }
 
-  memory.holds_rest(@scanner.scanned, span.start, log.buffers, log.entry_of(chain))
+  memory.holds_rest(@scanner.scanned, span.start, log.ids, log.entry_of(chain))
 }
 
 // If no buffer is spare, in the ring or in a whole queued line, then the unfinished line has all
@@ -248,7 +248,7 @@ pub simd fn Machine.collect(edit self, limit: Int) -> Size {
   if @ring.can_collect() { @now += @timing.descriptor } else if not @peek() { return 0 }
 
   run = @ring.filled_run(limit)
-  count = run.buffers.size
+  count = run.ids.size
   spec memory = @buffers.memory
   spec collected = @buffers.log.landings
   spec landed = memory.landings[collected.size..collected.size + count]

@@ -66,33 +66,33 @@ pub proof fn Memory.holds_landing(self, ticket: Int) {
 }
 
 // The first `size` bytes of the chain of buffers that starts at `buffers[at]`.
-pub spec fn Memory.joined(self, buffers: [BufferId], at: Int, size: Int) -> [u8] {
+pub spec fn Memory.joined(self, ids: [BufferId], at: Int, size: Int) -> [u8] {
   decreases size
 
-  id = buffers.get(at) else return []
+  id = ids.get(at) else return []
   if size <= @buffer_size { return @held_in(id, size) }
-  @held_in(id, @buffer_size) + @joined(buffers, at + 1, size - @buffer_size)
+  @held_in(id, @buffer_size) + @joined(ids, at + 1, size - @buffer_size)
 }
 
 // Joining undoes the scanner's split, so long as none of the buffers has been written since.
-pub proof fn Memory.holds_rest(self, lines: [List<u8>], ticket: Int, buffers: [BufferId], at: Int) {
+pub proof fn Memory.holds_rest(self, lines: [List<u8>], ticket: Int, ids: [BufferId], at: Int) {
   require is_split(@landings, @buffer_size, lines), 0 <= ticket < @landings.size
 
   spec rest = @landings[ticket].rest
   spec length = chain_length(rest.size, @buffer_size)
 
-  require ticket + length <= @landings.size, 0 <= at, at + length <= buffers.size
+  require ticket + length <= @landings.size, 0 <= at, at + length <= ids.size
   require every link in ticket..ticket + length {
-    is_latest(@landings, link) and buffers[at + link - ticket] == @landings[link].buffer
+    is_latest(@landings, link) and ids[at + link - ticket] == @landings[link].buffer
   }
 
   decreases @landings.size - ticket
 
-  claim @joined(buffers, at, rest.size) == rest
+  claim @joined(ids, at, rest.size) == rest
 
   // The first buffer holds the first piece, and the others hold what's left.
   @holds_landing(ticket)
-  if rest.size > @buffer_size { @holds_rest(lines, ticket + 1, buffers, at + 1) }
+  if rest.size > @buffer_size { @holds_rest(lines, ticket + 1, ids, at + 1) }
 }
 
 // Starts to bring a buffer into the cache. Asking for more of it than this was no faster.

@@ -23,7 +23,7 @@ pub spec data Total { value: Int }
 
 pub type Ring {
   // Each field of the descriptors has its own list, so that a run of them can be copied at once.
-  buffers: List<BufferId>,
+  ids: List<BufferId>,
   statuses: List<Int>,
 
   // The driver's side. A descriptor is in use from when it's posted until it's collected.
@@ -42,21 +42,21 @@ pub type Ring {
   // How many descriptors have ever been collected.
   pub readonly collected: ProofOnly<Total> = proof_only(Total { value: 0 }),
 }
-  claim @next_to_collect < @statuses.size and @buffers.size == @statuses.size
+  claim @next_to_collect < @statuses.size and @ids.size == @statuses.size
   claim @in_use == @filled.size + @posted.size and @in_use <= @statuses.size
   claim @next_to_fill == @slot(@filled.size) and @next_to_post == @slot(@in_use)
   claim every at, status in @statuses {
     scanner_owns(status) == (@filled.size <= @place(at) < @in_use)
   }
   claim every n, filled in @filled {
-    @buffers.get(@slot(n)) == filled.buffer and @statuses.get(@slot(n)) == filled.bytes_left
+    @ids.get(@slot(n)) == filled.buffer and @statuses.get(@slot(n)) == filled.bytes_left
   }
-  claim every n, buffer in @posted { @buffers.get(@slot(@filled.size + n)) == buffer }
+  claim every n, buffer in @posted { @ids.get(@slot(@filled.size + n)) == buffer }
 
 pub fn Ring.new(size: RingSize) -> Ring {
   claim result.size() == size and result.filled.size == 0 and result.posted.size == 0
 
-  Ring { buffers: List.filled(size, u32(0)), statuses: List.filled(size, 0) }
+  Ring { ids: List.filled(size, u32(0)), statuses: List.filled(size, 0) }
 }
 
 pub spec fn Ring.size(self) -> Int { @statuses.size }
@@ -69,30 +69,28 @@ pub fn Ring.room(self) -> Int {
 }
 
 // The driver gives the scanner empty buffers.
-pub inline fn Ring.post(edit self, buffers: [BufferId]) {
-  require buffers.size <= @room()
-  claim @posted == old @posted + buffers and @filled == old @filled
+pub inline fn Ring.post(edit self, ids: [BufferId]) {
+  require ids.size <= @room()
+  claim @posted == old @posted + ids and @filled == old @filled
 
   // The driver never writes over a descriptor that the scanner owns.
   claim every at, status in old @statuses {
-    if scanner_owns(status) {
-      @statuses[at] == status and @buffers[at] == (old @buffers)[at]
-    }
+    if scanner_owns(status) { @statuses[at] == status and @ids[at] == (old @ids)[at] }
   }
 
   start = @next_to_post
-  fit = min(buffers.size, @statuses.size - start)
-  wrapped = buffers.size - fit
-  @buffers[start..start + fit].copy_from(buffers[..fit])
+  fit = min(ids.size, @statuses.size - start)
+  wrapped = ids.size - fit
+  @ids[start..start + fit].copy_from(ids[..fit])
   @statuses[start..start + fit].fill(owned_by_scanner)
   if wrapped > 0 {
-    @buffers[..wrapped].copy_from(buffers[fit..])
+    @ids[..wrapped].copy_from(ids[fit..])
     @statuses[..wrapped].fill(owned_by_scanner)
   }
 
-  @next_to_post = after(start, buffers.size, @statuses.size)
-  @in_use += buffers.size
-  @posted = proof_only(@posted + buffers)
+  @next_to_post = after(start, ids.size, @statuses.size)
+  @in_use += ids.size
+  @posted = proof_only(@posted + ids)
 }
 
 pub fn Ring.can_fill(self) -> Bool {
@@ -111,16 +109,16 @@ pub inline fn Ring.fill(edit self, write: fn([BufferId], edit [Int]) -> Size) {
   claim @posted == (old @posted)[@filled.size - before..]
 
   // The scanner never writes to a descriptor that the driver owns.
-  claim @buffers == old @buffers
+  claim @ids == old @ids
   claim every at, status in old @statuses {
     if not scanner_owns(status) { @statuses[at] == status }
   }
 
   start = @next_to_fill
-  count = write(@buffers[start..], edit @statuses[start..])
+  count = write(@ids[start..], edit @statuses[start..])
   @filled = proof_only(
     @filled + range_list(start, start + count)
-      .map(at => Filled { buffer: @buffers[at], bytes_left: @statuses[at] })
+      .map(at => Filled { buffer: @ids[at], bytes_left: @statuses[at] })
   )
   @posted = proof_only(@posted[count..])
   @next_to_fill = after(start, count, @statuses.size)
@@ -136,9 +134,9 @@ pub fn Ring.can_collect(self) -> Bool {
 // The oldest filled descriptors: at most `limit`, and none past the point where the ring wraps.
 pub inline fn Ring.filled_run(self, limit: Int) -> Run {
   require @can_collect(), limit > 0
-  claim 0 < result.buffers.size <= min(limit, @filled.size)
-  claim result.bytes_left.size == result.buffers.size
-  claim every n, buffer in result.buffers {
+  claim 0 < result.ids.size <= min(limit, @filled.size)
+  claim result.bytes_left.size == result.ids.size
+  claim every n, buffer in result.ids {
     @filled[n] == Filled { buffer, bytes_left: result.bytes_left[n] }
   }
 
@@ -150,14 +148,14 @@ pub inline fn Ring.filled_run(self, limit: Int) -> Run {
     end = start + (@statuses[start..end].find_where(scanner_owns) else never)
   }
 
-  Run { buffers: @buffers[start..end], bytes_left: @statuses[start..end] }
+  Run { ids: @ids[start..end], bytes_left: @statuses[start..end] }
 }
 
 // The driver takes the first `count` descriptors of `filled_run`.
 pub fn Ring.collect(edit self, count: Size) {
   require 0 < count <= @in_use, not scanner_owns(@statuses[@next_to_collect + count - 1])
   claim @filled == old @filled[count..] and @posted == old @posted
-  claim @buffers == old @buffers and @statuses == old @statuses
+  claim @ids == old @ids and @statuses == old @statuses
 
   @next_to_collect = after(@next_to_collect, count, @statuses.size)
   @in_use -= count

@@ -3,8 +3,8 @@ import ./helpers { panics }
 // Does the scanner's part for one descriptor, and returns its buffer.
 fn Ring.fill_one(edit self, bytes_left: Size) -> BufferId {
   var buffer: BufferId = 0
-  @fill((buffers, edit statuses) => {
-    buffer = buffers[0]
+  @fill((ids, edit statuses) => {
+    buffer = ids[0]
     statuses[0] = bytes_left
     1
   })
@@ -14,10 +14,8 @@ fn Ring.fill_one(edit self, bytes_left: Size) -> BufferId {
 
 fn Ring.take_run(edit self, limit: Int) -> List<Filled> {
   run = @filled_run(limit)
-  filled = List.filled_by(run.buffers.size, n => Filled {
-    buffer: run.buffers[n],
-    bytes_left: run.bytes_left[n],
-  })
+  filled =
+    List.filled_by(run.ids.size, n => Filled { buffer: run.ids[n], bytes_left: run.bytes_left[n] })
 
   @collect(filled.size)
   filled
@@ -65,8 +63,8 @@ test "the ring behaves like two queues, however the sides take turns" (
   var ring = Ring.new(size), posted = Deque<u32>(), filled = Deque<Filled>()
   for step in steps {
     match step {
-      :post(buffers) => {
-        fitting = buffers.first_items(ring.room())
+      :post(ids) => {
+        fitting = ids.first_items(ring.room())
         ring.post(fitting)
         for buffer in fitting { posted.push_back(buffer) }
       }

@@ -221,11 +221,11 @@ simd fn Scanner.write_run(
   edit self,
   now: Nanos,
   edit posting: Posting,
-  buffers: [BufferId],
+  ids: [BufferId],
   edit statuses: [Int],
   edit memory: Memory,
 ) -> Size {
-  require buffers.size == statuses.size, scanner_owns(statuses[0]), @due <= now
+  require ids.size == statuses.size, scanner_owns(statuses[0]), @due <= now
   spec was_in_step = (old self).has_more() and (old self).has_written(old memory)
   claim 0 < result <= statuses.size and @conveyor is not :held
   claim is_given_back(old statuses, statuses, result)
@@ -233,11 +233,11 @@ simd fn Scanner.write_run(
 
   claim if was_in_step { @has_written(memory) }
   claim @follows(old self)
-  claim are_landed(old memory.landings, memory.landings, buffers, statuses, result)
+  claim are_landed(old memory.landings, memory.landings, ids, statuses, result)
 
   // It writes only to buffers that it has been given.
-  claim before Memory.write_full(_, id, _) { is_posted(id, buffers, old statuses) }
-  claim before Memory.write_last(_, id, _) { is_posted(id, buffers, old statuses) }
+  claim before Memory.write_full(_, id, _) { is_posted(id, ids, old statuses) }
+  claim before Memory.write_last(_, id, _) { is_posted(id, ids, old statuses) }
 
   var count: Size = 0, written = @written, pace = @start_run(posting)
   loop {
@@ -246,7 +246,7 @@ simd fn Scanner.write_run(
     invariant if was_in_step { @has_split(memory, written) }
 
     // Each buffer so far has been written, and its descriptor says with what.
-    invariant are_landed(old memory.landings, memory.landings, buffers, statuses, count)
+    invariant are_landed(old memory.landings, memory.landings, ids, statuses, count)
 
     spec count_before = count
     line = @feed.line()
@@ -264,10 +264,10 @@ simd fn Scanner.write_run(
       invariant if was_in_step { @has_split(memory, line.size - rest.size) }
 
       pace.wait_for_buffer(posting.interval)
-      buffer = buffers[count]
+      buffer = ids[count]
       statuses[count] = rest.size
       count += 1
-      if count < buffers.size { memory.prefetch(buffers[count]) }
+      if count < ids.size { memory.prefetch(ids[count]) }
       proof if was_in_step {
         landing = next_landing(memory.landings, memory.buffer_size, buffer, rest)
         split_one_more(memory.landings, memory.buffer_size, @scanned, landing)
@@ -318,21 +318,21 @@ spec fn is_given_back(before: [Int], after: [Int], count: Int) -> Bool {
 spec fn are_landed(
   before: [Landing],
   after: [Landing],
-  buffers: [BufferId],
+  ids: [BufferId],
   statuses: [Int],
   count: Int,
 ) -> Bool {
   before.is_prefix_of(after)
     and after.size == before.size + count
-    and count <= min(buffers.size, statuses.size)
+    and count <= min(ids.size, statuses.size)
     and every ticket in before.size..after.size {
-      after[ticket].buffer == buffers[ticket - before.size]
+      after[ticket].buffer == ids[ticket - before.size]
         and after[ticket].rest.size == statuses[ticket - before.size]
     }
 }
 
-spec fn is_posted(id: BufferId, buffers: [BufferId], statuses: [Int]) -> Bool {
-  any at, status in statuses { scanner_owns(status) and buffers.get(at) == id }
+spec fn is_posted(id: BufferId, ids: [BufferId], statuses: [Int]) -> Bool {
+  any at, status in statuses { scanner_owns(status) and ids.get(at) == id }
 }
 
 // Labels the line that has just landed, starts the next, and returns the gap before that one.

@@ -78,14 +78,14 @@ pub fn Spares.pop(edit self, count: Size) {
 // Takes back the `count` buffers that start at `buffers[at]`, which were given out for `tickets`.
 internal inline fn Spares.push(
   edit self,
-  buffers: [BufferId],
+  ids: [BufferId],
   at: Int,
   count: Int,
   tickets: ProofOnly<Span>,
 ) {
   proved require count == tickets.size() and @are_out(tickets)
-  proved require 0 <= at and at + count <= buffers.size
-  proved require buffers[at..at + count] == @given[tickets.start..tickets.end]
+  proved require 0 <= at and at + count <= ids.size
+  proved require ids[at..at + count] == @given[tickets.start..tickets.end]
   claim @count == old @count + count and @total() == (old self).total()
   claim @stack[..@count] == old @stack[..@count] + @given[tickets.start..tickets.end]
   claim every ticket, is_out in @is_out {
@@ -95,9 +95,9 @@ internal inline fn Spares.push(
   top = @count
   @count = top + count
   if count <= short_chain {
-    @stack[top..top + short_chain].copy_from(buffers[at..at + short_chain])
+    @stack[top..top + short_chain].copy_from(ids[at..at + short_chain])
   } else {
-    for n in 0..count { @stack[top + n] = buffers[at + n] }
+    for n in 0..count { @stack[top + n] = ids[at + n] }
   }
 
   @is_out = proof_only(
