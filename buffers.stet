@@ -83,12 +83,12 @@ pub fn Buffers.mark_posted(edit self, count: Size) {
 }
 
 // Adds buffers that have been collected to the queue.
-internal inline fn Buffers.enqueue(edit self, run: Run, landed: ProofOnly<List<Landing>>) {
-  proved require @log.can_append(run, landed) and are_given(@log.landings + landed, @spares.given)
-  claim @log.landings == old @log.landings + landed
+internal inline fn Buffers.enqueue(edit self, run: Run, added: ProofOnly<List<Landing>>) {
+  proved require @log.can_append(run, added) and are_given(@log.landings + added, @spares.given)
+  claim @log.landings == old @log.landings + added
 
   @log.make_room(needed: @spares.total() - @spares.count - @in_ring)
-  @log.append(run, landed)
+  @log.append(run, added)
   @in_ring -= run.ids.size
 }
 

@@ -43,14 +43,14 @@ pub fn Bundles.new(count: BufferCount) -> Bundles {
 // Lends what's left of the oldest plank, if all of that is queued.
 pub fn Bundles.lend<F: Feed>(edit self, edit machine: Machine<F>) -> Bundle? {
   spec before = old machine
-  spec start = before.buffers.log.lent_lines
+  spec start = before.buffers.log.delivered
   spec scanned = before.scanner.scanned
   spec labels = before.scanner.labels.history
   claim (result is not none) == before.is_plank_ready()
   claim if result is none { identical(machine, before) }
   claim if result is some(bundle) {
     bundle.first.line_number == start
-      and bundle.end() == machine.buffers.log.lent_lines
+      and bundle.end() == machine.buffers.log.delivered
       and bundle.is_one_plank(labels)
       and bundle.size == bundle.lines(scanned).sum(line => line.size)
       and machine.buffers.log.lent_buffers()
@@ -58,7 +58,7 @@ pub fn Bundles.lend<F: Feed>(edit self, edit machine: Machine<F>) -> Bundle? {
   }
 
   claim if result is some(bundle) and bundle.is_cut_short {
-    machine.scanner.has_stopped_short() and machine.scanner.lines == bundle.end()
+    machine.scanner.has_stopped_short() and machine.scanner.landed == bundle.end()
   }
 
   if not machine.has_plank() { return none }
@@ -68,10 +68,10 @@ pub fn Bundles.lend<F: Feed>(edit self, edit machine: Machine<F>) -> Bundle? {
   first = try machine.lend()
   var chain = first, line_count = 0, size = 0, is_cut_short = false
   loop {
-    decreases machine.buffers.log.whole_lines - chain.line_number
+    decreases machine.buffers.log.completed - chain.line_number
     invariant line_count >= 0 and chain.line_number == start + line_count and not is_cut_short
-    invariant chain.line_number + 1 == machine.buffers.log.lent_lines
-    invariant chain.line_number < machine.buffers.log.whole_lines
+    invariant chain.line_number + 1 == machine.buffers.log.delivered
+    invariant chain.line_number < machine.buffers.log.completed
     invariant chain.size == scanned[chain.line_number].size
     invariant size == scanned[start..chain.line_number].sum(line => line.size)
     invariant machine.buffers.log.lent_buffers()

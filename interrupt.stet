@@ -22,7 +22,7 @@ pub type LinesToGather = Int where 0 <= it
 
 pub fn Scanner.enable_interrupt(edit self) {
   @interrupt = :enabled
-  @lines_at_enabling = @lines
+  @landed_at_enabling = @landed
 }
 
 // This also clears an interrupt that has been raised.
@@ -37,7 +37,7 @@ pub inline fn Scanner.may_gather(self) -> Bool { @lines_to_gather > 0 and @inter
 inline fn Scanner.raise_interrupt_if_due(edit self, ring: Ring) {
   if @interrupt is not :enabled { return }
 
-  gathered = @lines - @lines_at_enabling
+  gathered = @landed - @landed_at_enabling
   is_due = gathered >= @lines_to_gather
     or @labels.has_recent_last(gathered)
     or not (@has_more() and ring.can_fill())
@@ -48,8 +48,8 @@ inline fn Scanner.raise_interrupt_if_due(edit self, ring: Ring) {
 // feed has another that fits. That's all of the rule but the part about buffers.
 spec fn Scanner.needs_more_lines(self) -> Bool {
   @lines_to_gather > 0
-    and @lines - @lines_at_enabling < @lines_to_gather
-    and not has_last(@labels.history, @lines_at_enabling, @lines)
+    and @landed - @landed_at_enabling < @lines_to_gather
+    and not has_last(@labels.history, @landed_at_enabling, @landed)
     and @has_more()
 }
 

@@ -26,9 +26,9 @@ pub type Log {
   pub readonly front: Int = 0,
   pub readonly back: Size = 0,
 
-  loans: List<Loan>,                   // One for each buffer.
-  pub readonly whole_lines: Size = 0,  // All that have ever been queued.
-  pub readonly lent_lines: Int = 0,    // All that have ever been lent.
+  loans: List<Loan>,                 // One for each buffer.
+  pub readonly completed: Size = 0,  // How many whole lines have ever been queued.
+  pub readonly delivered: Int = 0,   // How many of those have been lent.
 
   // For the proofs, the write that each collected descriptor told of.
   pub readonly landings: ProofOnly<List<Landing>> = proof_only([]),
@@ -37,11 +37,11 @@ pub type Log {
   pub readonly spans: ProofOnly<List<Span>>,
 }
   claim @reciprocal == u64.max_value() / u64(@buffer_size)
-  claim 0 <= @front <= @back and @lent_lines >= 0 and @spans.size == @loans.size
+  claim 0 <= @front <= @back and @delivered >= 0 and @spans.size == @loans.size
   claim is_chained(@landings, @buffer_size)
-  claim @whole_lines == lines_before(@landings, @buffer_size, @landings.size)
+  claim @completed == lines_before(@landings, @buffer_size, @landings.size)
   claim starts_line(@landings, @buffer_size, @queue().start)
-  claim @lent_lines == lines_before(@landings, @buffer_size, @queue().start)
+  claim @delivered == lines_before(@landings, @buffer_size, @queue().start)
   // The queue and each lent line have their entries, wherever packing has moved them.
   claim is_entered(@ids, @bytes_left, @front, @landings, @queue())
   claim are_entered(@ids, @bytes_left, @loans, @landings, @spans)
@@ -165,30 +165,30 @@ pub fn Log.new(count: BufferCount, buffer_size: BufferSize) -> Log {
 }
 
 // Whether a whole line is waiting to be lent.
-pub fn Log.has_line(self) -> Bool { @lent_lines < @whole_lines }
+pub fn Log.has_line(self) -> Bool { @delivered < @completed }
 
 // The run tells of these landings, and they're the next.
-pub spec fn Log.can_append(self, run: Run, landed: [Landing]) -> Bool {
-  is_chained(@landings + landed, @buffer_size)
-    and run.ids.size == landed.size
-    and run.bytes_left.size == landed.size
-    and every n in 0..landed.size {
-      run.ids[n] == landed[n].buffer and run.bytes_left[n] == landed[n].rest.size
+pub spec fn Log.can_append(self, run: Run, added: [Landing]) -> Bool {
+  is_chained(@landings + added, @buffer_size)
+    and run.ids.size == added.size
+    and run.bytes_left.size == added.size
+    and every n in 0..added.size {
+      run.ids[n] == added[n].buffer and run.bytes_left[n] == added[n].rest.size
     }
 }
 
-internal inline fn Log.append(edit self, run: Run, landed: ProofOnly<List<Landing>>) {
-  proved require @can_append(run, landed)
-  claim @landings == old @landings + landed
+internal inline fn Log.append(edit self, run: Run, added: ProofOnly<List<Landing>>) {
+  proved require @can_append(run, added)
+  claim @landings == old @landings + added
   claim @queue().start == (old self).queue().start
 
   end = @back + run.ids.size
   @ids[@back..end].copy_from(run.ids)
   @bytes_left[@back..end].copy_from(run.bytes_left)
   @back = end
-  @whole_lines += run.bytes_left.count(bytes_left => bytes_left <= @buffer_size)
-  proof count_lines(@landings + landed, @buffer_size, @landings.size, run.bytes_left)
-  @landings = proof_only(@landings + landed)
+  @completed += run.bytes_left.count(bytes_left => bytes_left <= @buffer_size)
+  proof count_lines(@landings + added, @buffer_size, @landings.size, run.bytes_left)
+  @landings = proof_only(@landings + added)
 }
 
 // Drops the lines that have come back, once they're over half of the log. So the log needs at most
@@ -290,7 +290,7 @@ pub inline fn Log.lend(edit self) -> Chain? {
   if not @has_line() { return none }
 
   at = @front
-  chain = Chain { first: @ids[at], line_number: @lent_lines, size: @bytes_left[at] }
+  chain = Chain { first: @ids[at], line_number: @delivered, size: @bytes_left[at] }
   spec start = @queue().start
   proof {
     prove start < @landings.size and chain.size == @landings[start].rest.size
@@ -304,7 +304,7 @@ pub inline fn Log.lend(edit self) -> Chain? {
   @loans[chain.first] = Loan { line_number: chain.line_number, at }
   @spans = proof_only(@spans.with_item_at(chain.first, span))
   @front = at + buffers_for(chain.size, @reciprocal)
-  @lent_lines += 1
+  @delivered += 1
   chain
 }
 
@@ -312,8 +312,8 @@ pub inline fn Log.lend(edit self) -> Chain? {
 pub spec fn Log.is_after_lending(self, before: Log, chain: Chain) -> Bool {
   span = Span { start: before.queue().start, end: @queue().start }
   @has_lent(chain)
-    and chain.line_number == before.lent_lines
-    and @lent_lines == before.lent_lines + 1
+    and chain.line_number == before.delivered
+    and @delivered == before.delivered + 1
     and is_line(@landings, @buffer_size, span, chain.line_number)
     and chain.size == @landings[span.start].rest.size
     and chain.first == @landings[span.start].buffer

@@ -88,17 +88,17 @@ pub proof fn Machine.lacks_only_lent_buffers(self) {
   require not @buffers.has_spare() and not @buffers.has_line()
 
   spec log = @buffers.log
-  claim log.lent_lines < @scanner.scanned.size and log.lent_buffers() > 0
-  claim log.lent_buffers() + @buffers_for_line_number(log.lent_lines) > @buffers.spares.total()
+  claim log.delivered < @scanner.scanned.size and log.lent_buffers() > 0
+  claim log.lent_buffers() + @buffers_for_line_number(log.delivered) > @buffers.spares.total()
 
   if log.queue().size() > 0 {
     split_at(@buffers.memory.landings, log.buffer_size, @scanner.scanned, log.queue().start)
     chain_ends(log.landings, log.buffer_size, log.queue().start)
   }
 
-  needed = @buffers_for_line_number(log.lent_lines)
+  needed = @buffers_for_line_number(log.delivered)
   prove needed > log.queue().size()
-  chain_fits(@scanner.scanned[log.lent_lines].size, log.buffer_size)
+  chain_fits(@scanner.scanned[log.delivered].size, log.buffer_size)
   if needed > @buffers.spares.total() {
     mul_monotonic(@buffers.spares.total(), needed - 1, log.buffer_size)
   }
@@ -108,10 +108,10 @@ pub proof fn Machine.lacks_only_lent_buffers(self) {
 // and the one that's being written still needs more.
 pub proof fn Machine.lacks_buffers_for_rest(self) {
   require @scanner.has_more() and @ring.filled.size == 0 and @ring.posted.size == 0
-  require not @buffers.has_spare() and @buffers.log.lent_lines <= @scanner.lines
+  require not @buffers.has_spare() and @buffers.log.delivered <= @scanner.landed
 
   spec log = @buffers.log
-  spec rest = @scanner.scanned[log.lent_lines..]
+  spec rest = @scanner.scanned[log.delivered..]
   claim log.lent_buffers() + @buffers_for_lines(rest) > @buffers.spares.total()
 
   landings = @buffers.memory.landings
@@ -121,8 +121,8 @@ pub proof fn Machine.lacks_buffers_for_rest(self) {
 // Each line that has landed and hasn't been lent has a buffer, so its label is still kept.
 pub proof fn Machine.keeps_labels(self) {
   spec log = @buffers.log
-  claim log.lent_lines <= log.whole_lines <= @scanner.lines
-  claim @scanner.lines <= log.lent_lines + @scanner.labels.slot_count()
+  claim log.delivered <= log.completed <= @scanner.landed
+  claim @scanner.landed <= log.delivered + @scanner.labels.slot_count()
 
   landings = @buffers.memory.landings
   split_is_chained(landings, log.buffer_size, @scanner.scanned, landings)
@@ -251,9 +251,9 @@ pub simd fn Machine.collect(edit self, limit: Int) -> Size {
   count = run.ids.size
   spec memory = @buffers.memory
   spec collected = @buffers.log.landings
-  spec landed = memory.landings[collected.size..collected.size + count]
-  proof split_is_chained(memory.landings, memory.buffer_size, @scanner.scanned, collected + landed)
-  @buffers.enqueue(run, proof_only(landed))
+  spec added = memory.landings[collected.size..collected.size + count]
+  proof split_is_chained(memory.landings, memory.buffer_size, @scanner.scanned, collected + added)
+  @buffers.enqueue(run, proof_only(added))
   @ring.collect(count)
 
   replaced = min(count, @buffers.spares.count)
@@ -265,8 +265,8 @@ pub simd fn Machine.collect(edit self, limit: Int) -> Size {
 // A queued line is its plank's last, or the last before a break or a line that's too long.
 pub spec fn Machine.is_plank_ready(self) -> Bool {
   log = @buffers.log
-  has_last(@scanner.labels.history, log.lent_lines, log.whole_lines)
-    or (@scanner.has_stopped_short() and log.lent_lines < log.whole_lines == @scanner.lines)
+  has_last(@scanner.labels.history, log.delivered, log.completed)
+    or (@scanner.has_stopped_short() and log.delivered < log.completed == @scanner.landed)
 }
 
 // Only the two ends of the queue are read, so asking costs no more for a long plank.
@@ -277,14 +277,14 @@ pub fn Machine.has_plank(self) -> Bool {
 
   proof {
     @keeps_labels()
-    @scanner.labels.compare(@buffers.log.lent_lines, @buffers.log.whole_lines - 1)
+    @scanner.labels.compare(@buffers.log.delivered, @buffers.log.completed - 1)
   }
 
   oldest = @oldest_label()
-  newest = @label(@buffers.log.whole_lines - 1)
+  newest = @label(@buffers.log.completed - 1)
   newest.is_last
     or newest.plank_number > oldest.plank_number
-    or (@scanner.has_stopped_short() and @buffers.log.whole_lines == @scanner.lines)
+    or (@scanner.has_stopped_short() and @buffers.log.completed == @scanner.landed)
 }
 
 pub inline fn Machine.lend(edit self) -> Chain? {
@@ -301,7 +301,7 @@ pub inline fn Machine.lend(edit self) -> Chain? {
 
 // The label of a line that has landed whole, and is queued or has only just been lent.
 internal inline fn Machine.label(self, line_number: Int) -> Label {
-  proved require 0 <= line_number < @scanner.lines <= line_number + @scanner.labels.slot_count()
+  proved require 0 <= line_number < @scanner.landed <= line_number + @scanner.labels.slot_count()
   claim result == @scanner.labels.history[line_number]
 
   @scanner.label(line_number)
@@ -309,11 +309,11 @@ internal inline fn Machine.label(self, line_number: Int) -> Label {
 
 // The label of the oldest line that hasn't been lent.
 internal inline fn Machine.oldest_label(self) -> Label {
-  proved require @buffers.log.lent_lines < @scanner.lines
-  claim result == @scanner.labels.history[@buffers.log.lent_lines]
+  proved require @buffers.log.delivered < @scanner.landed
+  claim result == @scanner.labels.history[@buffers.log.delivered]
 
   proof @keeps_labels()
-  @label(@buffers.log.lent_lines)
+  @label(@buffers.log.delivered)
 }
 
 internal inline fn Machine.pieces(self, chain: Chain) -> Pieces {

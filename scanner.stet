@@ -37,9 +37,9 @@ pub type Scanner<F: Feed> {
   pub readonly conveyor: Conveyor = :running,
   pub readonly interrupt: Interrupt = :enabled,
   pub readonly lines_to_gather: LinesToGather,
-  pub readonly lines_at_enabling: Size = 0,  // The gathered lines are the ones after these.
+  pub readonly landed_at_enabling: Size = 0,  // The gathered lines are the ones after these.
 
-  pub readonly lines: Size = 0,
+  pub readonly landed: Size = 0,  // How many lines have landed whole.
   pub readonly holds: Size = 0,
   pub readonly held_time: Nanos = 0,
 
@@ -54,7 +54,7 @@ spec fn Scanner.has_split(self, memory: Memory, written: Int) -> Bool {
   landings = memory.landings
   is_between_lines = starts_line(landings, memory.buffer_size, landings.size)
   is_split(landings, memory.buffer_size, @scanned)
-    and @lines == lines_before(landings, memory.buffer_size, landings.size)
+    and @landed == lines_before(landings, memory.buffer_size, landings.size)
     and @is_at_line(memory.byte_capacity())
     and @has_labeled()
     and if not @has_more() {
@@ -62,29 +62,29 @@ spec fn Scanner.has_split(self, memory: Memory, written: Int) -> Bool {
     } else if is_between_lines {
       written == 0
     } else {
-      0 <= written <= @scanned[@lines].size
-        and @scanned[@lines][written..] == left_over(landings, memory.buffer_size, landings.size)
+      0 <= written <= @scanned[@landed].size
+        and @scanned[@landed][written..] == left_over(landings, memory.buffer_size, landings.size)
     }
 }
 
 // The conveyor stops only when the feed has no more, or at a line that's really too long. A
 // user's `line` may be right without being proved to return, so this only asks what it gives if so.
 pub spec fn Scanner.is_at_line(self, byte_capacity: Int) -> Bool {
-  if @is_out_of_lines() { return @scanned.size == @lines }
-  @scanned.size == @lines + 1
+  if @is_out_of_lines() { return @scanned.size == @landed }
+  @scanned.size == @landed + 1
     and if @conveyor is :jammed(line) {
-      line.line_number == @lines and line.size == @scanned[@lines].size > byte_capacity
+      line.line_number == @landed and line.size == @scanned[@landed].size > byte_capacity
     } else {
-      @scanned[@lines].size <= byte_capacity
-        and if @feed.line() returns line { @scanned[@lines] == line }
+      @scanned[@landed].size <= byte_capacity
+        and if @feed.line() returns line { @scanned[@landed] == line }
     }
 }
 
 // Each line that has landed has a label, and a feed that just ends has ended its plank.
 pub spec fn Scanner.has_labeled(self) -> Bool {
-  @labels.history.size == @lines
-    and @lines_at_enabling <= @lines
-    and if @conveyor is :finished and @lines > 0 { @labels.history[@lines - 1].is_last }
+  @labels.history.size == @landed
+    and @landed_at_enabling <= @landed
+    and if @conveyor is :finished and @landed > 0 { @labels.history[@landed - 1].is_last }
 }
 
 // The scanner has only added lines and labels since then.
@@ -101,7 +101,7 @@ pub fn Scanner.new(
   buffer_count: BufferCount,
   lines_to_gather: LinesToGather,
 ) -> Scanner<F> {
-  claim result.lines == 0 and result.written == 0 and result.is_at_line(byte_capacity)
+  claim result.landed == 0 and result.written == 0 and result.is_at_line(byte_capacity)
   claim result.has_labeled() and result.labels.slot_count() == buffer_count
   claim result.lines_to_gather == lines_to_gather
 
@@ -122,10 +122,10 @@ pub fn Scanner.has_stopped_short(self) -> Bool { @conveyor is :broken_off | :jam
 
 // The label of a line that has landed whole. It's kept at least until the line has been lent.
 internal inline fn Scanner.label(self, line_number: Int) -> Label {
-  proved require @has_labeled() and 0 <= line_number < @lines <= line_number + @labels.slot_count()
+  proved require @has_labeled() and 0 <= line_number < @landed <= line_number + @labels.slot_count()
   claim result == @labels.history[line_number]
 
-  @labels.recent(@lines - line_number)
+  @labels.recent(@landed - line_number)
 }
 
 // Does all that the scanner would have done by `now`, which includes holding the conveyor if its
@@ -252,7 +252,7 @@ simd fn Scanner.write_run(
     line = @feed.line()
 
     // This call has returned, so `is_at_line` says what it gave, whatever the feed's code is.
-    prove if was_in_step { line == @scanned[@lines] }
+    prove if was_in_step { line == @scanned[@landed] }
 
     var rest = line[written..], is_whole = false
     while count < statuses.size and scanner_owns(statuses[count]) and pace.due <= now {
@@ -338,7 +338,7 @@ spec fn is_posted(id: BufferId, ids: [BufferId], statuses: [Int]) -> Bool {
 // Labels the line that has just landed, starts the next, and returns the gap before that one.
 inline fn Scanner.end_line(edit self, byte_capacity: Size) -> Nanos? {
   is_marked = @feed.is_marked_last()  // The feed can't be asked once it has moved on.
-  @lines += 1
+  @landed += 1
 
   // Starting the next line comes before labeling this one, since only that shows whether the feed
   // has ended, which makes this line last. Each way out adds the label for itself, because joining
@@ -363,7 +363,7 @@ inline fn Scanner.start_line(edit self, byte_capacity: Size) -> Nanos? {
   @scanned = proof_only(@scanned + [line])
   if line.size > byte_capacity {
     @conveyor =
-      :jammed(LineTooLong { line_number: @lines, size: line.size, capacity: byte_capacity })
+      :jammed(LineTooLong { line_number: @landed, size: line.size, capacity: byte_capacity })
     return none
   }
 

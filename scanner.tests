@@ -40,7 +40,7 @@ test "a long line lands as a chain, one buffer at a time" {
   expect rig.landed_by(110) == [(4, false)]
   expect rig.landed_by(129) == [(4, false)]
   expect rig.landed_by(130) == [(1, true)]
-  expect rig.scanner.conveyor is :finished and rig.scanner.lines == 1
+  expect rig.scanner.conveyor is :finished and rig.scanner.landed == 1
 }
 
 test "an empty line takes one buffer, and so does one that just fills it" {
@@ -67,7 +67,7 @@ test "a buffer doesn't land before the time that it was posted" {
     interval: 100,
   })
 
-  expect rig.scanner.lines == 2 and rig.scanner.due == 710
+  expect rig.scanner.landed == 2 and rig.scanner.due == 710
   expect rig.scanner.holds == 2 and rig.scanner.held_time == 180
 }
 

@@ -181,8 +181,8 @@ pub data Stats {
 
 pub fn Driver.stats(self) -> Stats {
   Stats {
-    scanned_lines: @machine.scanner.lines,
-    delivered_lines: @machine.buffers.log.lent_lines,
+    scanned_lines: @machine.scanner.landed,
+    delivered_lines: @machine.buffers.log.delivered,
     interrupts: @interrupts,
     turns: @turns,
     late_arrivals: @late_arrivals,

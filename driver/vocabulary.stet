@@ -7,12 +7,12 @@ part of scanring
 pub spec fn Driver.scanned(self) -> [List<u8>] { @machine.scanner.scanned }
 
 // How many of them have landed whole, how many of those `poll` has completed, and how many of those
-// the caller has taken.
-pub spec fn Driver.landed(self) -> Int { @machine.scanner.lines }
+// the caller has taken. The code has the same names for these three counts.
+pub spec fn Driver.landed(self) -> Int { @machine.scanner.landed }
 
-pub spec fn Driver.completed(self) -> Int { @machine.buffers.log.whole_lines }
+pub spec fn Driver.completed(self) -> Int { @machine.buffers.log.completed }
 
-pub spec fn Driver.delivered(self) -> Int { @machine.buffers.log.lent_lines }
+pub spec fn Driver.delivered(self) -> Int { @machine.buffers.log.delivered }
 
 // The label of each that has landed whole.
 pub spec fn Driver.labels(self) -> [Label] { @machine.scanner.labels.history }
@@ -50,7 +50,7 @@ pub spec fn Driver.is_gathering(self) -> Bool {
 spec fn Driver.has_buffers_due(self) -> Bool { @filled_buffers() > 0 and not @is_gathering() }
 
 // The number of the first line that counts toward the interrupt.
-spec fn Driver.first_gathered(self) -> Int { @machine.scanner.lines_at_enabling }
+spec fn Driver.first_gathered(self) -> Int { @machine.scanner.landed_at_enabling }
 
 spec fn Driver.is_interrupt_late(self) -> Bool { @machine.scanner.is_interrupt_late(@machine.ring) }
 
