@@ -1,10 +1,16 @@
 import ./feed { Recording }
-import ./helpers { recording }
+import ./helpers { recording_of_texts }
 
 // Its one line lands at `arrival`.
 fn machine_with_line(arrival: Int) -> Machine<Recording> {
   timing = Timing { transfer: 0, descriptor: 10, register: 100, interrupt: 1000 }
-  Machine(recording([(arrival, "oak")]), Ring(2), Buffers(3, 4), timing, lines_to_gather: 0)
+  Machine(
+    recording_of_texts([(arrival, "oak")]),
+    Ring(2),
+    Buffers(3, 4),
+    timing,
+    lines_to_gather: 0,
+  )
 }
 
 test "a read sees a line that lands before the read ends" {

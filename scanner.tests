@@ -1,13 +1,13 @@
 import ./buffers { Buffers }
 import ./feed { Recording }
-import ./helpers { recording }
+import ./helpers { recording_of_texts }
 
 // A scanner with no driver. It has four buffers of four bytes, and takes 10 ns to write one.
 type Rig { scanner: Scanner<Recording>, ring: Ring, buffers: Buffers }
 
 fn Rig.new(lines: [(Int, Str)], posted: Int) -> Rig {
   var rig = Rig {
-    scanner: Scanner(recording(lines), 10, 16, 4, lines_to_gather: 0),
+    scanner: Scanner(recording_of_texts(lines), 10, 16, 4, lines_to_gather: 0),
     ring: Ring(4),
     buffers: Buffers(4, 4),
   }

@@ -1,4 +1,4 @@
-import ./helpers { panics, recording }
+import ./helpers { panics, recording_of_texts }
 
 const timing = Timing { transfer: 1, descriptor: 10, register: 100, interrupt: 1000 }
 const small = Settings { ring_size: 4, buffer_count: 8, buffer_size: 4, budget: 3, timing }
@@ -21,7 +21,7 @@ fn Driver.take_texts(edit self) -> List<Text> {
 }
 
 test "an interrupt starts the polling, and an empty ring ends it" {
-  var driver = Driver(recording([(500, "oak"), (0, "birch")]), small)
+  var driver = Driver(recording_of_texts([(500, "oak"), (0, "birch")]), small)
   expect driver.poll() == 0 and driver.now() == 0
 
   driver.spend(600)
@@ -31,7 +31,7 @@ test "an interrupt starts the polling, and an empty ring ends it" {
 }
 
 test "a line that's longer than the ring and the budget arrives whole, after several turns" {
-  var driver = Driver(recording([(0, "a long plank of Douglas fir")]), small)
+  var driver = Driver(recording_of_texts([(0, "a long plank of Douglas fir")]), small)
   driver.spend(100)
   expect driver.poll() == 3 and driver.take_texts() == []
   expect driver.poll() == 3 and driver.take_texts() == []
@@ -40,7 +40,8 @@ test "a line that's longer than the ring and the budget arrives whole, after sev
 }
 
 test "a line that's kept doesn't change, or hold up the others" {
-  var driver = Driver(recording([(0, "kept line")].list() + List.filled(50, (0, "ash"))), small)
+  var driver =
+    Driver(recording_of_texts([(0, "kept line")].list() + List.filled(50, (0, "ash"))), small)
   driver.spend(100)
   _ = driver.poll()
   kept = try driver.next_line()
@@ -56,7 +57,7 @@ test "a line that's kept doesn't change, or hold up the others" {
 // ring again at 1141. Nothing follows the second line, so nothing else would wake the driver.
 test "a line isn't stranded, whichever nanosecond it lands in" {
   for gap in 0..1300 {
-    var driver = Driver(recording([(0, "oak"), (gap, "elm")]), small)
+    var driver = Driver(recording_of_texts([(0, "oak"), (gap, "elm")]), small)
     driver.spend(1)
     _ = driver.poll()
     driver.spend(1_000_000)
@@ -71,8 +72,8 @@ test "a line isn't stranded, whichever nanosecond it lands in" {
 
 test "a line can't be read from a driver that hasn't lent it" {
   expect panics(() => {
-    var lender = Driver(recording([(0, "oak")]), small)
-    other = Driver(recording([(0, "elm")]), small)
+    var lender = Driver(recording_of_texts([(0, "oak")]), small)
+    other = Driver(recording_of_texts([(0, "elm")]), small)
     lender.spend(1)
     _ = lender.poll()
     line = lender.next_line() else return
@@ -91,8 +92,8 @@ test "a line is refused by another driver, even one that has lent a line just li
   use = each(Use.all)
   other_text = each("ah", "elm", "oak")
   expect panics(() => {
-    var lender = Driver(recording([(0, "oak")]), small), out = [u8(0); 3]
-    var other = Driver(recording([(0, other_text)]), small)
+    var lender = Driver(recording_of_texts([(0, "oak")]), small), out = [u8(0); 3]
+    var other = Driver(recording_of_texts([(0, other_text)]), small)
     lender.spend(1)
     other.spend(1)
     _ = lender.poll()
@@ -129,7 +130,8 @@ fn Driver.use_up(edit self, take plank: Plank, use: PlankUse, place: Int, room: 
 
 // It has a plank of three lines and a plank of one, both complete.
 fn driver_with_planks() -> Driver<Recording> {
-  var driver = Driver(recording([(0, "oak"), (0, "elm"), (0, "ash"), (0, "fir")], marked: [2]))
+  var driver =
+    Driver(recording_of_texts([(0, "oak"), (0, "elm"), (0, "ash"), (0, "fir")], marked: [2]))
   driver.spend(1_000)
   _ = driver.poll()
   driver
@@ -176,7 +178,7 @@ fn Driver.drain(edit self, edit texts: List<Text>) {
 }
 
 test "waiting ends when the next buffer lands, and at once if there's work" {
-  var driver = Driver(recording([(5000, "oak")]), small)
+  var driver = Driver(recording_of_texts([(5000, "oak")]), small)
   expect driver.wait() and driver.now() == 5001
   expect driver.wait() and driver.now() == 5001
 
@@ -199,7 +201,7 @@ FixedRandom is Random {
 fn run_with_id(id: Size) -> (List<Text>, Nanos, Stats) {
   lines = [(0, "oak"), (0, "a long plank of Douglas fir"), (5_000, "elm")]
   with Random = FixedRandom { id } {
-    var driver = Driver(recording(lines), small), texts = List<Text>()
+    var driver = Driver(recording_of_texts(lines), small), texts = List<Text>()
     driver.drain(edit texts)
     (texts, driver.now(), driver.stats())
   }
@@ -210,12 +212,13 @@ test "a run is the same whatever id its driver draws, so it repeats without a se
 }
 
 test "an empty feed is finished from the start" {
-  var driver = Driver(recording([]))
+  var driver = Driver(recording_of_texts([]))
   expect not driver.wait() and driver.poll() == 0 and driver.now() == 0
 }
 
 test "a caller that has all the buffers is told so, and loses nothing" {
-  var driver = Driver(recording([(0, "this line takes all the buffers!"), (0, "elm")]), small)
+  var driver =
+    Driver(recording_of_texts([(0, "this line takes all the buffers!"), (0, "elm")]), small)
   driver.spend(100)
   while driver.poll() > 0 {}
   line = try driver.next_line()
@@ -234,7 +237,7 @@ test "a caller that has all the buffers is told so, and loses nothing" {
 
 test "a release returns every buffer of its line, and the held conveyor moves again at once" {
   lines = [(0, "this line takes all the buffers!"), (0, "and this one needs them all too.")]
-  var driver = Driver(recording(lines), Settings { ..small, ring_size: 8 })
+  var driver = Driver(recording_of_texts(lines), Settings { ..small, ring_size: 8 })
   driver.spend(100)
   while driver.poll() > 0 {}
   line = try driver.next_line()
@@ -254,13 +257,13 @@ test "a release returns every buffer of its line, and the held conveyor moves ag
 
 test "a line that's too long is reported after the lines before it" {
   lines = [(0, "oak"), (0, "this line is just a byte too long"), (0, "elm")]
-  var driver = Driver(recording(lines), small), texts = List<Text>()
+  var driver = Driver(recording_of_texts(lines), small), texts = List<Text>()
   expect driver.drain(edit texts) fails LineTooLong { line_number: 1, size: 33, capacity: 32 }
   expect texts == ["oak"]
 }
 
 test "a chained line can be copied out in one piece" {
-  var driver = Driver(recording([(0, "heartwood")]), small), out = [u8('.'); 11]
+  var driver = Driver(recording_of_texts([(0, "heartwood")]), small), out = [u8('.'); 11]
   driver.spend(100)
   _ = driver.poll()
   line = try driver.next_line()

@@ -1,11 +1,11 @@
 // Worked cases at the edges: where the buffers, the feed or the clock run out.
 
 import scanring { Driver }
-import ../helpers { panics }
-import ./samples { four_buffers, line_bytes, recording }
+import ../helpers { line_bytes, panics, recording_of_sizes }
+import ./samples { four_buffers }
 
 test "a wait fails as soon as the scanner has no buffers, though its next line isn't due" {
-  var driver = Driver(recording([(0, 40), (1_000_000, 10)]), four_buffers)
+  var driver = Driver(recording_of_sizes([(0, 40), (1_000_000, 10)]), four_buffers)
   driver.spend(1_000)
   expect driver.poll() == 4 and driver.now() == 3_400
 
@@ -23,7 +23,7 @@ test "a wait fails as soon as the scanner has no buffers, though its next line i
 
 // Takes a line of three bytes, and copies it to a buffer of this size.
 fn copy_three_bytes(room: Size) -> List<u8> {
-  var driver = Driver(recording([(0, 3)])), out = List.filled(room, u8(255))
+  var driver = Driver(recording_of_sizes([(0, 3)])), out = List.filled(room, u8(255))
   driver.spend(1_000)
   _ = driver.poll()
   if driver.next_line() is some(line) {
@@ -41,7 +41,7 @@ test "a line can be copied to a buffer that just fits it, and to no shorter one"
 
 // Returns the clock after these spells of the caller's own work.
 fn clock_after(lines: [(Int, Int)], work: [Int]) -> Int {
-  var driver = Driver(recording(lines))
+  var driver = Driver(recording_of_sizes(lines))
   for time in work { driver.spend(time) }
   driver.now()
 }

@@ -1,7 +1,8 @@
 // Gathering lines for each interrupt, as a user of the package sees it.
 
 import scanring { Driver, Feed, LineTooLong, Planks, Recording, Settings, Timing, Traffic }
-import ./samples { four_buffers, recording }
+import ../helpers { recording_of_sizes }
+import ./samples { four_buffers }
 
 // When a wait returned true, and what the poll after it did.
 data Round { woke_at: Int, collected: Int, polled_until: Int }
@@ -19,7 +20,9 @@ fn run_promptly<F: Feed>(edit driver: Driver<F>) -> List<Round> {
   rounds
 }
 
-fn seven_lines(marked: [Int] = []) -> Recording { recording(List.filled(7, (100_000, 10)), marked) }
+fn seven_lines(marked: [Int] = []) -> Recording {
+  recording_of_sizes(List.filled(7, (100_000, 10)), marked)
+}
 
 test "the interrupt comes with every third line, and with the feed's final one" {
   var driver = Driver(seven_lines(), lines_to_gather: 3)
@@ -68,13 +71,13 @@ test "a plank's last line raises the interrupt, and the count then starts afresh
 
 test "it's whole lines that are counted, and not buffers" {
   (lines_to_gather, woke_at) = each((0, 1_100), (1, 1_300), (2, 101_600))
-  feed = recording([(1_000, 1_200), (100_000, 1_200), (100_000, 1_200)])
+  feed = recording_of_sizes([(1_000, 1_200), (100_000, 1_200), (100_000, 1_200)])
   var driver = Driver(feed, Settings {}, lines_to_gather)
   expect driver.wait() and driver.now() == woke_at
 }
 
 test "empty lines count, and a poll collects all that has landed by then" {
-  feed = recording([0, 0, 1_000, 100_000, 100_000, 100_000].map(gap => (gap, 0)))
+  feed = recording_of_sizes([0, 0, 1_000, 100_000, 100_000, 100_000].map(gap => (gap, 0)))
   var driver = Driver(feed, lines_to_gather: 2)
   rounds = run_promptly(edit driver)
   expect rounds.map(round => round.woke_at) == [200, 201_500, 301_600]
@@ -111,12 +114,13 @@ test "a full ring raises the interrupt, before the conveyor has to be held" {
 }
 
 test "a line that's longer than the ring arrives, however few are gathered" {
-  var driver = Driver(recording([(1_000, 5_000)]), Settings { ring_size: 3 }, lines_to_gather: 1)
+  var driver =
+    Driver(recording_of_sizes([(1_000, 5_000)]), Settings { ring_size: 3 }, lines_to_gather: 1)
   expect run_promptly(edit driver)[0].woke_at == 1_300 and driver.stats().delivered_lines == 1
 }
 
 test "the lines before one that's too long aren't stranded" {
-  feed = recording([(1_000, 10), (1_000, 10), (1_000, 41)])
+  feed = recording_of_sizes([(1_000, 10), (1_000, 10), (1_000, 41)])
   var driver = Driver(feed, four_buffers, lines_to_gather: 3)
   expect driver.wait() and driver.now() == 2_200
   expect run_promptly(edit driver) fails LineTooLong { line_number: 2, size: 41, capacity: 40 }
@@ -125,7 +129,7 @@ test "the lines before one that's too long aren't stranded" {
 
 // The first poll comes between the second line's two buffers.
 test "a line counts even if an earlier turn collected its start" {
-  feed = recording([(0, 10), (0, 600), (0, 10), (0, 10), (0, 10)], marked: [0])
+  feed = recording_of_sizes([(0, 10), (0, 600), (0, 10), (0, 10), (0, 10)], marked: [0])
   var driver = Driver(feed, Settings { timing: Timing { transfer: 10_000 } }, lines_to_gather: 2)
   driver.spend(20_000)
   expect driver.poll() == 2 and not driver.is_polling
@@ -137,7 +141,8 @@ test "a line counts even if an earlier turn collected its start" {
 // line could end the gathering otherwise.
 test "a plank's last line doesn't wait, whichever nanosecond it lands in" {
   for gap in 2_000..3_000 {
-    feed = recording([(0, 10), (gap, 10), (1_000_000, 10), (1_000_000, 10)], marked: [0, 1])
+    feed =
+      recording_of_sizes([(0, 10), (gap, 10), (1_000_000, 10), (1_000_000, 10)], marked: [0, 1])
     var driver = Driver(feed, lines_to_gather: 100)
     expect run_promptly(edit driver)
         .filter(round => round.woke_at < 4_000)
@@ -149,7 +154,7 @@ test "a plank's last line doesn't wait, whichever nanosecond it lands in" {
 // The caller holds three of the four buffers, and its release posts the first at 100,080 ns.
 test "running out of buffers in the middle of a release ends the gathering" {
   lands_at = each(100_080, 100_081)
-  feed = recording([(0, 30), (lands_at - 400, 10), (1_000_000, 10)], marked: [0])
+  feed = recording_of_sizes([(0, 30), (lands_at - 400, 10), (1_000_000, 10)], marked: [0])
   var driver = Driver(feed, four_buffers, lines_to_gather: 2)
   driver.spend(300)
   expect driver.poll() == 3 and not driver.is_polling

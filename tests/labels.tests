@@ -1,7 +1,8 @@
 // What each line tells of its plank.
 
 import scanring { Driver, Feed, LineTooLong, Planks, Settings, Traffic }
-import ./samples { five_lines, four_buffers, recording }
+import ../helpers { recording_of_sizes }
+import ./samples { five_lines, four_buffers }
 
 // A line's plank, place and offset, and whether it's last.
 type Told = (Int, Int, Int, Bool)
@@ -36,7 +37,7 @@ test "made-up traffic tells its planks apart, even with no gap between them" {
 }
 
 test "a line that's too long doesn't make the one before it last, and its gap is never added" {
-  feed = recording([(0, 10), (5, 10), (Int.max_value(), 41)])
+  feed = recording_of_sizes([(0, 10), (5, 10), (Int.max_value(), 41)])
   var driver = Driver(feed, four_buffers), told = List<Told>()
   expect take_singly(edit driver, edit told) fails LineTooLong { line_number: 2, .. }
   expect told == [(0, 0, 0, false), (0, 1, 5, false)]

@@ -6,6 +6,7 @@ import scanring {
   Driver, Line, LineInfo, LineTooLong, OutOfBuffers, Plank, PlankTooLong, Recording, Scan, Settings,
   Timing,
 }
+import ../helpers { line_bytes, recording }
 
 type Few = Int where 1 <= it <= 5
 type Brief = Int where 0 <= it <= 30
@@ -57,9 +58,11 @@ fn Caller.new(world: World, lines_to_gather: Size) -> Caller {
   }
 
   var scans = List<Scan>(), expected = List<List<u8>>(), too_long: Int? = none
-  for number, (gap, size, _) in world.lines {
-    bytes = List.filled_by(size, at => u8.wrap(number * 11 + at))
+  var marked = List<Int>()
+  for number, (gap, size, is_marked) in world.lines {
+    bytes = line_bytes(number, size)
     scans.push(Scan { gap, bytes })
+    if is_marked { marked.push(number) }
     if too_long is not none { continue }
     if size > world.buffer_count * world.buffer_size {
       too_long = size
@@ -68,15 +71,8 @@ fn Caller.new(world: World, lines_to_gather: Size) -> Caller {
     }
   }
 
-  var feed = Recording(scans)
-  for number, (_, _, is_marked) in world.lines {
-    if is_marked { feed.mark_last(number) }
-  }
-
-  if world.breaks_off { feed.break_off_after_scans() }
-
   infos = List.filled_by(expected.size, number => world.info(number))
-  driver = Driver(feed, settings, lines_to_gather)
+  driver = Driver(recording(scans, marked, world.breaks_off), settings, lines_to_gather)
   breaks_after: Int? = if world.breaks_off { world.lines.size } else { none }
   Caller { settings, lines_to_gather, driver, expected, infos, too_long, breaks_after }
 }

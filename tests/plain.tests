@@ -6,6 +6,7 @@ import scanring {
   Driver, Feed, Line, LineTooLong, OutOfBuffers, Plank, PlankTooLong, Planks, Recording, Scan,
   Settings, Stats, Timing, Traffic,
 }
+import ../helpers { recording }
 
 type Piece { bytes: List<u8>, ends_line: Bool }
 type PlainLine = List<List<u8>>
@@ -223,11 +224,8 @@ fn Pair.new(
   marked: [Int] = [],
   breaks_off: Bool = false,
 ) -> Pair {
-  var feed = Recording(copy scans)
-  for number in marked { feed.mark_last(number) }
-  if breaks_off { feed.break_off_after_scans() }
   Pair {
-    driver: Driver(feed, settings, lines_to_gather),
+    driver: Driver(recording(copy scans, marked, breaks_off), settings, lines_to_gather),
     plain: PlainDriver(copy scans, copy marked, settings, lines_to_gather),
   }
 }

@@ -4,7 +4,8 @@ import scanring {
   Driver, Feed, LineInfo, LineTooLong, Nanos, OutOfBuffers, Plank, PlankTooLong, Planks, Recording,
   Settings, Traffic,
 }
-import ./samples { five_lines, four_buffers, line_bytes, recording }
+import ../helpers { line_bytes, recording_of_sizes }
+import ./samples { five_lines, four_buffers }
 
 // A driver, and the planks that its caller holds, oldest first.
 type Grader<F: Feed> { driver: Driver<F>, held: List<Plank> }
@@ -113,7 +114,7 @@ test "a plank's lines can be read in any order, and tell all that single lines d
 test "a line that's too long cuts its plank short, unless it's that plank's first" {
   is_marked = each(false, true)
   marked: List<Int> = if is_marked { [1] } else { [] }
-  var grader = Grader(recording([(0, 10), (0, 30), (0, 41)], marked), four_buffers)
+  var grader = Grader(recording_of_sizes([(0, 10), (0, 30), (0, 41)], marked), four_buffers)
   grader.driver.spend(10_000)
   _ = grader.driver.poll()
   expect grader.ask() == Told { number: 0, lines: 2, size: 40, is_cut_short: not is_marked }
@@ -123,7 +124,7 @@ test "a line that's too long cuts its plank short, unless it's that plank's firs
 }
 
 test "releasing a plank that took every buffer takes no longer than releasing a line can" {
-  var grader = Grader(recording(List.filled(512, (0, 1))))
+  var grader = Grader(recording_of_sizes(List.filled(512, (0, 1))))
   grader.driver.spend(1_000_000)
   while grader.driver.poll() > 0 { grader.driver.spend(20_000) }
   expect grader.ask() == Told { number: 0, lines: 512, size: 512 }
@@ -151,7 +152,7 @@ test "a plank that's kept is still whole after a later one has been released" {
 // The log of buffers is packed many times, and the first time moves the plank that's kept.
 test "a plank that's kept doesn't change, however many others pass" {
   marked = List.filled_by(100, n => 3 * n + 2)
-  var grader = Grader(recording(List.filled(300, (5, 15)), marked), Settings {
+  var grader = Grader(recording_of_sizes(List.filled(300, (5, 15)), marked), Settings {
     buffer_count: 12,
     buffer_size: 10,
   })
@@ -181,7 +182,7 @@ test "after a line has been taken singly, the plank has the rest" {
 }
 
 test "the lines of an unfinished plank are work for one wait, and not for the other" {
-  var grader = Grader(recording([(0, 10), (1_000_000, 10)]))
+  var grader = Grader(recording_of_sizes([(0, 10), (1_000_000, 10)]))
   expect grader.wait_for_plank() and grader.driver.now() == 100
   expect grader.driver.poll() == 1 and grader.driver.now() == 2_720
   expect grader.ask() is none
@@ -197,7 +198,7 @@ test "the lines of an unfinished plank are work for one wait, and not for the ot
 }
 
 test "a plank may fill the buffers, and a longer one comes once the rest of it fits" {
-  var grader = Grader(recording(List.filled(10, (0, 10)), marked: [3, 8]), four_buffers)
+  var grader = Grader(recording_of_sizes(List.filled(10, (0, 10)), marked: [3, 8]), four_buffers)
   expect grader.fetch() == :plank(Told { number: 0, lines: 4, size: 40 })
   expect grader.fetch() is :out_of_buffers
 
@@ -214,7 +215,7 @@ test "a plank may fill the buffers, and a longer one comes once the rest of it f
 }
 
 test "either wait reports a line that's too long, after the plank that it cut short" {
-  feed = recording([(0, 10), (0, 10), (0, 10), (0, 41), (0, 10)], marked: [0])
+  feed = recording_of_sizes([(0, 10), (0, 10), (0, 10), (0, 41), (0, 10)], marked: [0])
   var grader = Grader(feed, four_buffers)
   expect grader.fetch() == :plank(Told { number: 0, lines: 1, size: 10 })
   expect grader.fetch() == :plank(Told { number: 1, lines: 2, size: 20, is_cut_short: true })
@@ -314,8 +315,7 @@ test "a feed that breaks off before its first line leaves nothing to wait for" {
 }
 
 test "a break ends the gathering, and the lines that weren't taken singly come cut short" {
-  var feed = recording([(100_000, 10), (100_000, 10)])
-  feed.break_off_after_scans()
+  feed = recording_of_sizes([(100_000, 10), (100_000, 10)], breaks_off: true)
   var grader = Grader { driver: Driver(feed, lines_to_gather: 20), held: [] }
   grader.driver.spend(150_000)
   expect not grader.driver.has_feed_broken_off()
@@ -331,9 +331,7 @@ test "a break ends the gathering, and the lines that weren't taken singly come c
 
 // Lines of these sizes, 1,000 ns apart, and then a break.
 fn broken_off(sizes: [Int]) -> Recording {
-  var feed = recording(sizes.map(size => (1_000, size)))
-  feed.break_off_after_scans()
-  feed
+  recording_of_sizes(sizes.map(size => (1_000, size)), breaks_off: true)
 }
 
 test "a break after a line that's too long is never reached" {
