@@ -2,11 +2,9 @@
 // of the lines that were scanned. The worlds are small, so that rings wrap and buffers run out.
 
 import random
-import scanring {
-  Driver, Line, LineInfo, LineTooLong, OutOfBuffers, Plank, PlankTooLong, Recording, Scan, Settings,
-  Timing,
-}
+import scanring { Driver, Line, LineInfo, Plank, Recording, Scan, Settings, Timing }
 import ../helpers { line_bytes, recording }
+import ./graders { Waited, wait }
 
 type Few = Int where 1 <= it <= 5
 type Brief = Int where 0 <= it <= 30
@@ -129,52 +127,44 @@ fn Caller.poll(edit self) {
 
 // Returns false if no more lines will come.
 fn Caller.wait(edit self) -> Bool {
-  has_work = @driver.wait() catch e {
-    match e {
-      OutOfBuffers(_) => {
-        // This is only true if the next line doesn't fit beside the ones that are kept.
-        expect @held_buffers() + @buffers_for(@expected[@received].size) > @settings.buffer_count
-        return true
-      }
-      LineTooLong(line) => {
-        expect line.line_number == @received and line.size == @too_long
-        expect @received == @expected.size
-        return false
-      }
+  waited = wait(edit @driver)
+  @check_ending(waited)
+  match waited {
+    :has_work => expect @driver.has_work()
+    :finished => expect not @driver.has_work()
+
+    // This is only true if the next line doesn't fit beside the ones that are kept.
+    :out_of_buffers => {
+      expect @held_buffers() + @buffers_for(@expected[@received].size) > @settings.buffer_count
     }
+    :plank_too_long(_) => panic("only the wait for a plank fails so")
+    :line_too_long(_) => {}
   }
 
-  expect has_work == @driver.has_work()
-  if not has_work { expect @received == @expected.size and @too_long is none }
-  has_work
+  waited is :has_work | :out_of_buffers
 }
-
-type Waited = has_work | out_of_buffers | plank_too_long | no_more
 
 fn Caller.wait_for_plank(edit self) -> Waited {
   held = @held_buffers()
   fits = held + @buffers_for_all(@rest_of_plank()) <= @settings.buffer_count
-  has_work = @driver.wait_for_plank() catch e {
-    match e {
-      OutOfBuffers(_) => {
-        expect held > 0 and not fits
-        return :out_of_buffers
-      }
-      PlankTooLong(plank) => {
-        expect held == 0 and not fits and plank.plank_number == @infos[@received].plank_number
-        return :plank_too_long
-      }
-      LineTooLong(line) => {
-        expect line.line_number == @received and line.size == @too_long
-        expect @received == @expected.size
-        return :no_more
-      }
-    }
+  waited = wait(edit @driver, for_plank: true)
+  @check_ending(waited)
+  if waited is :out_of_buffers { expect held > 0 and not fits }
+  if waited is :plank_too_long(number) {
+    expect held == 0 and not fits and number == @infos[@received].plank_number
   }
 
-  if has_work { return :has_work }
-  expect @received == @expected.size and @too_long is none
-  :no_more
+  waited
+}
+
+// Either wait says that no more lines will come only once every one has, and gives the right
+// reason.
+fn Caller.check_ending(self, waited: Waited) {
+  if waited is :finished { expect @received == @expected.size and @too_long is none }
+  if waited is :line_too_long(line) {
+    expect line.line_number == @received and line.size == @too_long
+    expect @received == @expected.size
+  }
 }
 
 fn Caller.keep_next(edit self) {
@@ -266,9 +256,9 @@ fn Caller.take_planks(edit self) {
         @poll()
         @keep_plank()
       }
-      :plank_too_long => @keep_next()
+      :plank_too_long(_) => @keep_next()
       :out_of_buffers => panic("the caller holds nothing")
-      :no_more => return
+      :finished | :line_too_long(_) => return
     }
 
     @check()

@@ -3,15 +3,14 @@
 
 import random
 import scanring {
-  Driver, Feed, Line, LineTooLong, OutOfBuffers, Plank, PlankTooLong, Planks, Recording, Scan,
-  Settings, Stats, Timing, Traffic,
+  Driver, Feed, Line, LineTooLong, Plank, Planks, Recording, Scan, Settings, Stats, Timing, Traffic,
 }
 import ../helpers { recording }
+import ./graders { Waited, wait }
 
 type Piece { bytes: List<u8>, ends_line: Bool }
 type PlainLine = List<List<u8>>
 type Interrupt = enabled | raised | masked
-type Waited = has_work | finished | out_of_buffers | too_long(LineTooLong) | plank_too_long(Int)
 
 type PlainDriver {
   settings: Settings,
@@ -74,7 +73,7 @@ fn PlainDriver.ending(self) -> Waited? {
   size = @scans.get(@stats.scanned_lines)?.bytes.size else return :finished
   capacity = @settings.buffer_count * @settings.buffer_size
   if size <= capacity { return none }
-  :too_long(LineTooLong { line_number: @stats.scanned_lines, size, capacity })
+  :line_too_long(LineTooLong { line_number: @stats.scanned_lines, size, capacity })
 }
 
 fn PlainDriver.spend(edit self, time: Int) {
@@ -109,7 +108,7 @@ fn PlainDriver.write_buffer(edit self) {
   if @interrupt is not :enabled { return }
   has_enough = @filled.count(piece => piece.ends_line) >= @lines_to_gather
   ends_plank = ends_line and @ends_plank(@stats.scanned_lines - 1)
-  is_stuck = @posted == 0 or @ending() is some(:too_long(_))
+  is_stuck = @posted == 0 or @ending() is some(:line_too_long(_))
   if has_enough or ends_plank or is_stuck { @interrupt = :raised }
 }
 
@@ -136,7 +135,7 @@ fn PlainDriver.ready_lines(self) -> Int {
   for n in 0..@lines.size {
     number = @stats.delivered_lines + n
     if @ends_plank(number) { return n + 1 }
-    if @ending() is some(:too_long(line)) and line.line_number == number + 1 { return n + 1 }
+    if @ending() is some(:line_too_long(line)) and line.line_number == number + 1 { return n + 1 }
   }
 
   0
@@ -237,17 +236,7 @@ fn Pair.compare(self) {
 
 // Returns false if no more lines will come.
 fn Pair.wait(edit self, for_plank: Bool = false) -> Bool {
-  waited: Waited = {
-    has_work = if for_plank { @driver.wait_for_plank() } else { @driver.wait() }
-    if has_work { Waited.has_work } else { :finished }
-  } catch e {
-    match e {
-      OutOfBuffers(_) => :out_of_buffers
-      LineTooLong(line) => :too_long(line)
-      PlankTooLong(plank) => :plank_too_long(plank.plank_number)
-    }
-  }
-
+  waited = wait(edit @driver, for_plank)
   holds_any = @kept.size + @planks.size > 0
   expect waited == if for_plank { @plain.wait_for_plank(holds_any) } else { @plain.wait() }
   @compare()

@@ -1,10 +1,10 @@
 // Taking planks whole, as a user of the package sees it.
 
 import scanring {
-  Driver, Feed, LineInfo, LineTooLong, Nanos, OutOfBuffers, Plank, PlankTooLong, Planks, Recording,
-  Settings, Traffic,
+  Driver, Feed, LineInfo, LineTooLong, Nanos, Plank, Planks, Recording, Settings, Traffic,
 }
 import ../helpers { line_bytes, recording_of_sizes }
+import ./graders { Waited, wait }
 import ./samples { five_lines, four_buffers }
 
 // A driver, and the planks that its caller holds, oldest first.
@@ -32,20 +32,13 @@ fn Grader.ask(edit self) -> Told? {
   told
 }
 
-type Fetched = plank(Told) | finished | out_of_buffers | plank_too_long(Int) | line_too_long(Int)
+type Fetched = plank(Told) | stopped(Waited)
 
 // Waits, polls and asks, until a plank comes or the wait returns false or fails.
 fn Grader.fetch(edit self) -> Fetched {
   loop {
-    has_work = @driver.wait_for_plank() catch e {
-      return match e {
-        OutOfBuffers(_) => :out_of_buffers
-        PlankTooLong(plank) => :plank_too_long(plank.plank_number)
-        LineTooLong(line) => :line_too_long(line.line_number)
-      }
-    }
-
-    if not has_work { return :finished }
+    waited = wait(edit @driver, for_plank: true)
+    if waited is not :has_work { return :stopped(waited) }
     _ = @driver.poll()
     if @ask() is some(told) { return :plank(told) }
   }
@@ -145,7 +138,7 @@ test "a plank that's kept is still whole after a later one has been released" {
   third = line_bytes(2, 600)
   expect grader.pieces(plank: 0, place: 2) == [copy third[..512], copy third[512..]]
   expect grader.pieces(plank: 0, place: 0) == [line_bytes(0, 3)]
-  expect grader.fetch() is :finished
+  expect grader.fetch() is :stopped(:finished)
   grader.finish()
 }
 
@@ -200,17 +193,17 @@ test "the lines of an unfinished plank are work for one wait, and not for the ot
 test "a plank may fill the buffers, and a longer one comes once the rest of it fits" {
   var grader = Grader(recording_of_sizes(List.filled(10, (0, 10)), marked: [3, 8]), four_buffers)
   expect grader.fetch() == :plank(Told { number: 0, lines: 4, size: 40 })
-  expect grader.fetch() is :out_of_buffers
+  expect grader.fetch() is :stopped(:out_of_buffers)
 
   grader.release_newest()
-  expect grader.fetch() == :plank_too_long(1)
+  expect grader.fetch() == :stopped(:plank_too_long(1))
 
   grader.skip_line()
   expect grader.fetch() == :plank(Told { number: 1, first_place: 1, lines: 4, size: 40 })
 
   grader.release_newest()
   expect grader.fetch() == :plank(Told { number: 2, lines: 1, size: 10 })
-  expect grader.fetch() is :finished
+  expect grader.fetch() is :stopped(:finished)
   grader.finish()
 }
 
@@ -223,7 +216,7 @@ test "either wait reports a line that's too long, after the plank that it cut sh
     expect not grader.driver.line_at(grader.held[1], place).is_last
   }
 
-  expect grader.fetch() == :line_too_long(3)
+  expect grader.fetch() is :stopped(:line_too_long(LineTooLong { line_number: 3, .. }))
   expect grader.driver.wait() fails LineTooLong { line_number: 3, size: 41, capacity: 40 }
   grader.finish()
 }
@@ -238,13 +231,13 @@ test "made-up planks come whole if there are enough buffers" {
     grader.release_newest()
   }
 
-  expect grader.fetch() is :finished and bytes == 8_058_699
+  expect grader.fetch() is :stopped(:finished) and bytes == 8_058_699
   grader.finish()
 }
 
 test "a made-up plank is too long for the default buffers" {
   var grader = Grader(Planks(Traffic { planks: 10 }))
-  expect grader.fetch() == :plank_too_long(0)
+  expect grader.fetch() == :stopped(:plank_too_long(0))
   grader.finish()
 }
 
@@ -264,7 +257,7 @@ Unmarked is Feed {
 test "a feed that marks nothing gives one plank" {
   var grader = Grader(Unmarked { lines_left: 3 })
   expect grader.fetch() == :plank(Told { number: 0, lines: 3, size: 9 })
-  expect grader.fetch() is :finished
+  expect grader.fetch() is :stopped(:finished)
   grader.finish()
 }
 
@@ -297,14 +290,14 @@ test "a feed that breaks off cuts its plank short, and one that just ends doesn'
   expect grader.fetch() == :plank(Told { number: 1, lines: 2, size: 6, is_cut_short: breaks_off })
   expect not grader.driver.line_at(grader.held[1], 0).is_last
   expect grader.driver.line_at(grader.held[1], 1).is_last == not breaks_off
-  expect grader.fetch() is :finished and grader.driver.has_feed_broken_off() == breaks_off
+  expect grader.fetch() is :stopped(:finished) and grader.driver.has_feed_broken_off() == breaks_off
   grader.finish()
 }
 
 test "a feed that breaks off between planks cuts none short" {
   var grader = Grader(Failing { readable: 5 })
   expect grader.fetch() == :plank(Told { number: 0, lines: 5, size: 15 })
-  expect grader.fetch() is :finished and grader.driver.has_feed_broken_off()
+  expect grader.fetch() is :stopped(:finished) and grader.driver.has_feed_broken_off()
   grader.finish()
 }
 
@@ -339,7 +332,8 @@ test "a break after a line that's too long is never reached" {
   expect grader.fetch() == :plank(Told { number: 0, lines: 2, size: 20, is_cut_short: true })
   grader.release_newest()
 
-  expect grader.fetch() == :line_too_long(2) and grader.driver.now() == 3_880
+  expect grader.fetch() is :stopped(:line_too_long(LineTooLong { line_number: 2, .. }))
+    and grader.driver.now() == 3_880
   expect ("{grader.driver.wait_for_plank()}" catch e { "{e}" })
     == "line 2 has 41 bytes, but buffer_count and buffer_size only give 40"
   expect not grader.driver.has_feed_broken_off()
@@ -348,7 +342,7 @@ test "a break after a line that's too long is never reached" {
 
 test "a break in a plank that's too long is reached once the rest of the plank fits" {
   var grader = Grader(broken_off([10, 10, 10, 10, 10]), four_buffers)
-  expect grader.fetch() == :plank_too_long(0) and grader.driver.now() == 6_560
+  expect grader.fetch() == :stopped(:plank_too_long(0)) and grader.driver.now() == 6_560
   expect ("{grader.driver.wait_for_plank()}" catch e { "{e}" })
     == "plank 0 needs more than buffer_count buffers, so take some of its lines singly"
   expect not grader.driver.has_feed_broken_off()
@@ -358,7 +352,7 @@ test "a break in a plank that's too long is reached once the rest of the plank f
     == :plank(Told { number: 0, first_place: 1, lines: 4, size: 40, is_cut_short: true })
   grader.release_newest()
 
-  expect grader.fetch() is :finished and grader.driver.now() == 7_660
+  expect grader.fetch() is :stopped(:finished) and grader.driver.now() == 7_660
   expect grader.driver.has_feed_broken_off()
   grader.finish()
 }
