@@ -1,4 +1,5 @@
 import ./helpers { panics, recording_of_texts }
+import ./tests/graders { drain }
 
 const timing = Timing { transfer: 1, descriptor: 10, register: 100, interrupt: 1000 }
 const small = Settings { ring_size: 4, buffer_count: 8, buffer_size: 4, budget: 3, timing }
@@ -169,14 +170,6 @@ test "a plank's line can't be copied to a buffer that's too short" {
   })
 }
 
-// The loop of a caller that has no other work.
-fn Driver.drain(edit self, edit texts: List<Text>) {
-  while @wait() {
-    _ = @poll()
-    texts.append(@take_texts())
-  }
-}
-
 test "waiting ends when the next buffer lands, and at once if there's work" {
   var driver = Driver(recording_of_texts([(5000, "oak")]), small)
   expect driver.wait() and driver.now() == 5001
@@ -201,8 +194,8 @@ FixedRandom is Random {
 fn run_with_id(id: Size) -> (List<Text>, Nanos, Stats) {
   lines = [(0, "oak"), (0, "a long plank of Douglas fir"), (5_000, "elm")]
   with Random = FixedRandom { id } {
-    var driver = Driver(recording_of_texts(lines), small), texts = List<Text>()
-    driver.drain(edit texts)
+    var driver = Driver(recording_of_texts(lines), small)
+    texts = drain(edit driver).texts()
     (texts, driver.now(), driver.stats())
   }
 }
@@ -230,9 +223,7 @@ test "a caller that has all the buffers is told so, and loses nothing" {
   }
 
   driver.release(take line)
-  var texts = List<Text>()
-  driver.drain(edit texts)
-  expect is_refused and texts == ["elm"]
+  expect is_refused and drain(edit driver).texts() == ["elm"]
 }
 
 test "a release returns every buffer of its line, and the held conveyor moves again at once" {
@@ -250,16 +241,14 @@ test "a release returns every buffer of its line, and the held conveyor moves ag
   driver.spend(0)
   expect driver.stats().scanned_lines == 2 and driver.now() == released_at + 8 * timing.descriptor
 
-  var texts = List<Text>()
-  driver.drain(edit texts)
-  expect texts == ["and this one needs them all too."]
+  expect drain(edit driver).texts() == ["and this one needs them all too."]
 }
 
 test "a line that's too long is reported after the lines before it" {
   lines = [(0, "oak"), (0, "this line is just a byte too long"), (0, "elm")]
-  var driver = Driver(recording_of_texts(lines), small), texts = List<Text>()
-  expect driver.drain(edit texts) fails LineTooLong { line_number: 1, size: 33, capacity: 32 }
-  expect texts == ["oak"]
+  var driver = Driver(recording_of_texts(lines), small)
+  too_long = LineTooLong { line_number: 1, size: 33, capacity: 32 }
+  expect drain(edit driver, ending: :line_too_long(too_long)).texts() == ["oak"]
 }
 
 test "a chained line can be copied out in one piece" {

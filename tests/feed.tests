@@ -2,6 +2,7 @@
 // with a feed such as a user would write.
 
 import scanring { Driver, Feed, Nanos, Scan, Settings }
+import ./graders { drain }
 
 // Line n has n bytes, which are all n. Each line is written over the last.
 type StrictFeed { count: u8, given: u8 = 0, bytes: List<u8> = [], has_ended: Bool = false }
@@ -32,18 +33,8 @@ StrictFeed is Feed {
 test "a feed is advanced once for each line, and read only while it's at one" {
   count = each<u8>(0, 1, 13)
   settings = Settings { ring_size: each(1, 8), buffer_count: 4, buffer_size: 3, budget: each(1, 8) }
-  var driver = Driver(StrictFeed { count }, settings), lines = List<List<u8>>()
-  while driver.wait() {
-    _ = driver.poll()
-    while driver.next_line() is some(line) {
-      var bytes = List.filled(line.size(), u8(0))
-      driver.copy_line(line, edit bytes)
-      driver.release(take line)
-      lines.push(bytes)
-    }
-  }
-
-  expect lines == List.filled_by(count, n => List.filled(n, u8(n)))
+  var driver = Driver(StrictFeed { count }, settings)
+  expect drain(edit driver).bytes == List.filled_by(count, n => List.filled(n, u8(n)))
 
   driver.spend(1_000_000)
   expect driver.poll() == 0 and not driver.wait()

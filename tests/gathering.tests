@@ -1,24 +1,9 @@
 // Gathering lines for each interrupt, as a user of the package sees it.
 
-import scanring { Driver, Feed, LineTooLong, Planks, Recording, Settings, Timing, Traffic }
+import scanring { Driver, LineTooLong, Planks, Recording, Settings, Timing, Traffic }
 import ../helpers { recording_of_sizes }
+import ./graders { Round, drain }
 import ./samples { four_buffers }
-
-// When a wait returned true, and what the poll after it did.
-data Round { woke_at: Int, collected: Int, polled_until: Int }
-
-// A caller with no work of its own, which takes and releases every line as soon as it can.
-fn run_promptly<F: Feed>(edit driver: Driver<F>) -> List<Round> {
-  var rounds = List<Round>()
-  while driver.wait() {
-    woke_at = driver.now()
-    collected = driver.poll()
-    rounds.push(Round { woke_at, collected, polled_until: driver.now() })
-    while driver.next_line() is some(line) { driver.release(take line) }
-  }
-
-  rounds
-}
 
 fn seven_lines(marked: [Int] = []) -> Recording {
   recording_of_sizes(List.filled(7, (100_000, 10)), marked)
@@ -26,7 +11,7 @@ fn seven_lines(marked: [Int] = []) -> Recording {
 
 test "the interrupt comes with every third line, and with the feed's final one" {
   var driver = Driver(seven_lines(), lines_to_gather: 3)
-  expect run_promptly(edit driver) == [
+  expect drain(edit driver).rounds == [
     Round { woke_at: 300_300, collected: 3, polled_until: 303_240 },
     Round { woke_at: 600_600, collected: 3, polled_until: 603_540 },
     Round { woke_at: 700_700, collected: 1, polled_until: 703_320 },
@@ -36,9 +21,9 @@ test "the interrupt comes with every third line, and with the feed's final one" 
 
 test "no lines are gathered by default" {
   var driver = Driver(seven_lines()), gathering_none = Driver(seven_lines(), lines_to_gather: 0)
-  rounds = run_promptly(edit driver)
+  rounds = drain(edit driver).rounds
   expect rounds[0].woke_at == 100_100 and driver.stats().interrupts == 7
-  expect run_promptly(edit gathering_none) == rounds and gathering_none.stats() == driver.stats()
+  expect drain(edit gathering_none).rounds == rounds and gathering_none.stats() == driver.stats()
 }
 
 test "lines that are being gathered count as scanned, but aren't work" {
@@ -79,7 +64,7 @@ test "it's whole lines that are counted, and not buffers" {
 test "empty lines count, and a poll collects all that has landed by then" {
   feed = recording_of_sizes([0, 0, 1_000, 100_000, 100_000, 100_000].map(gap => (gap, 0)))
   var driver = Driver(feed, lines_to_gather: 2)
-  rounds = run_promptly(edit driver)
+  rounds = drain(edit driver).rounds
   expect rounds.map(round => round.woke_at) == [200, 201_500, 301_600]
   expect rounds.map(round => round.collected) == [3, 2, 1]
 }
@@ -96,7 +81,7 @@ test "gathering saves interrupts, and every line still arrives" {
   }
 
   var driver = Driver(Planks(traffic), Settings {}, lines_to_gather)
-  _ = run_promptly(edit driver)
+  _ = drain(edit driver)
   expect driver.stats().delivered_lines == 10 * lines_per_plank
   expect driver.stats().interrupts == interrupts
 }
@@ -108,7 +93,7 @@ test "a program that takes its settings apart still builds" {
 
 test "a full ring raises the interrupt, before the conveyor has to be held" {
   var driver = Driver(seven_lines(), Settings { ring_size: 3 }, lines_to_gather: 5)
-  expect run_promptly(edit driver).filter(round => round.collected > 0).map(round => round.woke_at)
+  expect drain(edit driver).rounds.filter(round => round.collected > 0).map(round => round.woke_at)
     == [300_300, 600_600, 700_700]
   expect driver.stats().delivered_lines == 7 and driver.stats().holds == 0
 }
@@ -116,14 +101,15 @@ test "a full ring raises the interrupt, before the conveyor has to be held" {
 test "a line that's longer than the ring arrives, however few are gathered" {
   var driver =
     Driver(recording_of_sizes([(1_000, 5_000)]), Settings { ring_size: 3 }, lines_to_gather: 1)
-  expect run_promptly(edit driver)[0].woke_at == 1_300 and driver.stats().delivered_lines == 1
+  expect drain(edit driver).rounds[0].woke_at == 1_300 and driver.stats().delivered_lines == 1
 }
 
 test "the lines before one that's too long aren't stranded" {
   feed = recording_of_sizes([(1_000, 10), (1_000, 10), (1_000, 41)])
   var driver = Driver(feed, four_buffers, lines_to_gather: 3)
   expect driver.wait() and driver.now() == 2_200
-  expect run_promptly(edit driver) fails LineTooLong { line_number: 2, size: 41, capacity: 40 }
+  too_long = LineTooLong { line_number: 2, size: 41, capacity: 40 }
+  _ = drain(edit driver, ending: :line_too_long(too_long))
   expect driver.stats().delivered_lines == 2
 }
 
@@ -144,7 +130,7 @@ test "a plank's last line doesn't wait, whichever nanosecond it lands in" {
     feed =
       recording_of_sizes([(0, 10), (gap, 10), (1_000_000, 10), (1_000_000, 10)], marked: [0, 1])
     var driver = Driver(feed, lines_to_gather: 100)
-    expect run_promptly(edit driver)
+    expect drain(edit driver).rounds
         .filter(round => round.woke_at < 4_000)
         .sum(round => round.collected)
       == 2

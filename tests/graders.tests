@@ -1,6 +1,6 @@
 // The callers that the tests share.
 
-import scanring { Driver, Feed, LineTooLong, OutOfBuffers, PlankTooLong }
+import scanring { Driver, Feed, LineInfo, LineTooLong, OutOfBuffers, PlankTooLong }
 
 // How a wait ended, as a value that a test can compare.
 pub type Waited =
@@ -20,4 +20,60 @@ pub fn wait<F: Feed>(edit driver: Driver<F>, for_plank: Bool = false) -> Waited 
   }
 
   if has_work { :has_work } else { :finished }
+}
+
+// When a wait returned true, and what the poll after it did.
+pub data Round { woke_at: Int, collected: Int, polled_until: Int }
+
+fn poll<F: Feed>(edit driver: Driver<F>) -> Round {
+  woke_at = driver.now()
+  collected = driver.poll()
+  Round { woke_at, collected, polled_until: driver.now() }
+}
+
+// All that a grader of lines has seen. Each line has an item in `lines` and in `bytes`.
+pub data Seen { rounds: List<Round> = [], lines: List<LineInfo> = [], bytes: List<List<u8>> = [] }
+
+pub fn Seen.texts(self) -> List<Text> { @bytes.map(bytes => bytes.utf8_lossy()) }
+
+// Polls, and then takes and releases every line, working for a time before each release.
+pub fn Seen.take_round<F: Feed>(edit self, edit driver: Driver<F>, work_per_line: Size? = none) {
+  @rounds.push(poll(edit driver))
+  while driver.next_line() is some(line) {
+    @lines.push(LineInfo {
+      number: line.number(),
+      size: line.size(),
+      plank_number: line.plank_number(),
+      place: line.place(),
+      offset: line.offset(),
+      is_last: line.is_last(),
+    })
+
+    var bytes = List.filled(line.size(), u8(0))
+    driver.copy_line(line, edit bytes)
+    @bytes.push(bytes)
+    if work_per_line is some(time) { driver.spend(time) }
+    driver.release(take line)
+  }
+}
+
+// The loop of a grader of lines. It runs until a wait gives it no work, and expects that wait to
+// end in `ending`. Work of 0 differs from none, since it lets the scanner catch up.
+pub fn drain<F: Feed>(
+  edit driver: Driver<F>,
+  ending: Waited = :finished,
+  work_per_line: Size? = none,
+  work_per_round: Size? = none,
+) -> Seen {
+  var seen = Seen {}
+  loop {
+    waited = wait(edit driver)
+    if waited is not :has_work {
+      expect waited == ending
+      return seen
+    }
+
+    seen.take_round(edit driver, work_per_line)
+    if work_per_round is some(time) { driver.spend(time) }
+  }
 }

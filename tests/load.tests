@@ -2,17 +2,14 @@
 // it.
 
 import scanring { Driver, Planks, Settings, Stats, Traffic }
+import ./graders { drain }
 
 // Runs a caller that does `work` nanoseconds of other work after each turn.
 fn run(traffic: Traffic, settings: Settings, work: Size) -> Stats {
   var driver = Driver(Planks(traffic), settings)
-  while driver.wait() {
-    start = driver.now()
-    expect driver.poll() <= settings.budget
-    expect driver.now() - start <= settings.longest_turn()
-
-    while driver.next_line() is some(line) { driver.release(take line) }
-    driver.spend(work)
+  for round in drain(edit driver, work_per_round: work).rounds {
+    expect round.collected <= settings.budget
+    expect round.polled_until - round.woke_at <= settings.longest_turn()
   }
 
   stats = driver.stats()
@@ -29,14 +26,8 @@ test "under a light load, each line takes one interrupt and one turn" {
 // These are README.md's figures.
 test "at an ordinary speed, gathering saves interrupts and time in polls" {
   (lines_to_gather, interrupts, percent) = each((0, 100_000, 38), (5, 20_000, 11), (20, 4_800, 6))
-  var driver = Driver(Planks(Traffic { line_gap: 5_000 }), Settings {}, lines_to_gather), polled = 0
-  while driver.wait() {
-    start = driver.now()
-    _ = driver.poll()
-    polled += driver.now() - start
-    while driver.next_line() is some(line) { driver.release(take line) }
-  }
-
+  var driver = Driver(Planks(Traffic { line_gap: 5_000 }), Settings {}, lines_to_gather)
+  polled = drain(edit driver).rounds.sum(round => round.polled_until - round.woke_at)
   expect driver.stats().interrupts == interrupts and 100 * polled / driver.now() == percent
   expect driver.stats().delivered_lines == 100_000 and driver.stats().holds == 0
 }

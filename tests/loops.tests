@@ -1,6 +1,7 @@
 // The loops that README.md advises, and the ones that it says can spin.
 
 import scanring { Driver, Planks, Settings, Traffic }
+import ./graders { Seen }
 
 // One plank, with time between its lines for the polling to end.
 fn slow_plank(buffer_count: Int = 3_000) -> Driver<Planks> {
@@ -11,12 +12,10 @@ fn slow_plank(buffer_count: Int = 3_000) -> Driver<Planks> {
 const most_rounds = 100_000
 
 test "a grader of lines gets them all by looping on the wait for lines" {
-  var driver = slow_plank(buffer_count: each(3, 3_000)), rounds = 0
+  var driver = slow_plank(buffer_count: each(3, 3_000)), seen = Seen {}
   while driver.wait() {
-    rounds += 1
-    expect rounds < most_rounds
-    _ = driver.poll()
-    while driver.next_line() is some(line) { driver.release(take line) }
+    seen.take_round(edit driver)
+    expect seen.rounds.size < most_rounds
   }
 
   expect driver.stats().delivered_lines == 1_000
