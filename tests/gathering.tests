@@ -2,7 +2,7 @@
 
 import scanring { Driver, LineTooLong, Planks, Recording, Settings, Timing, Traffic }
 import ../helpers { recording_of_sizes }
-import ./graders { Round, drain }
+import ./graders { Grader, PlankInfo, Round, drain }
 import ./samples { four_buffers }
 
 fn seven_lines(marked: [Int] = []) -> Recording {
@@ -39,19 +39,19 @@ test "lines that are being gathered count as scanned, but aren't work" {
 }
 
 test "a plank's last line raises the interrupt, and the count then starts afresh" {
-  var driver = Driver(seven_lines(marked: [1]), lines_to_gather: 3)
-  var rounds = List<(Int, Int)>(), planks = List<(Int, Int, Int)>()
-  while driver.wait_for_plank() {
-    woke_at = driver.now()
-    rounds.push((woke_at, driver.poll()))
-    while driver.next_plank() is some(plank) {
-      planks.push((plank.number(), plank.line_count(), rounds.size))
-      driver.release_plank(take plank)
-    }
-  }
+  var grader = Grader(seven_lines(marked: [1]), lines_to_gather: 3)
+  expect grader.fetch() == :plank(PlankInfo { number: 0, lines: 2, size: 20 })
+  expect grader.rounds.size == 1
+  grader.release_newest()
 
-  expect rounds == [(200_200, 2), (500_500, 3), (700_700, 2)]
-  expect planks == [(0, 2, 1), (1, 5, 3)] and driver.stats().interrupts == 3
+  expect grader.fetch() == :plank(PlankInfo { number: 1, lines: 5, size: 50 })
+  expect grader.rounds.size == 3
+  grader.release_newest()
+
+  expect grader.fetch() is :stopped(:finished) and grader.driver.stats().interrupts == 3
+  expect grader.rounds.map(round => (round.woke_at, round.collected))
+    == [(200_200, 2), (500_500, 3), (700_700, 2)]
+  grader.finish()
 }
 
 test "it's whole lines that are counted, and not buffers" {

@@ -1,6 +1,6 @@
-// The callers that the tests share.
+// The callers that the tests share: `drain` takes lines, and a Grader takes planks.
 
-import scanring { Driver, Feed, LineInfo, LineTooLong, OutOfBuffers, PlankTooLong }
+import scanring { Driver, Feed, LineInfo, LineTooLong, OutOfBuffers, Plank, PlankTooLong, Settings }
 
 // How a wait ended, as a value that a test can compare.
 pub type Waited =
@@ -76,4 +76,78 @@ pub fn drain<F: Feed>(
     seen.take_round(edit driver, work_per_line)
     if work_per_round is some(time) { driver.spend(time) }
   }
+}
+
+// A grader of planks. It has the planks that it holds, oldest first, and the rounds of its fetches.
+pub data Grader<F: Feed> { driver: Driver<F>, held: List<Plank>, rounds: List<Round> }
+
+pub fn Grader.new(
+  take feed: F,
+  settings: Settings = Settings {},
+  lines_to_gather: Size = 0,
+) -> Grader<F> {
+  Grader { driver: Driver(feed, settings, lines_to_gather), held: [], rounds: [] }
+}
+
+// What a plank tells of itself.
+pub data PlankInfo {
+  number: Int,
+  first_place: Int = 0,
+  lines: Int,
+  size: Int,
+  is_cut_short: Bool = false,
+}
+
+// Asks for a plank, and keeps it.
+pub fn Grader.ask(edit self) -> PlankInfo? {
+  plank = try @driver.next_plank()
+  info = PlankInfo {
+    number: plank.number(),
+    first_place: plank.first_place(),
+    lines: plank.line_count(),
+    size: plank.size(),
+    is_cut_short: plank.is_cut_short(),
+  }
+
+  @held.push(take plank)
+  info
+}
+
+pub type Fetched = plank(PlankInfo) | stopped(Waited)
+
+// Waits, polls and asks, until a plank comes or the wait returns false or fails.
+pub fn Grader.fetch(edit self) -> Fetched {
+  loop {
+    waited = wait(edit @driver, for_plank: true)
+    if waited is not :has_work { return :stopped(waited) }
+    @rounds.push(poll(edit @driver))
+    if @ask() is some(info) { return :plank(info) }
+  }
+}
+
+// The two waits, where they mustn't fail.
+pub fn Grader.wait(edit self) -> Bool {
+  @driver.wait() catch e { panic("{e}") }
+}
+
+pub fn Grader.wait_for_plank(edit self) -> Bool {
+  @driver.wait_for_plank() catch e { panic("{e}") }
+}
+
+pub fn Grader.pieces(self, plank: Int, place: Int) -> List<List<u8>> {
+  @driver.pieces_at(@held[plank], place).map(piece => copy piece)
+}
+
+// Takes a line singly and releases it.
+pub fn Grader.skip_line(edit self) {
+  line = @driver.next_line() else panic("no line is ready")
+  @driver.release(take line)
+}
+
+pub fn Grader.release_newest(edit self) { @driver.release_plank(@held.remove(@held.size - 1)) }
+
+pub fn Grader.finish(take self) {
+  var grader = take self
+  while grader.held.size > 0 { grader.release_newest() }
+  grader.held.drop_empty()
 }

@@ -1,75 +1,9 @@
 // Taking planks whole, as a user of the package sees it.
 
-import scanring {
-  Driver, Feed, LineInfo, LineTooLong, Nanos, Plank, Planks, Recording, Settings, Traffic,
-}
+import scanring { Driver, Feed, LineInfo, LineTooLong, Nanos, Planks, Recording, Settings, Traffic }
 import ../helpers { line_bytes, recording_of_sizes }
-import ./graders { Waited, wait }
+import ./graders { Grader, PlankInfo }
 import ./samples { five_lines, four_buffers }
-
-// A driver, and the planks that its caller holds, oldest first.
-type Grader<F: Feed> { driver: Driver<F>, held: List<Plank> }
-
-fn Grader.new(take feed: F, settings: Settings = Settings {}) -> Grader<F> {
-  Grader { driver: Driver(feed, settings), held: [] }
-}
-
-// What a plank tells of itself.
-data Told { number: Int, first_place: Int = 0, lines: Int, size: Int, is_cut_short: Bool = false }
-
-// Asks for a plank, and keeps it.
-fn Grader.ask(edit self) -> Told? {
-  plank = try @driver.next_plank()
-  told = Told {
-    number: plank.number(),
-    first_place: plank.first_place(),
-    lines: plank.line_count(),
-    size: plank.size(),
-    is_cut_short: plank.is_cut_short(),
-  }
-
-  @held.push(take plank)
-  told
-}
-
-type Fetched = plank(Told) | stopped(Waited)
-
-// Waits, polls and asks, until a plank comes or the wait returns false or fails.
-fn Grader.fetch(edit self) -> Fetched {
-  loop {
-    waited = wait(edit @driver, for_plank: true)
-    if waited is not :has_work { return :stopped(waited) }
-    _ = @driver.poll()
-    if @ask() is some(told) { return :plank(told) }
-  }
-}
-
-// The two waits, where they mustn't fail.
-fn Grader.wait(edit self) -> Bool {
-  @driver.wait() catch e { panic("{e}") }
-}
-
-fn Grader.wait_for_plank(edit self) -> Bool {
-  @driver.wait_for_plank() catch e { panic("{e}") }
-}
-
-fn Grader.pieces(self, plank: Int, place: Int) -> List<List<u8>> {
-  @driver.pieces_at(@held[plank], place).map(piece => copy piece)
-}
-
-// Takes a line singly and releases it.
-fn Grader.skip_line(edit self) {
-  line = @driver.next_line() else panic("no line is ready")
-  @driver.release(take line)
-}
-
-fn Grader.release_newest(edit self) { @driver.release_plank(@held.remove(@held.size - 1)) }
-
-fn Grader.finish(take self) {
-  var grader = take self
-  while grader.held.size > 0 { grader.release_newest() }
-  grader.held.drop_empty()
-}
 
 test "a plank comes only once all of its lines are complete, and taking it takes no time" {
   var grader = Grader(five_lines(), Settings { budget: 1 })
@@ -80,7 +14,7 @@ test "a plank comes only once all of its lines are complete, and taking it takes
   }
 
   start = grader.driver.now()
-  expect grader.ask() == Told { number: 0, lines: 3, size: 603 }
+  expect grader.ask() == PlankInfo { number: 0, lines: 3, size: 603 }
   expect grader.driver.now() == start and grader.driver.stats().delivered_lines == 3
   expect grader.ask() is none
   grader.finish()
@@ -93,7 +27,7 @@ test "a plank's lines can be read in any order, and tell all that single lines d
 
   // With all of its lines gone, the first plank doesn't come as an empty one.
   for _ in 0..3 { grader.skip_line() }
-  expect grader.ask() == Told { number: 1, lines: 2, size: 1_025 }
+  expect grader.ask() == PlankInfo { number: 1, lines: 2, size: 1_025 }
   expect grader.driver.line_at(grader.held[0], 1)
     == LineInfo { number: 4, size: 513, plank_number: 1, place: 1, offset: 30, is_last: true }
   expect grader.driver.line_at(grader.held[0], 0)
@@ -110,7 +44,7 @@ test "a line that's too long cuts its plank short, unless it's that plank's firs
   var grader = Grader(recording_of_sizes([(0, 10), (0, 30), (0, 41)], marked), four_buffers)
   grader.driver.spend(10_000)
   _ = grader.driver.poll()
-  expect grader.ask() == Told { number: 0, lines: 2, size: 40, is_cut_short: not is_marked }
+  expect grader.ask() == PlankInfo { number: 0, lines: 2, size: 40, is_cut_short: not is_marked }
   expect grader.driver.line_at(grader.held[0], 1).is_last == is_marked
   expect grader.ask() is none
   grader.finish()
@@ -120,7 +54,7 @@ test "releasing a plank that took every buffer takes no longer than releasing a 
   var grader = Grader(recording_of_sizes(List.filled(512, (0, 1))))
   grader.driver.spend(1_000_000)
   while grader.driver.poll() > 0 { grader.driver.spend(20_000) }
-  expect grader.ask() == Told { number: 0, lines: 512, size: 512 }
+  expect grader.ask() == PlankInfo { number: 0, lines: 512, size: 512 }
 
   start = grader.driver.now()
   grader.release_newest()
@@ -130,8 +64,8 @@ test "releasing a plank that took every buffer takes no longer than releasing a 
 
 test "a plank that's kept is still whole after a later one has been released" {
   var grader = Grader(five_lines())
-  expect grader.fetch() == :plank(Told { number: 0, lines: 3, size: 603 })
-  expect grader.fetch() == :plank(Told { number: 1, lines: 2, size: 1_025 })
+  expect grader.fetch() == :plank(PlankInfo { number: 0, lines: 3, size: 603 })
+  expect grader.fetch() == :plank(PlankInfo { number: 1, lines: 2, size: 1_025 })
   expect grader.driver.stats().delivered_lines == 5
 
   grader.release_newest()
@@ -151,7 +85,7 @@ test "a plank that's kept doesn't change, however many others pass" {
   })
 
   for number in 0..100 {
-    expect grader.fetch() == :plank(Told { number, lines: 3, size: 45 })
+    expect grader.fetch() == :plank(PlankInfo { number, lines: 3, size: 45 })
     if number != 1 { grader.release_newest() }
   }
 
@@ -167,7 +101,7 @@ test "after a line has been taken singly, the plank has the rest" {
   var grader = Grader(five_lines())
   expect grader.wait() and grader.driver.poll() > 0
   grader.skip_line()
-  expect grader.fetch() == :plank(Told { number: 0, first_place: 1, lines: 2, size: 600 })
+  expect grader.fetch() == :plank(PlankInfo { number: 0, first_place: 1, lines: 2, size: 600 })
   expect grader.driver.line_at(grader.held[0], 1)
     == LineInfo { number: 1, size: 0, plank_number: 0, place: 1, offset: 10, is_last: false }
 
@@ -186,23 +120,23 @@ test "the lines of an unfinished plank are work for one wait, and not for the ot
   // There's nothing to poll for, so only the plank makes this true.
   ready_at = grader.driver.now()
   expect grader.wait_for_plank() and grader.driver.now() == ready_at
-  expect grader.ask() == Told { number: 0, lines: 2, size: 20 }
+  expect grader.ask() == PlankInfo { number: 0, lines: 2, size: 20 }
   grader.finish()
 }
 
 test "a plank may fill the buffers, and a longer one comes once the rest of it fits" {
   var grader = Grader(recording_of_sizes(List.filled(10, (0, 10)), marked: [3, 8]), four_buffers)
-  expect grader.fetch() == :plank(Told { number: 0, lines: 4, size: 40 })
+  expect grader.fetch() == :plank(PlankInfo { number: 0, lines: 4, size: 40 })
   expect grader.fetch() is :stopped(:out_of_buffers)
 
   grader.release_newest()
   expect grader.fetch() == :stopped(:plank_too_long(1))
 
   grader.skip_line()
-  expect grader.fetch() == :plank(Told { number: 1, first_place: 1, lines: 4, size: 40 })
+  expect grader.fetch() == :plank(PlankInfo { number: 1, first_place: 1, lines: 4, size: 40 })
 
   grader.release_newest()
-  expect grader.fetch() == :plank(Told { number: 2, lines: 1, size: 10 })
+  expect grader.fetch() == :plank(PlankInfo { number: 2, lines: 1, size: 10 })
   expect grader.fetch() is :stopped(:finished)
   grader.finish()
 }
@@ -210,8 +144,8 @@ test "a plank may fill the buffers, and a longer one comes once the rest of it f
 test "either wait reports a line that's too long, after the plank that it cut short" {
   feed = recording_of_sizes([(0, 10), (0, 10), (0, 10), (0, 41), (0, 10)], marked: [0])
   var grader = Grader(feed, four_buffers)
-  expect grader.fetch() == :plank(Told { number: 0, lines: 1, size: 10 })
-  expect grader.fetch() == :plank(Told { number: 1, lines: 2, size: 20, is_cut_short: true })
+  expect grader.fetch() == :plank(PlankInfo { number: 0, lines: 1, size: 10 })
+  expect grader.fetch() == :plank(PlankInfo { number: 1, lines: 2, size: 20, is_cut_short: true })
   for place in 0..2 {
     expect not grader.driver.line_at(grader.held[1], place).is_last
   }
@@ -224,10 +158,10 @@ test "either wait reports a line that's too long, after the plank that it cut sh
 test "made-up planks come whole if there are enough buffers" {
   var grader = Grader(Planks(Traffic { planks: 10 }), Settings { buffer_count: 4_096 }), bytes = 0
   for number in 0..10 {
-    :plank(told) = grader.fetch() else panic("a plank is missing")
-    expect told == Told { number, lines: 1_000, size: told.size }
+    :plank(info) = grader.fetch() else panic("a plank is missing")
+    expect info == PlankInfo { number, lines: 1_000, size: info.size }
     expect grader.driver.line_at(grader.held[0], 999).offset == 499_500
-    bytes += told.size
+    bytes += info.size
     grader.release_newest()
   }
 
@@ -256,7 +190,7 @@ Unmarked is Feed {
 
 test "a feed that marks nothing gives one plank" {
   var grader = Grader(Unmarked { lines_left: 3 })
-  expect grader.fetch() == :plank(Told { number: 0, lines: 3, size: 9 })
+  expect grader.fetch() == :plank(PlankInfo { number: 0, lines: 3, size: 9 })
   expect grader.fetch() is :stopped(:finished)
   grader.finish()
 }
@@ -286,8 +220,9 @@ Failing is Feed {
 test "a feed that breaks off cuts its plank short, and one that just ends doesn't" {
   breaks_off = each(false, true)
   var grader = Grader(Failing { readable: 7, breaks_off })
-  expect grader.fetch() == :plank(Told { number: 0, lines: 5, size: 15 })
-  expect grader.fetch() == :plank(Told { number: 1, lines: 2, size: 6, is_cut_short: breaks_off })
+  expect grader.fetch() == :plank(PlankInfo { number: 0, lines: 5, size: 15 })
+  expect grader.fetch()
+    == :plank(PlankInfo { number: 1, lines: 2, size: 6, is_cut_short: breaks_off })
   expect not grader.driver.line_at(grader.held[1], 0).is_last
   expect grader.driver.line_at(grader.held[1], 1).is_last == not breaks_off
   expect grader.fetch() is :stopped(:finished) and grader.driver.has_feed_broken_off() == breaks_off
@@ -296,7 +231,7 @@ test "a feed that breaks off cuts its plank short, and one that just ends doesn'
 
 test "a feed that breaks off between planks cuts none short" {
   var grader = Grader(Failing { readable: 5 })
-  expect grader.fetch() == :plank(Told { number: 0, lines: 5, size: 15 })
+  expect grader.fetch() == :plank(PlankInfo { number: 0, lines: 5, size: 15 })
   expect grader.fetch() is :stopped(:finished) and grader.driver.has_feed_broken_off()
   grader.finish()
 }
@@ -309,7 +244,7 @@ test "a feed that breaks off before its first line leaves nothing to wait for" {
 
 test "a break ends the gathering, and the lines that weren't taken singly come cut short" {
   feed = recording_of_sizes([(100_000, 10), (100_000, 10)], breaks_off: true)
-  var grader = Grader { driver: Driver(feed, lines_to_gather: 20), held: [] }
+  var grader = Grader(feed, lines_to_gather: 20)
   grader.driver.spend(150_000)
   expect not grader.driver.has_feed_broken_off()
   expect grader.wait_for_plank() and grader.driver.now() == 200_200
@@ -317,7 +252,8 @@ test "a break ends the gathering, and the lines that weren't taken singly come c
   expect grader.driver.poll() == 2 and grader.driver.now() == 202_980
 
   grader.skip_line()
-  expect grader.ask() == Told { number: 0, first_place: 1, lines: 1, size: 10, is_cut_short: true }
+  expect grader.ask()
+    == PlankInfo { number: 0, first_place: 1, lines: 1, size: 10, is_cut_short: true }
   expect not grader.wait_for_plank() and grader.driver.stats().interrupts == 1
   grader.finish()
 }
@@ -329,7 +265,7 @@ fn broken_off(sizes: [Int]) -> Recording {
 
 test "a break after a line that's too long is never reached" {
   var grader = Grader(broken_off([10, 10, 41]), four_buffers)
-  expect grader.fetch() == :plank(Told { number: 0, lines: 2, size: 20, is_cut_short: true })
+  expect grader.fetch() == :plank(PlankInfo { number: 0, lines: 2, size: 20, is_cut_short: true })
   grader.release_newest()
 
   expect grader.fetch() is :stopped(:line_too_long(LineTooLong { line_number: 2, .. }))
@@ -349,7 +285,7 @@ test "a break in a plank that's too long is reached once the rest of the plank f
 
   grader.skip_line()
   expect grader.fetch()
-    == :plank(Told { number: 0, first_place: 1, lines: 4, size: 40, is_cut_short: true })
+    == :plank(PlankInfo { number: 0, first_place: 1, lines: 4, size: 40, is_cut_short: true })
   grader.release_newest()
 
   expect grader.fetch() is :stopped(:finished) and grader.driver.now() == 7_660
@@ -377,14 +313,14 @@ LinesOnly is Feed {
 
 test "a feed that wraps another can pass its break on" {
   var grader = Grader(Relay { inner: broken_off([10, 10]) })
-  expect grader.fetch() == :plank(Told { number: 0, lines: 2, size: 20, is_cut_short: true })
+  expect grader.fetch() == :plank(PlankInfo { number: 0, lines: 2, size: 20, is_cut_short: true })
   expect grader.driver.has_feed_broken_off()
   grader.finish()
 }
 
 test "a break that isn't passed on looks like an end" {
   var grader = Grader(LinesOnly { inner: broken_off([10, 10]) })
-  expect grader.fetch() == :plank(Told { number: 0, lines: 2, size: 20 })
+  expect grader.fetch() == :plank(PlankInfo { number: 0, lines: 2, size: 20 })
   expect not grader.driver.has_feed_broken_off()
   grader.finish()
 }
