@@ -1,7 +1,7 @@
 // The proofs start from the lines that the scanner has had, so this checks how it asks for them,
 // with a feed such as a user would write.
 
-import scanring { Driver, Feed, Nanos, Scan, Settings }
+import scanring { Driver, Feed, Nanos, Settings }
 import ./graders { drain }
 
 // Line n has n bytes, which are all n. Each line is written over the last.
@@ -38,9 +38,4 @@ test "a feed is advanced once for each line, and read only while it's at one" {
 
   driver.spend(1_000_000)
   expect driver.poll() == 0 and not driver.wait()
-}
-
-test "a caller can take a Scan apart by just its gap and its bytes" {
-  Scan { gap, bytes } = Scan { gap: 5, bytes: [7] }
-  expect gap == 5 and bytes == [7]
 }

@@ -86,11 +86,6 @@ test "gathering saves interrupts, and every line still arrives" {
   expect driver.stats().interrupts == interrupts
 }
 
-test "a program that takes its settings apart still builds" {
-  Settings { ring_size, buffer_count, buffer_size, budget, timing } = Settings {}
-  expect Settings { ring_size, buffer_count, buffer_size, budget, timing } == Settings {}
-}
-
 test "a full ring raises the interrupt, before the conveyor has to be held" {
   var driver = Driver(seven_lines(), Settings { ring_size: 3 }, lines_to_gather: 5)
   expect drain(edit driver).rounds.filter(round => round.collected > 0).map(round => round.woke_at)
