@@ -327,9 +327,7 @@ internal inline fn Log.find(self, chain: Chain) -> Int {
   claim @has_lent(chain) and result == @entry_of(chain)
   claim is_entered(@ids, @bytes_left, result, @landings, @spans[chain.first])
 
-  loan = @loans[chain.first]
-  if loan.line_number != chain.line_number { panic("this driver hasn't lent that line") }
-  loan.at
+  @find_loan(chain.first, chain.line_number)
 }
 
 // The chain of the lent line that starts in this buffer.
@@ -338,8 +336,14 @@ internal inline fn Log.lent_chain(self, first: BufferId, line_number: Int) -> Ch
   claim @has_lent(result) and result.line_number == line_number
   claim result.size == @bytes_left[@entry_of(result)]
 
-  chain = Chain { first, line_number, size: 0 }
-  Chain { ..chain, size: @bytes_left[@find(chain)] }
+  Chain { first, line_number, size: @bytes_left[@find_loan(first, line_number)] }
+}
+
+// The entry of the lent line that starts in this buffer, which has to be the line with this number.
+inline fn Log.find_loan(self, first: BufferId, line_number: Int) -> Int {
+  loan = @loans[first]
+  if loan.line_number != line_number { panic("this driver hasn't lent that line") }
+  loan.at
 }
 
 // Ends a line's loan, and returns where its chain is and how long.
