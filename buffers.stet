@@ -2,6 +2,9 @@
 //
 // A buffer goes round one cycle: spare, in the ring, queued, lent, and spare again. Nothing
 // allocates after `new`.
+//
+// Keep a function with a `proved require` `internal`. As `pub`, it can draw the package's proofs
+// into a user's release, which then fails if their feed's `line` uses a port.
 
 import ./landing { Landing, Span }
 import ./log { Log }

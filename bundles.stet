@@ -3,6 +3,9 @@
 // Each line is lent just as if it had been taken singly. The bundle's nth buffer then has a slot
 // that says where its nth line starts. A line has at least one buffer, so there are always enough
 // slots, and nobody else can write to them until the bundle comes back.
+//
+// Keep a function with a `proved require` `internal`. As `pub`, it can draw the package's proofs
+// into a user's release, which then fails if their feed's `line` uses a port.
 
 import ./buffers { BufferCount, BufferId, Chain }
 import ./feed { Feed }

@@ -1,4 +1,7 @@
 // The labels that the scanner gives its lines, which say where each lies on its plank.
+//
+// Keep a function with a `proved require` `internal`. As `pub`, it can draw the package's proofs
+// into a user's release, which then fails if their feed's `line` uses a port.
 
 import ./buffers { BufferCount }
 import ./feed { Nanos }

@@ -2,6 +2,9 @@
 //
 // It has an entry for each collected buffer, in order, so a line's chain is a run of them. Lending
 // a line and taking it back take the same few steps however many buffers it has.
+//
+// Keep a function with a `proved require` `internal`. As `pub`, it can draw the package's proofs
+// into a user's release, which then fails if their feed's `line` uses a port.
 
 import ./buffers { BufferCount, BufferId, BufferSize, Chain, Run, short_chain }
 import ./landing {

@@ -3,6 +3,9 @@
 // Each access first takes its time, while the scanner runs on, and only then has its effect. So a
 // line can land between any two things that the driver does, just as it could on real hardware.
 // A run of accesses is worked out in one step, with just the result that it would have one by one.
+//
+// Keep a function with a `proved require` `internal`. As `pub`, it can draw the package's proofs
+// into a user's release, which then fails if their feed's `line` uses a port.
 
 import ./buffers { Buffers, Chain, Pieces, are_given }
 import ./feed { Feed, Nanos }

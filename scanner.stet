@@ -1,5 +1,8 @@
 // The simulated scanner. It writes each line of its feed into the ring's buffers, as virtual time
 // passes, and holds the conveyor whenever it has no buffer to write to.
+//
+// Keep a function with a `proved require` `internal`. As `pub`, it can draw the package's proofs
+// into a user's release, which then fails if their feed's `line` uses a port.
 
 part holds, interrupt
 

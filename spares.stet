@@ -1,5 +1,8 @@
 // The buffers that are free to be posted. A buffer that has been given out isn't given out again
 // until it has come back, and that's why it never has two owners.
+//
+// Keep a function with a `proved require` `internal`. As `pub`, it can draw the package's proofs
+// into a user's release, which then fails if their feed's `line` uses a port.
 
 import ./buffers { BufferCount, BufferId, short_chain }
 import ./landing { Span }
