@@ -28,6 +28,10 @@ pub type Recording = feeds.Recording
 pub type Planks = traffic.Planks
 pub type Traffic = traffic.Traffic
 pub type Timing = machine.Timing
+pub type RingSize = ring.RingSize
+pub type BufferCount = buffers.BufferCount
+pub type BufferSize = buffers.BufferSize
+pub type LinesToGather = scanner.LinesToGather
 pub type Pieces = buffers.Pieces
 pub type LineTooLong = scanner.LineTooLong
 pub type Label = labels.Label  // A caller needs this only in its claims.

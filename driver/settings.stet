@@ -2,11 +2,7 @@
 
 part of scanring
 
-pub type RingSize = ring.RingSize
-pub type BufferCount = buffers.BufferCount
-pub type BufferSize = buffers.BufferSize
 pub type Budget = Int where 1 <= it
-pub type LinesToGather = scanner.LinesToGather
 
 pub data Settings {
   ring_size: RingSize = 256,
