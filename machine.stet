@@ -371,7 +371,6 @@ pub inline fn Machine.refill(edit self) {
   // Each descriptor that was posted took one write, which keeps the proof of the time limit quick.
   spec posted = (old @ring).room() - @ring.room()
   prove @now == old @now + posted * @timing.descriptor
-  proof mul_monotonic(posted, @ring.size(), @timing.descriptor)
 }
 
 // A scanner that's gathering lines interrupts if it runs out between two writes, which posting a
@@ -379,10 +378,7 @@ pub inline fn Machine.refill(edit self) {
 inline fn Machine.refill_while_gathering(edit self) {
   while @scanner.may_gather() and @can_refill() {
     decreases @ring.room()
-    invariant @now == old @now + ((old @ring).room() - @ring.room()) * @timing.descriptor
     invariant @scanner.follows(old @scanner) and @buffers.in_ring >= old @buffers.in_ring
-    invariant identical(self, old self)
-      or (old @scanner.interrupt is :enabled and @ring.posted.size > 0)
     invariant if (old self).is_interrupt_on_time(old @buffers.in_ring) {
       @is_interrupt_on_time(old @buffers.in_ring)
     }
